@@ -1,0 +1,9 @@
+// Short ways to write the values that tests need.
+import time
+import ./calendar { Day, Period }
+
+pub fn day(text: Str) -> Day {
+  (time.Date.parse(text) else panic("a test's dates are valid")).day_number()
+}
+
+pub fn period(first: Str, last: Str) -> Period { Period { first: day(first), last: day(last) } }
