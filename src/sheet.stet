@@ -1,0 +1,102 @@
+// Reads a CSV file as rows of named cells, and says where a cell is wrong.
+import csv
+import time
+import unicode
+import ./calendar { Day, Period, Years }
+import ./light { DailyHours, Hours, Lighting, Lux, LuxHours }
+
+pub data Problem { file: Text, line: Int, message: Text }
+
+Problem is Shown {
+  fn text(self) -> Text { "{@file}, line {@line}: {@message}" }
+}
+
+pub type Row { file: Text, pub readonly line: Int, cells: Map<Text, Text> }
+
+// The header has to name each of `columns`, in any order or case, and may name others too.
+pub fn rows(file: Str, text: Str, columns: [Str]) -> List<Row> {
+  read_rows(file, text, columns) catch csv.ParseError(e) {
+    fail Problem { file, line: e.line, message: "{e.kind.message()}" }
+  }
+}
+
+fn read_rows(file: Str, text: Str, columns: [Str]) -> List<Row> {
+  var reader = csv.named_reader(text, ',')
+  reader.rename_columns(name => unicode.name_key(name))
+  if columns.first_where(column => not reader.names.has(column)) is some(missing) {
+    fail Problem { file, line: 1, message: "the header has no column called {missing}" }
+  }
+
+  var found = List<Row>()
+  while reader.next() {
+    // Spreadsheets save an empty row as a line of commas.
+    if reader.row.all(cell => cell.is_blank()) { continue }
+    var cells = Map<Text, Text>()
+    for at, name in reader.names { cells[name] = unicode.trim(reader.row[at]) }
+    found.push(Row { file, line: reader.line, cells })
+  }
+
+  found
+}
+
+pub fn Row.problem(self, message: Str) -> Problem { Problem { file: @file, line: @line, message } }
+
+fn Row.wrong(self, column: Str, expected: Str) -> Problem {
+  @problem("{column} must be {expected}, but is \"{@cell(column)}\"")
+}
+
+// An optional column that the file leaves out reads as blank.
+pub fn Row.cell(self, column: Str) -> Str { @cells.get(column) else "" }
+
+pub fn Row.name(self, column: Str) -> Str {
+  if @cell(column).is_empty() { fail @problem("{column} is blank") }
+  @cell(column)
+}
+
+pub fn Row.lux_hours(self, column: Str) -> LuxHours {
+  if LuxHours.read(@cell(column)) is some(amount) and amount >= 0 { return amount }
+  fail @wrong(column, "a number such as 50000, with no commas and at most two decimal places")
+}
+
+pub fn Row.years(self, column: Str) -> Years {
+  if @cell(column).to_int() is some(number) and Years.of(number) is some(years) { return years }
+  fail @wrong(column, "a whole number from 1 to 10000")
+}
+
+// Reads the columns first_day and last_day.
+pub fn Row.period(self) -> Period {
+  first = @day("first_day")
+  last = @day("last_day")
+  if last < first { fail @problem("last_day is before first_day") }
+  Period { first, last }
+}
+
+fn Row.day(self, column: Str) -> Day {
+  date = time.Date.parse(@cell(column)) else fail @wrong(column, "a date such as 2027-03-31")
+  date.day_number()
+}
+
+// Reads the columns lux and hours.
+pub fn Row.lighting(self) -> Lighting {
+  lux = parse_lux(@cell("lux")) else fail @wrong("lux", "a whole number from 0 to 1000000000")
+  hours = parse_week(@cell("hours")) else fail @wrong(
+    "hours",
+    "one number, or seven from Monday to Sunday, each from 0 to 24 with at most two decimal places",
+  )
+
+  Lighting { lux, hours }
+}
+
+fn parse_lux(text: Str) -> Lux? { Lux.of(try text.to_int()) }
+
+fn parse_week(text: Str) -> [DailyHours; 7]? {
+  words = text.words().list()
+  if words.size != 1 and words.size != 7 { return none }
+  var week: [DailyHours; 7] = [0; 7]
+  for weekday in 0..7 {
+    word = if words.size == 1 { words[0] } else { words[weekday] }
+    week[weekday] = try DailyHours.of(try Hours.read(word))
+  }
+
+  week
+}
