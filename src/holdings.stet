@@ -1,0 +1,27 @@
+// The objects and cases that a schedule is made for, with the displays and loans that are on file.
+import ./calendar { Years }
+import ./light { Lighting, LuxHours, Stay }
+
+pub type ObjectId = index of Museum.objects
+pub type CaseId = index of Museum.cases
+
+pub data Museum { objects: List<Object>, cases: List<Case> }
+
+pub data Object {
+  name: Text,
+  title: Text = "",
+  group: Text = "",
+  budget: LuxHours,  // the most light that any span may have
+  years: Years,      // the length of a span
+  records: List<Record> = [],
+}
+
+pub data Case { name: Text, lighting: Lighting, suits: List<ObjectId> }
+
+// A display or a loan that is on file. It may be over, under way or promised, and the planner never
+// changes it.
+pub data Record { place: Place, stay: Stay }
+
+pub type Place = case(CaseId) | other_display | loan(borrower: Text)
+
+pub fn Object.stays(self) -> List<Stay> { @records.map(record => record.stay) }
