@@ -11,7 +11,7 @@ Problem is Shown {
   fn text(self) -> Text { "{@file}, line {@line}: {@message}" }
 }
 
-pub type Row { file: Text, pub readonly line: Int, cells: Map<Text, Text> }
+pub type Row { pub readonly file: Text, pub readonly line: Int, cells: Map<Text, Text> }
 
 // The header has to name each of `columns`, in any order or case, and may name others too.
 pub fn rows(file: Str, text: Str, columns: [Str]) -> List<Row> {
