@@ -94,11 +94,13 @@ fn read_suits(
     name = unicode.trim(part)
     if name.is_empty() { continue }
     key = unicode.name_key(name)
-    match (positions.get(key), groups.get(key)) {
-      (some(at), none) => _ = suits.add(ObjectId.at(museum.objects, at))
-      (none, some(members)) => suits.extend(members)
-      (some(_), some(_)) => fail row.problem("\"{name}\" is both an object and a group")
-      (none, none) => fail row.problem("{objects_file} has no object or group \"{name}\"")
+    if positions.get(key) is some(at) {
+      if groups.has(key) { fail row.problem("\"{name}\" is both an object and a group") }
+      suits.add(ObjectId.at(museum.objects, at))
+    } else {
+      members =
+        groups.get(key) else fail row.problem("{objects_file} has no object or group \"{name}\"")
+      suits.extend(members)
     }
   }
 
