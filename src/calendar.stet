@@ -79,3 +79,13 @@ pub fn earliest_span_start(day: Day, years: Years) -> Day {
 
   same_date.day_number() + 1
 }
+
+pub proof fn later_spans_end_later(first: Day, later: Day, years: Years) {
+  require first <= later
+  claim span_from(first, years).last <= span_from(later, years).last
+
+  time.date_round_trip_from_day(first)
+  time.date_round_trip_from_day(later)
+  time.epoch_day_is_monotonic(date(later), date(first))
+  prove is_within_years(date(first), date(span_from(first, years).last), years)
+}
