@@ -1,12 +1,122 @@
 // The check that every schedule passes before it is printed. It shares none of the planner's
 // bookkeeping, so the planner can be changed freely. Each check is proved to imply its rule.
-import ./calendar { Day }
+import ./calendar { Day, Period }
 import ./exposure { Exposure, light_over }
-import ./holdings { Object }
+import ./holdings { CaseId, Museum, Object, ObjectId }
 import ./light { Stay }
+import ./schedule { Entry, Schedule }
+
+pub spec fn is_safe(museum: Museum, schedule: Schedule) -> Bool {
+  (every entry in schedule.entries { is_well_placed(museum, entry) })
+    and (every case: CaseId {
+      if Int(case) < museum.cases.size { covers_once(schedule.entries_of(case), schedule.horizon) }
+    })
+    and (every id: ObjectId {
+      if Int(id) < museum.objects.size {
+        keeps_budget(museum.objects[id], planned_stays(museum, schedule, id))
+          and is_in_one_place(museum.objects[id], planned_stays(museum, schedule, id))
+      }
+    })
+}
+
+pub fn check(museum: Museum, schedule: Schedule) -> Bool {
+  claim if result { is_safe(museum, schedule) }
+
+  if not schedule.entries.all(entry => check_placing(museum, entry)) { return false }
+  for case: CaseId, _ in museum.cases {
+    if not check_cover(schedule.entries_of(case), schedule.horizon) { return false }
+  }
+
+  for id: ObjectId, object in museum.objects {
+    planned = schedule.planned_stays(museum, id)
+    if not check_budget(object, planned) or not check_one_place(object, planned) { return false }
+  }
+
+  true
+}
+
+// The displays that the schedule adds for an object, each lit as its case is.
+spec fn planned_stays(museum: Museum, schedule: Schedule, id: ObjectId) -> [Stay] {
+  require every entry in schedule.entries { Int(entry.case) < museum.cases.size }
+  claim result.size <= schedule.entries.size
+
+  schedule.entries
+    .filter(entry => entry.content == :planned(id))
+    .map(entry => Stay { days: entry.days, lighting: museum.cases[entry.case].lighting })
+}
+
+// An object is only planned for a case that it suits, on days when no record has that case.
+spec fn is_well_placed(museum: Museum, entry: Entry) -> Bool {
+  Int(entry.case) < museum.cases.size
+    and if entry.content is :planned(id) {
+      museum.cases[entry.case].suits.has(id) and every object in museum.objects {
+        every record in object.records {
+          if record.place == :case(entry.case) { are_apart(record.stay.days, entry.days) }
+        }
+      }
+    }
+}
+
+fn check_placing(museum: Museum, entry: Entry) -> Bool {
+  claim if result { is_well_placed(museum, entry) }
+
+  if Int(entry.case) >= museum.cases.size { return false }
+  :planned(id) = entry.content else return true
+  museum.cases[entry.case].suits.has(id) and not museum.objects.any(object => {
+    object.records.any(
+      record => record.stay.days.overlaps(entry.days) and record.place == :case(entry.case)
+    )
+  })
+}
+
+// Each day of the horizon has exactly one entry, and no other day has any.
+spec fn covers_once(entries: [Entry], horizon: Period) -> Bool {
+  every day: Int {
+    entries.count(entry => entry.days.has(day)) == if horizon.has(day) { 1 } else { 0 }
+  }
+}
+
+fn check_cover(entries: [Entry], horizon: Period) -> Bool {
+  claim if result { covers_once(entries, horizon) }
+
+  var next: Int = horizon.first
+  for at, entry in entries {
+    invariant next >= horizon.first
+    invariant every day: Int {
+      entries[..at].count(done => done.days.has(day))
+        == if horizon.first <= day < next { 1 } else { 0 }
+    }
+
+    if entry.days.first != next { return false }
+    next = entry.days.last + 1
+  }
+
+  next == horizon.last + 1
+}
+
+spec fn are_apart(a: Period, b: Period) -> Bool { a.last < b.first or b.last < a.first }
+
+// No planned display shares a day with another, or with a display or a loan on file.
+spec fn is_in_one_place(object: Object, planned: [Stay]) -> Bool {
+  every at in 0..planned.size {
+    (every earlier in 0..at { are_apart(planned[earlier].days, planned[at].days) })
+      and (every record in object.records { are_apart(record.stay.days, planned[at].days) })
+  }
+}
+
+fn check_one_place(object: Object, planned: [Stay]) -> Bool {
+  claim result == is_in_one_place(object, planned)
+
+  for at, stay in planned {
+    if planned[..at].any(earlier => earlier.days.overlaps(stay.days)) { return false }
+    if object.records.any(record => record.stay.days.overlaps(stay.days)) { return false }
+  }
+
+  true
+}
 
 // The budget holds in every span, whatever day it begins.
-pub spec fn keeps_budget(object: Object, planned: [Stay]) -> Bool {
+spec fn keeps_budget(object: Object, planned: [Stay]) -> Bool {
   every first: Day { keeps_budget_from(object, planned, first) }
 }
 

@@ -1,5 +1,7 @@
 import ./holdings { Place, Record }
-import ./samples { every_day, period }
+import ./input
+import ./samples { every_day, files, period }
+import ./schedule { Content }
 
 // Each day of it gives 100 lux-hours.
 fn stay(first: Str, last: Str) -> Stay {
@@ -37,4 +39,54 @@ test "a span that is already over budget gets no more light, and doesn't block l
   object = fragile(:other_display, stay("2026-01-01", "2026-01-31"))
   expect not check_budget(object, [stay("2027-01-21", "2027-01-21")])
   expect check_budget(object, [stay("2027-01-22", "2027-01-22")])
+}
+
+// Checks a schedule for January. An entry is a case's position, its first and last day of the
+// month, and the position of the object that is planned for it, or none for a gap.
+fn accepts(entries: [(Int, Int, Int, Int?)], displays: Str = "", loans: Str = "") -> Bool {
+  horizon = period("2027-01-01", "2027-01-31")
+  given = files("A,3100,1 / B,1000,1", "North,10,10,A;B / South,10,10,A", displays, loans)
+  museum = input.read(given, horizon)
+  var schedule = Schedule { horizon, entries: [] }
+  for (case, first, last, object) in entries {
+    content: Content = if object is some(at) {
+      :planned(ObjectId.at(museum.objects, at))
+    } else {
+      :gap
+    }
+
+    days = Period { first: horizon.first + first - 1, last: horizon.first + last - 1 }
+    schedule.entries.push(Entry { case: CaseId.at(museum.cases, case), days, content })
+  }
+
+  check(museum, schedule)
+}
+
+test "a schedule keeps to budgets and to suitable cases" {
+  expect accepts([(0, 1, 10, 1), (0, 11, 31, none), (1, 1, 31, 0)])
+  expect not accepts([(0, 1, 11, 1), (0, 12, 31, none), (1, 1, 31, 0)])
+  expect not accepts([(0, 1, 31, 0), (1, 1, 10, 1), (1, 11, 31, none)])
+}
+
+test "an object isn't in two cases, or in a case while it's on loan" {
+  expect accepts([(0, 1, 10, 0), (0, 11, 31, none), (1, 1, 10, none), (1, 11, 31, 0)])
+  expect not accepts([
+    (0, 1, 10, 0),
+    (0, 11, 31, none),
+    (1, 1, 9, none),
+    (1, 10, 30, 0),
+    (1, 31, 31, none),
+  ])
+  expect not accepts([(0, 1, 31, 0), (1, 1, 31, none)], loans: "A,Lyon,2027-01-31,2027-02-01,0,0")
+}
+
+test "nothing is planned for a case that a display on file has" {
+  expect not accepts([(0, 1, 31, 0), (1, 1, 31, none)], "B,North,2026-12-31,2027-01-01,1,1")
+}
+
+test "each day of each case has one entry" {
+  expect not accepts([(0, 1, 31, none)])
+  expect not accepts([(0, 1, 31, none), (1, 1, 30, 0)])
+  expect not accepts([(0, 1, 10, 1), (0, 10, 31, none), (1, 1, 31, 0)])
+  expect not accepts([(0, 1, 10, 1), (0, 12, 31, none), (1, 1, 31, 0)])
 }

@@ -1,6 +1,7 @@
 // Short ways to write the values that tests need.
 import time
 import ./calendar { Day, Period }
+import ./input { Files }
 import ./light { DailyHours, Lighting, Lux }
 
 pub fn day(text: Str) -> Day {
@@ -10,3 +11,15 @@ pub fn day(text: Str) -> Day {
 pub fn period(first: Str, last: Str) -> Period { Period { first: day(first), last: day(last) } }
 
 pub fn every_day(lux: Lux, hours: DailyHours) -> Lighting { Lighting { lux, hours: [hours; 7] } }
+
+// Puts the headers above these rows, which are separated by " / ".
+pub fn files(objects: Str, cases: Str, displays: Str = "", loans: Str = "") -> Files {
+  Files {
+    objects: lines("object,budget,span_years / {objects}"),
+    cases: lines("case,lux,hours,suits / {cases}"),
+    displays: lines("object,case,first_day,last_day,lux,hours / {displays}"),
+    loans: lines("object,borrower,first_day,last_day,lux,hours / {loans}"),
+  }
+}
+
+fn lines(rows: Str) -> Text { rows.replace(" / ", "\n") }

@@ -1,0 +1,25 @@
+// What goes in each case, and when.
+import ./calendar { Period }
+import ./holdings { CaseId, Museum, ObjectId }
+import ./light { Stay }
+
+// The entries of each case are in order of time.
+pub data Schedule { horizon: Period, entries: List<Entry> }
+
+pub data Entry { case: CaseId, days: Period, content: Content }
+
+pub type Content =
+  | planned(ObjectId)
+  | on_file(ObjectId)  // The user has already given the case to this object.
+  | gap
+
+// Returns the displays that the schedule adds for this object, each lit as its case is.
+pub fn Schedule.planned_stays(self, museum: Museum, object: ObjectId) -> List<Stay> {
+  @entries
+    .filter(entry => entry.content == :planned(object))
+    .map(entry => Stay { days: entry.days, lighting: museum.cases[entry.case].lighting })
+}
+
+pub fn Schedule.entries_of(self, case: CaseId) -> List<Entry> {
+  @entries.filter(entry => entry.case == case)
+}
