@@ -1,5 +1,5 @@
 // The objects and cases that a schedule is made for, with the displays and loans that are on file.
-import ./calendar { Years }
+import ./calendar { Period, Years }
 import ./light { Lighting, LuxHours, Stay }
 
 pub type ObjectId = index of Museum.objects
@@ -25,3 +25,8 @@ pub data Record { place: Place, stay: Stay }
 pub type Place = case(CaseId) | other_display | loan(borrower: Text)
 
 pub fn Object.stays(self) -> List<Stay> { @records.map(record => record.stay) }
+
+// Returns a display or a loan that has the object on any of these days.
+pub fn Object.record_during(self, days: Period) -> read Record? {
+  @records.first_where(record => record.stay.days.overlaps(days))
+}

@@ -1,0 +1,106 @@
+// A plan in progress: what each case has in each step, and the light that each object has left.
+import ./calendar { Day, Period }
+import ./holdings { CaseId, Museum, ObjectId }
+import ./ledger { Ledger }
+import ./light { Stay }
+
+pub type Days = Int where it >= 1, "must be at least 1"
+
+pub type Slot = empty | planned(ObjectId) | on_file(ObjectId)
+
+pub type Draft {
+  pub readonly museum: read Museum,
+  pub readonly horizon: Period,
+  pub readonly steps: List<Period>,
+  pub readonly ledgers: SideTable<ObjectId, Ledger>,
+  // For each object, the case that it's planned for in each step where it has one.
+  pub readonly showings: SideTable<ObjectId, Map<Size, CaseId>>,
+  slots: SideTable<CaseId, List<Slot>>,
+}
+
+// Starts with only the displays that are on file.
+pub fn Draft.new(museum: Museum, horizon: Period, step_days: Days) -> Draft {
+  booked = bookings(museum, horizon)
+  steps = cut_into_steps(horizon, step_days, booked.map(booking => booking.days))
+  var slots =
+    SideTable<CaseId, List<Slot>>.filled(museum.cases, List.filled(steps.size, Slot.empty))
+  for booking in booked {
+    for step, days in steps {
+      if days.overlaps(booking.days) { slots[booking.case][step] = :on_file(booking.object) }
+    }
+  }
+
+  Draft {
+    museum,
+    horizon,
+    steps,
+    ledgers: SideTable<ObjectId, Ledger>.filled_by(
+      museum.objects,
+      object => Ledger.new(object, horizon),
+    ),
+    showings: SideTable<ObjectId, Map<Size, CaseId>>.filled(museum.objects, Map()),
+    slots,
+  }
+}
+
+// The part of a display on file that takes up one of the cases during the horizon.
+type Booking { case: CaseId, object: ObjectId, days: Period }
+
+fn bookings(museum: Museum, horizon: Period) -> List<Booking> {
+  var found = List<Booking>()
+  for id: ObjectId, object in museum.objects {
+    for record in object.records {
+      if record.place is :case(case) and record.stay.days.overlap(horizon) is some(days) {
+        found.push(Booking { case, object: id, days })
+      }
+    }
+  }
+
+  found
+}
+
+// A step is also cut where a booking begins or ends, so that a case is free for all of a step or
+// for none of it.
+fn cut_into_steps(horizon: Period, step_days: Days, booked: [Period]) -> List<Period> {
+  var cuts: List<Int> = [horizon.last + 1]
+  for offset in 0..horizon.day_count() by step_days { cuts.push(horizon.first + offset) }
+  for days in booked { cuts.extend([days.first, days.last + 1]) }
+  cuts.sort()
+  cuts.dedup()
+  List.filled_by(cuts.size - 1, at => Period { first: cuts[at], last: cuts[at + 1] - 1 })
+}
+
+pub fn Draft.slot(self, step: Size, case: CaseId) -> Slot { @slots[case][step] }
+
+// Returns the stay that an object would have in this case during this step.
+pub fn Draft.stay(self, step: Size, case: CaseId) -> Stay {
+  Stay { days: @steps[step], lighting: @museum.cases[case].lighting }
+}
+
+// Says whether the object has nowhere else to be during the step.
+pub fn Draft.is_free(self, step: Size, object: ObjectId) -> Bool {
+  not @showings[object].has(step) and @museum.objects[object].record_during(@steps[step]) is none
+}
+
+pub fn Draft.can_show(self, step: Size, case: CaseId, object: ObjectId) -> Bool {
+  @is_free(step, object) and @ledgers[object].can_afford(@stay(step, case))
+}
+
+pub fn Draft.put(edit self, step: Size, case: CaseId, object: ObjectId) {
+  require @slot(step, case) is :empty and not @showings[object].has(step)
+
+  stay = @stay(step, case)
+  @ledgers[object].spend(stay)
+  @showings[object][step] = case
+  @slots[case][step] = :planned(object)
+}
+
+// Empties a slot and returns its object, if one is planned for it.
+pub fn Draft.take_out(edit self, step: Size, case: CaseId) -> ObjectId? {
+  :planned(object) = @slot(step, case) else return none
+  stay = @stay(step, case)
+  @ledgers[object].refund(stay)
+  _ = @showings[object].swap_remove(step)
+  @slots[case][step] = :empty
+  object
+}

@@ -1,0 +1,33 @@
+import ./input
+import ./samples { files, period }
+
+const horizon = period("2027-01-04", "2027-01-27")
+
+test "steps are cut at the horizon's end, and around a display on file" {
+  given = files("A,0,1", "North,10,10,", "A,North,2026-12-01,2027-01-12,10,10")
+  museum = input.read(given, horizon)
+  draft = Draft.new(museum, horizon, 7)
+  expect draft.steps.map(step => step.day_count()) == [7, 2, 5, 7, 3]
+
+  north = CaseId.at(museum.cases, 0)
+  expect draft.slot(1, north) is :on_file(_) and draft.slot(2, north) is :empty
+  expect Draft.new(museum, horizon, Int.max_value()).steps.size == 2
+}
+
+test "an object can be shown if it's free for the whole step, and has the light" {
+  given =
+    files("A,1000,1", "North,10,10,A / South,0,0,A", loans: "A,Lyon,2027-01-24,2027-01-24,0,0")
+  museum = input.read(given, horizon)
+  object = ObjectId.at(museum.objects, 0)
+  north = CaseId.at(museum.cases, 0)
+  south = CaseId.at(museum.cases, 1)
+  var draft = Draft.new(museum, horizon, 7)
+  expect draft.can_show(1, north, object) and not draft.can_show(2, north, object)
+
+  draft.put(0, north, object)
+  expect not draft.can_show(0, south, object) and not draft.can_show(1, north, object)
+  expect draft.can_show(1, south, object) and draft.can_show(3, north, object)
+
+  expect draft.take_out(0, north) == object
+  expect draft.can_show(0, south, object) and draft.can_show(1, north, object)
+}
