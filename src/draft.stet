@@ -72,6 +72,12 @@ fn cut_into_steps(horizon: Period, step_days: Days, booked: [Period]) -> List<Pe
 
 pub fn Draft.slot(self, step: Size, case: CaseId) -> Slot { @slots[case][step] }
 
+pub fn Draft.has_empty_case(self, step: Size) -> Bool {
+  @slots.items.any(row => row[step] is :empty)
+}
+
+pub fn Draft.empty_count(self) -> Int { @slots.items.sum(row => row.count(slot => slot is :empty)) }
+
 // Returns the stay that an object would have in this case during this step.
 pub fn Draft.stay(self, step: Size, case: CaseId) -> Stay {
   Stay { days: @steps[step], lighting: @museum.cases[case].lighting }

@@ -1,0 +1,89 @@
+// Chooses what goes in each case.
+import ./audit
+import ./calendar { Period }
+import ./draft { Days, Draft, Slot }
+import ./holdings { CaseId, Museum, ObjectId }
+import ./matching
+import ./preference
+import ./schedule { Content, Entry, Schedule }
+
+pub data Settings {
+  horizon: Period,
+  step: Days,      // how often a case can be changed
+  rotation: Days,  // how long an object stays before another gets a turn
+}
+
+pub fn plan(museum: Museum, settings: Settings) -> Schedule {
+  claim audit.is_safe(museum, result) and result.horizon == settings.horizon
+
+  schedule = Schedule { horizon: settings.horizon, entries: propose(museum, settings) }
+  if not audit.check(museum, schedule) { panic("the planner made an unsafe schedule") }
+  schedule
+}
+
+fn propose(museum: Museum, settings: Settings) -> List<Entry> {
+  var draft = Draft.new(museum, settings.horizon, settings.step)
+
+  // Filling a case can move an object to a dimmer one, which frees light for a step that was
+  // passed. So this goes on until a pass fills nothing, which leaves no gap that an object could
+  // fill.
+  loop {
+    empty_before = draft.empty_count()
+    for step in 0..draft.steps.size { fill_step(edit draft, step, settings.rotation) }
+    if draft.empty_count() == empty_before { break }
+  }
+
+  entries(draft)
+}
+
+// Fills as many of this step's cases as the other steps leave light for.
+fn fill_step(edit draft: Draft, step: Size, rotation: Days) {
+  museum = draft.museum
+  for case: CaseId, _ in museum.cases {
+    if draft.slot(step, case) is not :empty { continue }
+    object = preference.stays_on(draft, step, case, rotation) else continue
+    if draft.can_show(step, case, object) { draft.put(step, case, object) }
+  }
+
+  if not draft.has_empty_case(step) { return }
+
+  // The step's objects are taken out meanwhile, so that each is judged for any case by its light in
+  // the other steps alone.
+  var holders = List<ObjectId?>()
+  for case: CaseId, _ in museum.cases { holders.push(draft.take_out(step, case)) }
+  matching.fill(edit holders, at => {
+    case = CaseId.at(museum.cases, at)
+    if draft.slot(step, case) is :empty {
+      preference.choices(draft, step, case, rotation)
+    } else {
+      []
+    }
+  })
+
+  for case: CaseId, _ in museum.cases {
+    if holders[Int(case)] is some(object) { draft.put(step, case, object) }
+  }
+}
+
+// Joins each run of steps in which a case doesn't change.
+fn entries(draft: Draft) -> List<Entry> {
+  var found = List<Entry>()
+  for case: CaseId, _ in draft.museum.cases {
+    var start = 0
+    for end in 1..=draft.steps.size {
+      slot = draft.slot(start, case)
+      if end < draft.steps.size and draft.slot(end, case) == slot { continue }
+      content: Content = match slot {
+        :planned(object) => :planned(object)
+        :on_file(object) => :on_file(object)
+        :empty => :gap
+      }
+
+      days = Period { first: draft.steps[start].first, last: draft.steps[end - 1].last }
+      found.push(Entry { case, days, content })
+      start = end
+    }
+  }
+
+  found
+}

@@ -1,0 +1,63 @@
+// Which of the available objects a case would rather have. Nothing here affects what is allowed.
+import ./calendar { Period }
+import ./draft { Days, Draft }
+import ./holdings { CaseId, ObjectId }
+
+// Where an object was just before a step, best first for rotating the displays.
+type Whereabouts = resting | in_this_case | out_elsewhere
+
+// Returns the object that the case had in the step before, unless it has had its turn.
+pub fn stays_on(draft: Draft, step: Size, case: CaseId, rotation: Days) -> ObjectId? {
+  if step == 0 { return none }
+  :planned(object) = draft.slot(step - 1, case) else return none
+  for earlier in reverse 0..step {
+    if draft.slot(earlier, case) != :planned(object) { break }
+    if draft.steps[step].first - draft.steps[earlier].first >= rotation { return none }
+  }
+
+  object
+}
+
+// Returns the suitable objects that the case could show in this step, best first. That's one in the
+// middle of its turn, and then those that are resting. Among equals, it's the one that can stay the
+// longest, and then the one with the largest share of its budget left.
+pub fn choices(draft: Draft, step: Size, case: CaseId, rotation: Days) -> List<ObjectId> {
+  first = draft.steps[step].first
+  turn = Period { first, last: first + min(rotation - 1, draft.horizon.last - first) }
+  staying = stays_on(draft, step, case, rotation)
+  available = draft.museum.cases[case].suits.filter(object => draft.can_show(step, case, object))
+  ranks = available.map(object => {
+    left = F64(draft.ledgers[object].least_left(turn))
+    budget = F64(draft.museum.objects[object].budget)
+    share_left = if budget > 0 { left / budget } else { 0.0 }
+    days = likely_days(draft, case, object, turn, left)
+    (staying != object, Int(whereabouts(draft, step, case, object)), -days, -share_left, object)
+  })
+
+  ranks.sorted_by(rank => (rank.0, rank.1, rank.2, rank.3)).map(rank => rank.4)
+}
+
+fn whereabouts(draft: Draft, step: Size, case: CaseId, object: ObjectId) -> Whereabouts {
+  if step > 0 and draft.showings[object].get(step - 1) is some(previous) {
+    return if previous == case { :in_this_case } else { :out_elsewhere }
+  }
+
+  day_before = draft.steps[step].first - 1
+  records = draft.museum.objects[object].records
+  record = records.first_where(record => record.stay.days.has(day_before)) else return :resting
+  if record.place == :case(case) { :in_this_case } else { :out_elsewhere }
+}
+
+// Estimates how much of a turn the object would last, before it has to leave or runs out of light.
+fn likely_days(draft: Draft, case: CaseId, object: ObjectId, turn: Period, left: F64) -> F64 {
+  next_record = draft.museum.objects[object].record_during(turn)
+  free_days = if next_record is some(record) {
+    record.stay.days.first - turn.first
+  } else {
+    turn.day_count()
+  }
+
+  lighting = draft.museum.cases[case].lighting
+  weekly_light = F64(lighting.hours.sum() * lighting.lux)
+  if weekly_light == 0 { F64(free_days) } else { min(F64(free_days), left / weekly_light * 7) }
+}
