@@ -52,7 +52,7 @@ fn accepts(entries: [(Int, Int, Int, Int?)], displays: Str = "", loans: Str = ""
     content: Content = if object is some(at) {
       :planned(ObjectId.at(museum.objects, at))
     } else {
-      :gap
+      :gap([])
     }
 
     days = Period { first: horizon.first + first - 1, last: horizon.first + last - 1 }

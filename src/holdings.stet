@@ -30,3 +30,7 @@ pub fn Object.stays(self) -> List<Stay> { @records.map(record => record.stay) }
 pub fn Object.record_during(self, days: Period) -> read Record? {
   @records.first_where(record => record.stay.days.overlaps(days))
 }
+
+pub fn Object.loans_lit_in(self, span: Period) -> List<Record> {
+  @records.filter(record => record.place is :loan(_) and record.stay.light_in(span) > 0)
+}

@@ -36,8 +36,48 @@ test "the whole report" with scenarios {
         South  2027-02-01 to 2027-02-07     7      1,050  A
         South  2027-02-08 to 2027-02-28    21             ** GAP **
 
+        Gap in South, 2027-02-08 to 2027-02-28
+          A
+            2027-02-08 to 2027-02-28: not enough light left
+              It needs 1,050 lux-hours for 2027-02-08 to 2027-02-14, and has only 350.
+              The span 2027-02-01 to 2028-01-31 has 1,750 of a budget of 2,100.
+              - 700 on loan to Lyon, 2027-06-01 to 2027-06-07
+              - 1,050 planned in this schedule
+
         """,
     }
+  })
+}
+
+test "a gap says what keeps each suitable object out, and when" with scenarios {
+  given = files(
+    "A,9000,1 / B,100,1",
+    "North,10,10,A / South,10,10,A;B / Annex,10,10,",
+    "A,,2027-02-22,2027-03-31,0,0",
+    "A,Lyon,2027-01-01,2027-02-02,0,0",
+  )
+  with_files(given, () => {
+    expect run_command(february).stdout.contains("""
+      Gap in South, 2027-02-01 to 2027-02-28
+        A
+          2027-02-01 to 2027-02-07: on loan to Lyon, 2027-01-01 to 2027-02-02
+          2027-02-08 to 2027-02-21: planned for North
+          2027-02-22 to 2027-02-28: on display, 2027-02-22 to 2027-03-31
+        B
+          2027-02-01 to 2027-02-28: not enough light left
+            It needs 700 lux-hours for 2027-02-01 to 2027-02-07, and has only 100.
+            The span 2027-02-01 to 2028-01-31 has 0 of a budget of 100.
+
+      Gap in Annex, 2027-02-01 to 2027-02-28
+        No object suits this case.
+      """)
+  })
+}
+
+test "a name can't send escape codes to the terminal" with scenarios {
+  with_files(files("\u{1b}A,0,1", "\u{1b}North,1,1,\u{1b}A"), () => {
+    output = run_command(february).stdout
+    expect output.contains("Gap in") and not output.contains("\u{1b}")
   })
 }
 

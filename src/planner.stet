@@ -1,7 +1,8 @@
 // Chooses what goes in each case.
 import ./audit
 import ./calendar { Period }
-import ./draft { Days, Draft, Slot }
+import ./draft { Days, Draft }
+import ./gaps
 import ./holdings { CaseId, Museum, ObjectId }
 import ./matching
 import ./preference
@@ -76,7 +77,7 @@ fn entries(draft: Draft) -> List<Entry> {
       content: Content = match slot {
         :planned(object) => :planned(object)
         :on_file(object) => :on_file(object)
-        :empty => :gap
+        :empty => :gap(gaps.explain(draft, case, start, end))
       }
 
       days = Period { first: draft.steps[start].first, last: draft.steps[end - 1].last }

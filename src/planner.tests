@@ -12,7 +12,7 @@ fn weeks(given: Files) -> List<Text> {
     letter: Text = match entry.content {
       :planned(object) => museum.objects[object].name
       :on_file(object) => museum.objects[object].name.lower_ascii()
-      :gap => "."
+      :gap(_) => "."
     }
 
     for day in entry.days.first..=entry.days.last {

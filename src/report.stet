@@ -1,16 +1,22 @@
 // Words a schedule for a conservator.
 import unicode
-import ./holdings { CaseId, Museum, Object }
-import ./light { Stay, amount_text }
-import ./schedule { Entry, Schedule }
+import ./calendar { Period }
+import ./holdings { CaseId, Museum, Object, Record }
+import ./light { LuxHours, Stay, amount_text }
+import ./schedule { Entry, Obstacle, Schedule }
 
 pub fn render(museum: Museum, schedule: Schedule) -> Text {
-  [heading(museum, schedule), rotation(museum, schedule)].join("\n")
+  var sections: List<Text> = [heading(museum, schedule), rotation(museum, schedule)]
+  for entry in schedule.entries {
+    if entry.content is :gap(obstacles) { sections.push(gap(museum, entry, obstacles)) }
+  }
+
+  sections.join("\n")
 }
 
 fn heading(museum: Museum, schedule: Schedule) -> Text {
-  gaps = schedule.entries.filter(entry => entry.content is :gap)
-  empty_days = gaps.sum(gap => gap.days.day_count())
+  gaps = schedule.entries.filter(entry => entry.content is :gap(_))
+  empty_days = gaps.sum(entry => entry.days.day_count())
   all_days = museum.cases.size * schedule.horizon.day_count()
   filled =
     "{(all_days - empty_days).with_commas()} of {all_days.with_commas()} case-days are filled"
@@ -35,11 +41,75 @@ fn rotation_row(museum: Museum, entry: Entry) -> List<Text> {
       label(museum.objects[object]),
     )
     :on_file(object) => (Text("on file"), label(museum.objects[object]))
-    :gap => (Text(""), Text("** GAP **"))
+    :gap(_) => (Text(""), Text("** GAP **"))
   }
 
   [case.name, "{entry.days}", entry.days.day_count().with_commas(), light, holder]
 }
+
+fn gap(museum: Museum, entry: Entry, obstacles: [Obstacle]) -> Text {
+  var lines: List<Text> = ["Gap in {museum.cases[entry.case].name}, {entry.days}"]
+  if obstacles.is_empty() { lines.push("  No object suits this case.") }
+  for at, obstacle in obstacles {
+    object = museum.objects[obstacle.object]
+    if at == 0 or obstacles[at - 1].object != obstacle.object { lines.push("  {label(object)}") }
+    lead = "    {obstacle.days}:"
+    match obstacle.reason {
+      :away(record) => lines.push("{lead} {describe(museum, record)}")
+      :in_case(other) => lines.push("{lead} planned for {museum.cases[other].name}")
+      :no_light(step, shortfall) => {
+        left = if shortfall.left > 0 { "only {amount_text(shortfall.left)}" } else { "none" }
+        lines.push("{lead} not enough light left")
+        lines.push(
+          "      It needs {amount_text(shortfall.needed)} lux-hours for {step}, and has {left}."
+        )
+        lines.extend(
+          span_account(museum, object, shortfall.span, object.budget - shortfall.left, "      ")
+        )
+      }
+    }
+  }
+
+  paragraph(lines)
+}
+
+// Says where the `total` light of one of an object's spans goes.
+fn span_account(
+  museum: Museum,
+  object: Object,
+  span: Period,
+  total: LuxHours,
+  indent: Str,
+) -> List<Text> {
+  var lines: List<Text> = [
+    "{indent}The span {span} has {amount_text(total)} of a budget of {amount_text(object.budget)}.",
+  ]
+  var planned = total
+  for record in object.records {
+    light = record.stay.light_in(span)
+    if light == 0 { continue }
+    lines.push("{indent}- {amount_text(light)} {describe(museum, record)}")
+    planned -= light
+  }
+
+  if planned > 0 {
+    lines.push("{indent}- {amount_text(planned)} planned in this schedule")
+  }
+
+  lines
+}
+
+fn describe(museum: Museum, record: Record) -> Text {
+  match record.place {
+    :case(case) => "on display in {museum.cases[case].name}, {record.stay.days}"
+    :other_display => "on display, {record.stay.days}"
+    :loan(borrower) => "on loan to {borrower}, {record.stay.days}"
+  }
+}
+
+// Names come from the user's files, and may hold line breaks or a terminal's escape codes. A table
+// of one column makes them harmless in the same way as the other tables do.
+fn paragraph(lines: [Text]) -> Text { unicode.format_table(lines.map(line => [line]), []) }
 
 fn label(object: Object) -> Text {
   if object.title.is_empty() { object.name } else { "{object.name} ({object.title})" }

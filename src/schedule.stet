@@ -1,6 +1,7 @@
 // What goes in each case, and when.
 import ./calendar { Period }
-import ./holdings { CaseId, Museum, ObjectId }
+import ./holdings { CaseId, Museum, ObjectId, Record }
+import ./ledger { Shortfall }
 import ./light { Stay }
 
 // The entries of each case are in order of time.
@@ -10,8 +11,16 @@ pub data Entry { case: CaseId, days: Period, content: Content }
 
 pub type Content =
   | planned(ObjectId)
-  | on_file(ObjectId)  // The user has already given the case to this object.
-  | gap
+  | on_file(ObjectId)    // The user has already given the case to this object.
+  | gap(List<Obstacle>)  // There are no obstacles if no object suits the case.
+
+// What keeps a suitable object out of an empty case, on some of the gap's days.
+pub data Obstacle { object: ObjectId, days: Period, reason: Reason }
+
+pub type Reason =
+  | away(Record)
+  | in_case(CaseId)
+  | no_light(step: Period, shortfall: Shortfall)  // These are the figures of the first step.
 
 // Returns the displays that the schedule adds for this object, each lit as its case is.
 pub fn Schedule.planned_stays(self, museum: Museum, object: ObjectId) -> List<Stay> {

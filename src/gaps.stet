@@ -1,0 +1,43 @@
+// Finds why a case is empty.
+import ./calendar { Period }
+import ./draft { Draft }
+import ./holdings { CaseId, Object, ObjectId }
+import ./schedule { Obstacle, Reason }
+
+// Returns what keeps each suitable object out of the case, in each of the steps `start..end`. The
+// draft has to be finished, since it's a bug in the planner if nothing does.
+pub fn explain(draft: Draft, case: CaseId, start: Size, end: Size) -> List<Obstacle> {
+  var obstacles = List<Obstacle>()
+  for object in draft.museum.cases[case].suits {
+    for step in start..end {
+      days = draft.steps[step]
+      reason = reason_for(draft, step, case, object) else panic("a gap could have been filled")
+      if step > start
+          and edit obstacles.last() is some(latest)
+          and is_same_cause(draft.museum.objects[object], latest.reason, reason) {
+        latest.days = Period { first: latest.days.first, last: days.last }
+      } else {
+        obstacles.push(Obstacle { object, days, reason })
+      }
+    }
+  }
+
+  obstacles
+}
+
+fn reason_for(draft: Draft, step: Size, case: CaseId, object: ObjectId) -> Reason? {
+  days = draft.steps[step]
+  if draft.museum.objects[object].record_during(days) is some(record) { return :away(record) }
+  if draft.showings[object].get(step) is some(other) { return :in_case(other) }
+  :no_light(step: days, shortfall: try draft.ledgers[object].shortfall(draft.stay(step, case)))
+}
+
+// The figures of a shortfall shift with every step, so it only counts as new if other loans are to
+// blame, which is what a conservator might renegotiate.
+fn is_same_cause(object: Object, a: Reason, b: Reason) -> Bool {
+  if a is :no_light(_, first) and b is :no_light(_, second) {
+    return object.loans_lit_in(first.span) == object.loans_lit_in(second.span)
+  }
+
+  a == b
+}
