@@ -9,6 +9,7 @@ import ./input { Files }
 import ./planner { Settings }
 import ./report
 import ./sheet
+import ./usage
 
 // Plans which object goes in each display case, and keeps every object within its light budget.
 data Options {
@@ -27,6 +28,7 @@ Options is cli.Cli {
   rotate as "--rotate DAYS"
 }
 
+const over_budget: u8 = 1
 const bad_input: u8 = 2
 const lost_output: u8 = 3
 
@@ -59,6 +61,13 @@ fn main() -> u8 {
     planner.plan(museum, Settings { horizon, step: options.step, rotation: options.rotate })
   io.with_stdout(print => print(report.render(museum, schedule))) catch e {
     return report_error(lost_output, "the schedule is incomplete: {e}")
+  }
+
+  if museum.objects.any(object => not usage.overruns(object, horizon).is_empty()) {
+    return report_error(
+      over_budget,
+      "the displays and loans on file exceed a budget (see the warnings)",
+    )
   }
 
   0

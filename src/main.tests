@@ -36,6 +36,10 @@ test "the whole report" with scenarios {
         South  2027-02-01 to 2027-02-07     7      1,050  A
         South  2027-02-08 to 2027-02-28    21             ** GAP **
 
+        OBJECT  BUDGET  YEARS  PLANNED   PEAK  IN THE SPAN
+        A        2,100      1    1,050  1,750  2027-02-01 to 2028-01-31
+        B        5,000      3    2,100  4,000  2027-01-20 to 2030-01-19
+
         Gap in South, 2027-02-08 to 2027-02-28
           A
             2027-02-08 to 2027-02-28: not enough light left
@@ -70,6 +74,21 @@ test "a gap says what keeps each suitable object out, and when" with scenarios {
 
       Gap in Annex, 2027-02-01 to 2027-02-28
         No object suits this case.
+      """)
+  })
+}
+
+test "a loan that is over budget gets a warning, and the rest is still planned" with scenarios {
+  given =
+    files("A,500,1 / B,9000,1", "North,10,10,A;B", loans: "A,Lyon,2027-06-01,2027-06-07,10,10")
+  with_files(given, () => {
+    result = run_command(february)
+    expect result.exit_code == 1 and result.stderr.contains("exceed a budget")
+    expect result.stdout.contains("North  2027-02-01 to 2027-02-28    28      2,800  B")
+    expect result.stdout.contains("""
+      WARNING: A is 200 lux-hours over budget before anything is planned.
+        The span 2027-06-01 to 2028-05-31 has 700 of a budget of 500.
+        - 700 on loan to Lyon, 2027-06-01 to 2027-06-07
       """)
   })
 }

@@ -1,12 +1,20 @@
 // Words a schedule for a conservator.
 import unicode
 import ./calendar { Period }
-import ./holdings { CaseId, Museum, Object, Record }
+import ./holdings { CaseId, Museum, Object, ObjectId, Record }
 import ./light { LuxHours, Stay, amount_text }
 import ./schedule { Entry, Obstacle, Schedule }
+import ./usage { SpanLight }
 
 pub fn render(museum: Museum, schedule: Schedule) -> Text {
-  var sections: List<Text> = [heading(museum, schedule), rotation(museum, schedule)]
+  var sections: List<Text> = [heading(museum, schedule)]
+  for object in museum.objects {
+    for overrun in usage.overruns(object, schedule.horizon) {
+      sections.push(warning(museum, object, overrun))
+    }
+  }
+
+  sections.extend([rotation(museum, schedule), budgets(museum, schedule)])
   for entry in schedule.entries {
     if entry.content is :gap(obstacles) { sections.push(gap(museum, entry, obstacles)) }
   }
@@ -21,6 +29,12 @@ fn heading(museum: Museum, schedule: Schedule) -> Text {
   filled =
     "{(all_days - empty_days).with_commas()} of {all_days.with_commas()} case-days are filled"
   "Rotation schedule for {schedule.horizon}\n{filled}, with {gaps.size.with_noun("gap", "gaps")}.\n"
+}
+
+fn warning(museum: Museum, object: Object, overrun: SpanLight) -> Text {
+  excess = amount_text(overrun.total - object.budget)
+  lead = "WARNING: {label(object)} is {excess} lux-hours over budget before anything is planned."
+  paragraph([lead] + span_account(museum, object, overrun.span, overrun.total, "  "))
 }
 
 fn rotation(museum: Museum, schedule: Schedule) -> Text {
@@ -45,6 +59,24 @@ fn rotation_row(museum: Museum, entry: Entry) -> List<Text> {
   }
 
   [case.name, "{entry.days}", entry.days.day_count().with_commas(), light, holder]
+}
+
+fn budgets(museum: Museum, schedule: Schedule) -> Text {
+  var rows: List<List<Text>> = [["OBJECT", "BUDGET", "YEARS", "PLANNED", "PEAK", "IN THE SPAN"]]
+  for id: ObjectId, object in museum.objects {
+    planned = schedule.planned_stays(museum, id)
+    peak = usage.fullest(object, planned, schedule.horizon)
+    rows.push([
+      object.name,
+      amount_text(object.budget),
+      "{object.years}",
+      amount_text(planned.sum(stay => stay.light())),
+      amount_text(peak?.total else 0),
+      peak.map(fullest => "{fullest.span}") else "",
+    ])
+  }
+
+  unicode.format_table(rows, [:left, :right, :right, :right, :right, :left])
 }
 
 fn gap(museum: Museum, entry: Entry, obstacles: [Obstacle]) -> Text {
