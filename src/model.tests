@@ -1,0 +1,245 @@
+// Holds the schedules of random museums to the rules, by a slow model that works day by day. It has
+// its own calendar and its own sums, and calls none of the program's.
+import random
+import time { Date }
+import ./calendar { Period }
+import ./holdings { Case, CaseId, Museum, Object, ObjectId, Place, Record }
+import ./light { Lighting, LuxHours, Stay }
+import ./planner { Settings }
+import ./schedule { Obstacle, Schedule }
+import ./usage
+
+// Everything happens on the days from 0 up to `day_count` after this one, which include a leap day.
+const origin = 20_500
+const day_count = 1600
+
+fn random_lighting(edit rng: random.Rng) -> Lighting {
+  var lighting = Lighting { lux: 10 * rng.below(6), hours: [8; 7] }
+  lighting.hours[rng.below(7)] = 0
+  lighting.hours[rng.below(7)] = 10.25
+  lighting
+}
+
+fn random_museum(edit rng: random.Rng) -> Museum {
+  var museum = Museum { objects: [], cases: [] }
+  for _ in 0..1 + rng.below(5) {
+    budget = LuxHours(1000 * rng.below(60))
+    museum.objects.push(Object { name: "", budget, years: 1 + rng.below(2) })
+  }
+
+  for _ in 0..1 + rng.below(3) {
+    var suits = List<ObjectId>()
+    for id: ObjectId, _ in museum.objects {
+      if rng.below(3) > 0 { suits.push(id) }
+    }
+
+    museum.cases.push(Case { name: "", lighting: random_lighting(edit rng), suits })
+  }
+
+  for at in 0..museum.objects.size {
+    var first = origin + rng.below(700)
+    while first < origin + day_count - 60 {
+      days = Period { first, last: first + rng.below(60) }
+      place: Place = match rng.below(3) {
+        0 if at < museum.cases.size => :case(CaseId.at(museum.cases, at))
+        1 => :other_display
+        else => :loan("Lyon")
+      }
+
+      stay = Stay { days, lighting: random_lighting(edit rng) }
+      museum.objects[at].records.push(Record { place, stay })
+      first = days.last + 1 + rng.below(700)
+    }
+  }
+
+  museum
+}
+
+// An object's life, day by day: how many places it's in, and the light that it gets.
+type Diary { places: List<Int>, light: List<Int> }
+
+fn Diary.add(edit self, days: Period, lighting: Lighting) {
+  for day in days.first..=days.last {
+    @places[day - origin] += 1
+    @light[day - origin] += lighting.lux
+      * lighting.hours[Date.from_day_number(day).weekday() - 1].units
+  }
+}
+
+fn diary_on_file(object: Object) -> Diary {
+  var diary = Diary { places: List.filled(day_count, 0), light: List.filled(day_count, 0) }
+  for record in object.records { diary.add(record.stay.days, record.stay.lighting) }
+  diary
+}
+
+// Each span is a range of positions in a diary.
+fn all_spans(years: Int) -> List<(Int, Int)> {
+  var spans = List<(Int, Int)>(), end = 0
+  for start in 0..day_count {
+    from = Date.from_day_number(origin + start)
+    while end < day_count {
+      date = Date.from_day_number(origin + end)
+      if (date.year, date.month, date.day) >= (from.year + years, from.month, from.day) { break }
+      end += 1
+    }
+
+    spans.push((start, end))
+  }
+
+  spans
+}
+
+const spans_by_years: List<List<(Int, Int)>> = [[], all_spans(1), all_spans(2)]
+
+fn running_totals(diary: Diary) -> List<Int> {
+  var totals: List<Int> = [0]
+  for at, light in diary.light { totals.push(totals[at] + light) }
+  totals
+}
+
+// Says whether some span has more light than it had before, and more than the budget.
+fn does_harm(object: Object, before: Diary, after: Diary) -> Bool {
+  was = running_totals(before)
+  now = running_totals(after)
+  spans_by_years[object.years].any(((start, end)) => {
+    now[end] - now[start] > max(was[end] - was[start], object.budget.units)
+  })
+}
+
+fn check_object(museum: Museum, schedule: Schedule, id: ObjectId) -> Diary {
+  object = museum.objects[id]
+  on_file = diary_on_file(object)
+  var diary = copy on_file
+  for entry in schedule.entries {
+    if entry.content != :planned(id) { continue }
+    expect museum.cases[entry.case].suits.has(id)
+    diary.add(entry.days, museum.cases[entry.case].lighting)
+  }
+
+  expect diary.places.all(places => places <= 1)
+  expect not does_harm(object, on_file, diary)
+
+  totals = running_totals(on_file)
+  is_over = spans_by_years[object.years].any(((start, end)) => {
+    origin + end > schedule.horizon.first and totals[end] - totals[start] > object.budget.units
+  })
+
+  expect usage.overruns(object, schedule.horizon).is_empty() != is_over
+  diary
+}
+
+fn booked_for(museum: Museum, case: CaseId, day: Int) -> ObjectId? {
+  for id: ObjectId, object in museum.objects {
+    if object.records.any(
+      r => r.place == :case(case) and r.stay.days.first <= day <= r.stay.days.last
+    ) {
+      return id
+    }
+  }
+
+  none
+}
+
+// Splits a gap at the regular steps, and wherever a display on file in a case begins or ends.
+fn steps_of(museum: Museum, settings: Settings, gap: Period) -> List<Period> {
+  var edges = Set<Int>()
+  for object in museum.objects {
+    for record in object.records {
+      if record.place is :case(_) {
+        edges.extend([record.stay.days.first, record.stay.days.last + 1])
+      }
+    }
+  }
+
+  var steps = List<Period>(), first = gap.first
+  for last in gap.first..=gap.last {
+    if last == gap.last
+        or edges.has(last + 1)
+        or (last + 1 - settings.horizon.first) % settings.step == 0 {
+      steps.push(Period { first, last })
+      first = last + 1
+    }
+  }
+
+  steps
+}
+
+fn check_obstacle(
+  museum: Museum,
+  schedule: Schedule,
+  obstacle: Obstacle,
+  diary: Diary,
+  step: Stay,
+) {
+  object = museum.objects[obstacle.object]
+  match obstacle.reason {
+    :away(record) => {
+      expect object.records.has(record)
+      expect record.stay.days.first <= step.days.last and step.days.first <= record.stay.days.last
+    }
+    :in_case(case) => expect schedule.entries.any(entry => {
+      entry.case == case
+        and entry.content == :planned(obstacle.object)
+        and entry.days.first <= step.days.first
+        and step.days.last <= entry.days.last
+    })
+    :no_light(_, shortfall) => {
+      var with_step = copy diary
+      with_step.add(step.days, step.lighting)
+      expect does_harm(object, diary, with_step)
+
+      start = max(shortfall.span.first - origin, 0)
+      end = min(shortfall.span.last + 1 - origin, day_count)
+      expect shortfall.left.units == object.budget.units - diary.light[start..end].sum()
+    }
+  }
+}
+
+fn check_museum(seed: u64) {
+  var rng = random.new(seed)
+  museum = random_museum(edit rng)
+  first = origin + 300 + rng.below(400)
+  horizon = Period { first, last: first + rng.below(600) }
+  settings = Settings {
+    horizon,
+    step: [1, 7, 7, 30, 400][rng.below(5)],
+    rotation: 1 + rng.below(100),
+  }
+
+  schedule = planner.plan(museum, settings)
+
+  var diaries = List<Diary>()
+  for id: ObjectId, _ in museum.objects { diaries.push(check_object(museum, schedule, id)) }
+
+  for case: CaseId, _ in museum.cases {
+    for day in horizon.first..=horizon.last {
+      found = schedule.entries.filter(e => e.case == case and e.days.first <= day <= e.days.last)
+      expect found.size == 1
+      on_file: ObjectId? = if found[0].content is :on_file(id) { id } else { none }
+      expect on_file == booked_for(museum, case, day)
+    }
+  }
+
+  // In each step of a gap, each suitable object has one obstacle, and it's true.
+  for entry in schedule.entries {
+    :gap(obstacles) = entry.content else continue
+    case = museum.cases[entry.case]
+    for days in steps_of(museum, settings, entry.days) {
+      for id in case.suits {
+        found = obstacles.filter(
+          o => o.object == id and o.days.first <= days.first and days.last <= o.days.last
+        )
+        expect found.size == 1
+        check_obstacle(museum, schedule, found[0], diaries[Int(id)], Stay {
+          days,
+          lighting: case.lighting,
+        })
+      }
+    }
+  }
+}
+
+test "schedules keep every rule, and their gaps are truly explained" {
+  set_time_limit(120s)
+  for seed in 0..300 { check_museum(u64(seed)) }
+}
