@@ -110,3 +110,9 @@ pub fn Draft.take_out(edit self, step: Size, case: CaseId) -> ObjectId? {
   @slots[case][step] = :empty
   object
 }
+
+// Gives a slot to `object` in place of the one that is planned for it.
+pub fn Draft.swap_in(edit self, step: Size, case: CaseId, object: ObjectId) {
+  _ = @take_out(step, case)
+  @put(step, case, object)
+}

@@ -7,6 +7,7 @@ import ./holdings { CaseId, Museum, ObjectId }
 import ./matching
 import ./preference
 import ./schedule { Content, Entry, Schedule }
+import ./trades
 
 pub data Settings {
   horizon: Period,
@@ -25,12 +26,12 @@ pub fn plan(museum: Museum, settings: Settings) -> Schedule {
 fn propose(museum: Museum, settings: Settings) -> List<Entry> {
   var draft = Draft.new(museum, settings.horizon, settings.step)
 
-  // Filling a case can move an object to a dimmer one, which frees light for a step that was
-  // passed. So this goes on until a pass fills nothing, which leaves no gap that an object could
-  // fill.
+  // Any change can free light for a step that was already passed. So this goes on until a whole
+  // round fills nothing, which leaves no gap that an object could fill.
   loop {
     empty_before = draft.empty_count()
     for step in 0..draft.steps.size { fill_step(edit draft, step, settings.rotation) }
+    trades.close_gaps(edit draft)
     if draft.empty_count() == empty_before { break }
   }
 

@@ -60,6 +60,17 @@ test "an object that suits two cases goes to the one that has nothing else" {
     == ["BBBBBBBB", "AAAAAAAA"]
 }
 
+test "an object saves its light for the time when nothing else is available" {
+  loan = "B,Lyon,2027-02-15,2027-02-28,0,0"
+  expect weeks(files("A,1400,1 / B,9000,1", "North,10,10,A;B", loans: loan)) == ["BBBBBBAA"]
+}
+
+test "a trade that frees too little light is undone" {
+  cases = "North,10,10,A;B / South,40,10,A"
+  loan = "A,Lyon,2027-01-18,2027-01-24,0,0"
+  expect weeks(files("A,1400,1 / B,9000,1", cases, loans: loan)) == ["AABBBBBB", "........"]
+}
+
 test "a museum may have no objects, or no cases" {
   expect weeks(files("", "North,10,10,")) == ["........"]
   expect weeks(files("A,1,1", "")).is_empty()
