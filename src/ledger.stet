@@ -3,10 +3,11 @@ import ./calendar { Day, Period, Years }
 import ./exposure { Exposure }
 import ./holdings { Object }
 import ./light { LuxHours, Stay }
+import ./minima { Minima }
 
-// `left[n]` is the budget less the light in the span that begins on the day `first_start + n`. It
-// is negative where the records alone are over budget.
-pub type Ledger { years: Years, first_start: Day, left: List<LuxHours> }
+// The nth value of `left` is the budget less the light in the span that begins on the day
+// `first_start + n`. It is negative where the records alone are over budget.
+pub type Ledger { years: Years, first_start: Day, left: Minima }
 
 // A span that hasn't enough light left for a stay, and the light that the stay would add to it.
 pub data Shortfall { span: Period, left: LuxHours, needed: LuxHours }
@@ -27,19 +28,20 @@ pub fn Ledger.new(object: Object, horizon: Period) -> Ledger {
     object.budget - on_file.light_in(calendar.span_from(first_start + n, object.years))
   })
 
-  Ledger { years: object.years, first_start, left }
+  Ledger { years: object.years, first_start, left: Minima.of(left) }
 }
 
-// The positions of the spans that include any of a stay's days. Those from `whole_from` up to
-// `whole_to` include all of them, which is nearly all the spans, so they need no date arithmetic.
+// The positions of the spans that include any of a stay's days. Those in `whole_from..whole_to`
+// include all of them. That's nearly all the spans, and they all get the same light from the stay.
 type Reach { from: Size, to: Size, whole_from: Size, whole_to: Size }
 
 fn Ledger.reach(self, days: Period) -> Reach {
+  whole_from = @first_span_with(days.last)
   Reach {
     from: @first_span_with(days.first),
     to: days.last - @first_start + 1,
-    whole_from: @first_span_with(days.last),
-    whole_to: days.first - @first_start + 1,
+    whole_from,
+    whole_to: max(whole_from, days.first - @first_start + 1),
   }
 }
 
@@ -49,41 +51,40 @@ fn Ledger.first_span_with(self, day: Day) -> Size {
 
 fn Ledger.span(self, at: Size) -> Period { calendar.span_from(@first_start + at, @years) }
 
-pub fn Ledger.can_afford(self, stay: Stay) -> Bool {
-  reach = @reach(stay.days)
-  whole = stay.light()
-  for at in reach.from..reach.to {
-    if @left[at] < whole and is_short(@left[at], stay.light_in(@span(at))) { return false }
-  }
-
-  true
-}
-
-// Days in the dark are always affordable, even in a span that is over budget.
-fn is_short(left: LuxHours, needed: LuxHours) -> Bool { needed > 0 and needed > left }
+pub fn Ledger.can_afford(self, stay: Stay) -> Bool { @shortfall(stay) is none }
 
 // Returns the span that the stay would put furthest over budget, or the latest of those that tie.
+// Days in the dark are always affordable, even in a span that is over budget.
 pub fn Ledger.shortfall(self, stay: Stay) -> Shortfall? {
   reach = @reach(stay.days)
   whole = stay.light()
-  var worst: Size? = none, worst_excess: LuxHours = 0
-  for at in reach.from..reach.to {
-    if @left[at] >= whole { continue }
-    needed = if reach.whole_from <= at < reach.whole_to { whole } else { stay.light_in(@span(at)) }
-    if is_short(@left[at], needed) and needed - @left[at] >= worst_excess {
-      worst = at
-      worst_excess = needed - @left[at]
+  var worst: Shortfall? = none, worst_excess: LuxHours = 0
+  reach.each_candidate(@left, at => {
+    left = @left.values[at]
+    if whole - left <= worst_excess { return }
+    span = @span(at)
+    needed = stay.light_in(span)
+    if needed > 0 and needed - left > worst_excess {
+      worst = Shortfall { span, left, needed }
+      worst_excess = needed - left
     }
-  }
+  })
 
-  span = @span(try worst)
-  Shortfall { span, left: @left[try worst], needed: stay.light_in(span) }
+  worst
+}
+
+// Visits the spans that could be the worst, latest first. Of those that include the whole stay,
+// that's only the one with the least left.
+fn Reach.each_candidate(self, left: Minima, visit: fn(Size)) {
+  for at in reverse @whole_to..@to { visit(at) }
+  if @whole_from < @whole_to { visit(left.lowest(@whole_from, @whole_to)) }
+  for at in reverse @from..@whole_from { visit(at) }
 }
 
 // Returns the least that is left in any span that includes one of these days.
 pub fn Ledger.least_left(self, days: Period) -> LuxHours {
   reach = @reach(days)
-  @left[reach.from..reach.to].min() else panic("every day of the horizon begins a span")
+  @left.values[@left.lowest(reach.from, reach.to)]
 }
 
 pub fn Ledger.spend(edit self, stay: Stay) { @add(stay, -1) }
@@ -93,8 +94,9 @@ pub fn Ledger.refund(edit self, stay: Stay) { @add(stay, 1) }
 fn Ledger.add(edit self, stay: Stay, sign: Int) {
   reach = @reach(stay.days)
   whole = stay.light()
-  for at in reach.from..reach.to {
-    amount = if reach.whole_from <= at < reach.whole_to { whole } else { stay.light_in(@span(at)) }
-    @left[at] += amount * sign
-  }
+  (first_start, years) = (@first_start, @years)
+  @left.add(reach.from, reach.to, at => {
+    if reach.whole_from <= at < reach.whole_to { return whole * sign }
+    stay.light_in(calendar.span_from(first_start + at, years)) * sign
+  })
 }

@@ -55,11 +55,16 @@ test "each span's entry is the budget less its light" (spent: List<(Offset, Leng
   for (offset, length, lighting) in spent.first_items(4) {
     first = horizon.first + offset
     added = Stay { days: Period { first, last: first + length }, lighting }
-    expect ledger.can_afford(added) == (ledger.shortfall(added) is none)
+    var is_affordable = true
+    for at, left in ledger.left.values {
+      if added.light_in(ledger.span(at)) > max(left, 0) { is_affordable = false }
+    }
+
+    expect ledger.can_afford(added) == is_affordable
     ledger.spend(added)
     stays.push(added)
   }
 
   light = Exposure.of(stays)
-  for at, left in ledger.left { expect left == 1000 - light.light_in(ledger.span(at)) }
+  for at, left in ledger.left.values { expect left == 1000 - light.light_in(ledger.span(at)) }
 }
