@@ -111,8 +111,17 @@ pub fn Draft.take_out(edit self, step: Size, case: CaseId) -> ObjectId? {
   object
 }
 
-// Gives a slot to `object` in place of the one that is planned for it.
-pub fn Draft.swap_in(edit self, step: Size, case: CaseId, object: ObjectId) {
-  _ = @take_out(step, case)
-  @put(step, case, object)
+// New objects for some of the cases that have one planned in a step.
+pub data Change { step: Size, placings: List<(CaseId, ObjectId)> }
+
+// Returns the change that undoes this one.
+pub fn Draft.apply(edit self, change: Change) -> Change {
+  var replaced = List<(CaseId, ObjectId)>()
+  for (case, _) in change.placings {
+    replaced.push((case, @take_out(change.step, case) else panic("a change replaces an object")))
+  }
+
+  for (case, object) in change.placings { @put(change.step, case, object) }
+
+  Change { step: change.step, placings: replaced }
 }

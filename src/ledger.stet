@@ -2,7 +2,7 @@
 import ./calendar { Day, Period, Years }
 import ./exposure { Exposure }
 import ./holdings { Object }
-import ./light { LuxHours, Stay }
+import ./light { Lighting, LuxHours, Stay, dark }
 import ./minima { Minima }
 
 // The nth value of `left` is the budget less the light in the span that begins on the day
@@ -51,11 +51,14 @@ fn Ledger.first_span_with(self, day: Day) -> Size {
 
 fn Ledger.span(self, at: Size) -> Period { calendar.span_from(@first_start + at, @years) }
 
-pub fn Ledger.can_afford(self, stay: Stay) -> Bool { @shortfall(stay) is none }
+pub fn Ledger.can_afford(self, stay: Stay, instead_of: Lighting = dark) -> Bool {
+  @shortfall(stay, instead_of) is none
+}
 
 // Returns the span that the stay would put furthest over budget, or the latest of those that tie.
-// Days in the dark are always affordable, even in a span that is over budget.
-pub fn Ledger.shortfall(self, stay: Stay) -> Shortfall? {
+// Days in the dark are always affordable, even in a span that is over budget. `instead_of` is the
+// lighting that was already spent for those days, if the stay replaces another.
+pub fn Ledger.shortfall(self, stay: Stay, instead_of: Lighting = dark) -> Shortfall? {
   reach = @reach(stay.days)
   whole = stay.light()
   var worst: Shortfall? = none, worst_excess: LuxHours = 0
@@ -63,7 +66,7 @@ pub fn Ledger.shortfall(self, stay: Stay) -> Shortfall? {
     left = @left.values[at]
     if whole - left <= worst_excess { return }
     span = @span(at)
-    needed = stay.light_in(span)
+    needed = stay.light_in(span) - Stay { days: stay.days, lighting: instead_of }.light_in(span)
     if needed > 0 and needed - left > worst_excess {
       worst = Shortfall { span, left, needed }
       worst_excess = needed - left

@@ -27,6 +27,17 @@ test "a budget may be used up, but not exceeded, and a refund restores it" {
   expect ledger == ledger_with([])
 }
 
+test "moving to a brighter case only costs the difference" {
+  var ledger = ledger_with([])
+  week = stay("2027-06-01", "2027-06-07")
+  ledger.spend(week)
+  expect ledger.can_afford(Stay { ..week, lighting: every_day(14, 10) }, instead_of: week.lighting)
+  expect not ledger.can_afford(
+    Stay { ..week, lighting: every_day(15, 10) },
+    instead_of: week.lighting,
+  )
+}
+
 test "light comes back a day at a time, as the span rolls on" {
   ledger = ledger_with([stay("2026-03-01", "2026-03-10")])
   expect ledger.can_afford(stay("2027-03-01", "2027-03-10"))
@@ -42,8 +53,8 @@ test "light is kept for a loan that comes after the horizon" {
 
 test "a day in the dark is affordable, even when the records are over budget" {
   ledger = ledger_with([stay("2026-12-01", "2026-12-31")])
-  dark = Stay { days: period("2027-01-04", "2027-01-04"), lighting: every_day(0, 8) }
-  expect ledger.can_afford(dark) and ledger.shortfall(dark) is none
+  unlit = Stay { days: period("2027-01-04", "2027-01-04"), lighting: every_day(0, 8) }
+  expect ledger.can_afford(unlit) and ledger.shortfall(unlit) is none
 }
 
 type Offset = Int where 0 <= it < 700

@@ -12,6 +12,8 @@ pub type Lux = Int where 0 <= it <= 1_000_000_000, "must be from 0 to 1,000,000,
 // The hours are those of each weekday, from Monday.
 pub data Lighting { lux: Lux, hours: [DailyHours; 7] }
 
+pub const dark = Lighting { lux: 0, hours: [0; 7] }
+
 pub data Stay { days: Period, lighting: Lighting }
 
 pub fn Lighting.on(self, day: Int) -> LuxHours {

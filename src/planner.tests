@@ -65,6 +65,18 @@ test "an object saves its light for the time when nothing else is available" {
   expect weeks(files("A,1400,1 / B,9000,1", "North,10,10,A;B", loans: loan)) == ["BBBBBBAA"]
 }
 
+test "a fragile object ends up in the dimmer case" {
+  cases = "Bright,40,10,A;B / Dim,10,10,A;B"
+  expect weeks(files("A,5600,1 / B,90000,1", cases)) == ["BBBBBBBB", "AAAAAAAA"]
+}
+
+test "an object is relieved by one from another case, which has a stand-in" {
+  cases = "North,10,10,A;B / South,10,10,B;C"
+  loan = "B,Lyon,2027-02-15,2027-02-28,0,0"
+  expect weeks(files("A,1400,1 / B,9000,1 / C,9000,1", cases, loans: loan))
+    == ["BBBBBBAA", "CCCCCCCC"]
+}
+
 test "a trade that frees too little light is undone" {
   cases = "North,10,10,A;B / South,40,10,A"
   loan = "A,Lyon,2027-01-18,2027-01-24,0,0"

@@ -1,80 +1,147 @@
 // Closes gaps that earlier choices caused. An object may have spent its light in steps where
 // another would have done, so it hands those steps over until it can afford the gap.
 import ./calendar { Period }
-import ./draft { Draft }
+import ./draft { Change, Draft }
 import ./holdings { CaseId, ObjectId }
+import ./light { LuxHours }
+
+// What one pass has learned, so that a long gap doesn't repeat a failed search in each of its
+// steps. It can go out of date during the pass, which may miss a trade but never allows a wrong
+// one.
+type Search {
+  // The steps from which each object might still be relieved, in order.
+  offers: SideTable<ObjectId, List<Size>>,
+  dead_ends: Map<ObjectId, DeadEnd>,
+  without_stand_in: Set<(Size, CaseId)>,
+}
+
+// An object couldn't free enough in this span for a step with this much light.
+type DeadEnd { span: Period, light: LuxHours }
 
 // Every slot that was filled stays filled, and a trade is only kept if it fills one more.
 pub fn close_gaps(edit draft: Draft) {
   museum = draft.museum
-
-  // The steps in which each object might be replaced, in order. Those that turn out to have no
-  // stand-in are dropped, so that a long gap doesn't search them again for each of its steps.
-  var offers = SideTable<ObjectId, List<Size>>.filled_by(
-    draft.showings.items,
-    showings => showings.keys().sorted(),
-  )
+  offers =
+    SideTable<ObjectId, List<Size>>.filled_by(draft.showings.items, steps => steps.keys().sorted())
+  var search = Search { offers, dead_ends: Map(), without_stand_in: Set() }
   for step in 0..draft.steps.size {
     for case: CaseId, details in museum.cases {
       if draft.slot(step, case) is not :empty { continue }
       for object in neighbors_first(draft, step, case, details.suits) {
-        if draft.is_free(step, object)
-            and free_light(edit draft, step, case, object, edit offers[object]) {
-          draft.put(step, case, object)
-          break
-        }
+        if not search.free_light(edit draft, step, case, object) { continue }
+        draft.put(step, case, object)
+        search.offer(object, step)
+        break
       }
     }
   }
 }
 
-// Hands over the object's other steps until it can afford this one, or else changes nothing.
-fn free_light(
+fn Search.offer(edit self, object: ObjectId, step: Size) {
+  edit steps = @offers[object]
+  at = steps.partition_point(offered => offered < step)
+  if steps.get(at) != step { steps.insert(at, step) }
+}
+
+// Hands over the object's other steps until it can be shown in this one, or else changes nothing.
+fn Search.free_light(
+  edit self,
   edit draft: Draft,
   step: Size,
   case: CaseId,
   object: ObjectId,
-  edit offers: List<Size>,
 ) -> Bool {
-  if offers.is_empty() { return false }
-  var handed_over = List<(Size, CaseId)>()
-  while draft.ledgers[object].shortfall(draft.stay(step, case)) is some(shortfall) {
-    if hand_over(edit draft, object, shortfall.span, edit offers) is some(slot) {
-      handed_over.push(slot)
-      continue
-    }
-
-    for (old_step, old_case) in handed_over {
-      draft.swap_in(old_step, old_case, object)
-      offers.push(old_step)
-    }
-
-    offers.sort()
+  if @offers[object].is_empty() or not draft.is_free(step, object) { return false }
+  stay = draft.stay(step, case)
+  if @dead_ends.get(object) is some(end)
+      and end.span.has(stay.days.first)
+      and stay.light() >= end.light {
     return false
+  }
+
+  var undos = List<Change>()
+  while draft.ledgers[object].shortfall(stay) is some(shortfall) {
+    change = @find_relief(draft, object, shortfall.span) else {
+      for undo in reverse undos {
+        _ = draft.apply(undo)
+        @offer(object, undo.step)
+      }
+
+      @dead_ends[object] = DeadEnd { span: shortfall.span, light: stay.light() }
+      return false
+    }
+
+    undos.push(draft.apply(change))
+    if draft.showings[object].has(change.step) { @offer(object, change.step) }
   }
 
   true
 }
 
-// Gives one of the object's steps in `span` to a stand-in, and returns that step and its case. It
-// takes the latest, so that a display is shortened from its end and not broken up.
-fn hand_over(
-  edit draft: Draft,
-  object: ObjectId,
-  span: Period,
-  edit offers: List<Size>,
-) -> (Size, CaseId)? {
-  while offers.find_last_where(step => draft.steps[step].overlaps(span)) is some(at) {
-    step = offers.remove(at)
+// Finds a change that gives the object less light in `span`. It tries the latest step first, so
+// that a display is shortened from its end and not broken up.
+fn Search.find_relief(edit self, draft: Draft, object: ObjectId, span: Period) -> Change? {
+  while @offers[object].find_last_where(step => draft.steps[step].overlaps(span)) is some(at) {
+    step = @offers[object].remove(at)
     case = draft.showings[object].get(step) else panic("only a step that it has is offered")
     if draft.stay(step, case).light_in(span) == 0 { continue }
-    suits = neighbors_first(draft, step, case, draft.museum.cases[case].suits)
-    stand_in = suits.first_where(other => draft.can_show(step, case, other)) else continue
-    draft.swap_in(step, case, stand_in)
-    return (step, case)
+    if @stand_in(draft, step, case) is some(other) {
+      return Change { step, placings: [(case, other)] }
+    }
+
+    if @find_exchange(draft, step, case, object) is some(change) { return change }
   }
 
   none
+}
+
+fn Search.stand_in(edit self, draft: Draft, step: Size, case: CaseId) -> ObjectId? {
+  if @without_stand_in.has((step, case)) { return none }
+  for other in neighbors_first(draft, step, case, draft.museum.cases[case].suits) {
+    if draft.can_show(step, case, other) { return other }
+  }
+
+  @without_stand_in.add((step, case))
+  none
+}
+
+// Finds an object that can come over from another case, which then gets a stand-in, or gets
+// `object` if it's dimmer.
+fn Search.find_exchange(
+  edit self,
+  draft: Draft,
+  step: Size,
+  case: CaseId,
+  object: ObjectId,
+) -> Change? {
+  museum = draft.museum
+  for other in neighbors_first(draft, step, case, museum.cases[case].suits) {
+    other_case = draft.showings[other].get(step) else continue
+    if other == object { continue }
+    can_swap =
+      is_dimmer(draft, step, other_case, case) and museum.cases[other_case].suits.has(object)
+    refill = @stand_in(draft, step, other_case) else if can_swap { object } else { continue }
+    if draft.ledgers[other].can_afford(
+      draft.stay(step, case),
+      instead_of: museum.cases[other_case].lighting,
+    ) {
+      return Change { step, placings: [(case, other), (other_case, refill)] }
+    }
+  }
+
+  none
+}
+
+// Says whether a case gives less light than another in this step, and no more on any of its days.
+// Then moving to it can't put any span over budget, wherever the span ends.
+fn is_dimmer(draft: Draft, step: Size, case: CaseId, than: CaseId) -> Bool {
+  dim = draft.stay(step, case)
+  bright = draft.stay(step, than)
+  for day in dim.days.first..=min(dim.days.last, dim.days.first + 6) {
+    if dim.lighting.on(day) > bright.lighting.on(day) { return false }
+  }
+
+  dim.light() < bright.light()
 }
 
 // Puts first the objects that the case has just before or after the step, which save a changeover.
