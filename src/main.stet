@@ -3,6 +3,7 @@ import cli
 import io
 import system
 import time { Date }
+import ./audit
 import ./calendar { Period }
 import ./draft { Days }
 import ./input { Files }
@@ -10,6 +11,9 @@ import ./planner { Settings }
 import ./report
 import ./sheet
 import ./usage
+
+// No schedule is reported unless it keeps the rules.
+claim before report.render(museum, schedule) { audit.is_safe(museum, schedule) }
 
 // Plans which object goes in each display case, and keeps every object within its light budget.
 data Options {

@@ -1,6 +1,6 @@
 // These tests run the real main on a simulated machine.
 import server/scenarios { CommandResult, run_command, start_command, write_file }
-import ./samples { files }
+import ./samples { files, period }
 
 // Runs a test's commands on a machine that has these files in the folder `in`.
 fn with_files(given: Files, scene: fn()) {
@@ -141,6 +141,42 @@ test "a missing file isn't taken for an empty one" with scenarios {
       stderr: "lightplan: \"part/loans.csv\": no such file or folder\n",
     }
   })
+}
+
+test "a plan may touch either end of the calendar" with scenarios {
+  dates = each("--from 0000-01-01 --to 0000-01-09", "--from 9999-12-23 --to 9999-12-31")
+  with_files(files("A,700,10000", "North,10,10,A"), () => {
+    result = run_command("in {dates} --rotate 9223372036854775807")
+    expect result.exit_code == 0 and result.stdout.contains("7 of 9 case-days are filled")
+  })
+}
+
+// Changes one byte, or cuts the text there.
+fn damage(text: Str, position: u16, new_byte: u8?) -> Text {
+  var bytes = copy text.bytes
+  at = Int(position) % bytes.size
+  if new_byte is some(byte) { bytes[at] = byte } else { bytes.truncate(at) }
+  bytes.utf8_lossy()
+}
+
+type Damaged = objects | cases | displays | loans
+
+test "a damaged file is refused or planned, and never causes a crash" (
+  file: Damaged,
+  position: u16,
+  new_byte: u8?,
+) {
+  given = match file {
+    :objects => Files { ..small, objects: damage(small.objects, position, new_byte) }
+    :cases => Files { ..small, cases: damage(small.cases, position, new_byte) }
+    :displays => Files { ..small, displays: damage(small.displays, position, new_byte) }
+    :loans => Files { ..small, loans: damage(small.loans, position, new_byte) }
+  }
+
+  horizon = period("2027-02-01", "2027-02-28")
+  museum = input.read(given, horizon) catch sheet.Problem(_) { return }
+  schedule = planner.plan(museum, Settings { horizon, step: 7, rotation: 14 })
+  expect report.render(museum, schedule).starts_with("Rotation schedule")
 }
 
 test "a reader that goes away ends the tool with 141" with scenarios {
