@@ -21,7 +21,7 @@ pub type Draft {
 // Starts with only the displays that are on file.
 pub fn Draft.new(museum: Museum, horizon: Period, step_days: Days) -> Draft {
   booked = bookings(museum, horizon)
-  steps = cut_into_steps(horizon, step_days, booked.map(booking => booking.days))
+  steps = cut_into_steps(museum, horizon, step_days, booked.map(booking => booking.days))
   var slots =
     SideTable<CaseId, List<Slot>>.filled(museum.cases, List.filled(steps.size, Slot.empty))
   for booking in booked {
@@ -61,13 +61,30 @@ fn bookings(museum: Museum, horizon: Period) -> List<Booking> {
 
 // A step is also cut where a booking begins or ends, so that a case is free for all of a step or
 // for none of it.
-fn cut_into_steps(horizon: Period, step_days: Days, booked: [Period]) -> List<Period> {
-  var cuts: List<Int> = [horizon.last + 1]
-  for offset in 0..horizon.day_count() by step_days { cuts.push(horizon.first + offset) }
+fn cut_into_steps(
+  museum: Museum,
+  horizon: Period,
+  step_days: Days,
+  booked: [Period],
+) -> List<Period> {
+  var cuts: List<Int> = [horizon.first, horizon.last + 1]
+  for offset in step_days..horizon.day_count() by step_days {
+    day = horizon.first + offset
+
+    // Closed days join the next step, or spent objects would be mounted just for those days.
+    if not is_closed(museum, Period { first: day - step_days, last: day - 1 }) { cuts.push(day) }
+  }
+
   for days in booked { cuts.extend([days.first, days.last + 1]) }
   cuts.sort()
   cuts.dedup()
   List.filled_by(cuts.size - 1, at => Period { first: cuts[at], last: cuts[at + 1] - 1 })
+}
+
+// Says whether these days are dark in every case, though some case is lit on other weekdays.
+fn is_closed(museum: Museum, days: Period) -> Bool {
+  museum.cases.all(case => Stay { days, lighting: case.lighting }.light() == 0)
+    and museum.cases.any(case => case.lighting.weekly() > 0)
 }
 
 pub fn Draft.slot(self, step: Size, case: CaseId) -> Slot { @slots[case][step] }

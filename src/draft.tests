@@ -14,6 +14,17 @@ test "steps are cut at the horizon's end, and around a display on file" {
   expect Draft.new(museum, horizon, Int.max_value()).steps.size == 2
 }
 
+fn daily_steps(cases: Str) -> List<Int> {
+  week = period("2027-01-04", "2027-01-10")
+  Draft.new(input.read(files("", cases), week), week, 1).steps.map(step => step.day_count())
+}
+
+test "days when the museum is closed aren't a step of their own" {
+  expect daily_steps("North,10,0 0 8 8 0 8 8,") == [3, 1, 2, 1]
+  expect daily_steps("North,10,0 0 8 8 0 8 8, / South,10,0 8 8 8 8 8 8,") == [2, 1, 1, 1, 1, 1]
+  expect daily_steps("North,0,8,").size == 7
+}
+
 test "an object can be shown if it's free for the whole step, and has the light" {
   given =
     files("A,1000,1", "North,10,10,A / South,0,0,A", loans: "A,Lyon,2027-01-24,2027-01-24,0,0")

@@ -22,6 +22,8 @@ pub fn Lighting.on(self, day: Int) -> LuxHours {
   LuxHours.units(@hours[calendar.weekday(day)].units * @lux)
 }
 
+pub fn Lighting.weekly(self) -> LuxHours { LuxHours.units(@hours.sum().units * @lux) }
+
 // Returns the light that this stay gives on the days that it shares with `period`.
 pub fn Stay.light_in(self, period: Period) -> LuxHours {
   days = @days.overlap(period) else return 0

@@ -140,7 +140,19 @@ fn booked_for(museum: Museum, case: CaseId, day: Int) -> ObjectId? {
   none
 }
 
-// Splits a gap at the regular steps, and wherever a display on file in a case begins or ends.
+fn is_lit(museum: Museum, first: Int, last: Int) -> Bool {
+  for day in first..=last {
+    weekday = Date.from_day_number(day).weekday() - 1
+    if museum.cases.any(case => case.lighting.lux > 0 and case.lighting.hours[weekday] > 0) {
+      return true
+    }
+  }
+
+  false
+}
+
+// Splits a gap after each regular step that isn't all closed days, and wherever a display on file
+// in a case begins or ends.
 fn steps_of(museum: Museum, settings: Settings, gap: Period) -> List<Period> {
   var edges = Set<Int>()
   for object in museum.objects {
@@ -151,11 +163,12 @@ fn steps_of(museum: Museum, settings: Settings, gap: Period) -> List<Period> {
     }
   }
 
+  is_ever_lit = is_lit(museum, origin, origin + 6)
   var steps = List<Period>(), first = gap.first
   for last in gap.first..=gap.last {
-    if last == gap.last
-        or edges.has(last + 1)
-        or (last + 1 - settings.horizon.first) % settings.step == 0 {
+    is_regular = (last + 1 - settings.horizon.first) % settings.step == 0
+    is_closed = is_ever_lit and not is_lit(museum, last + 1 - settings.step, last)
+    if last == gap.last or edges.has(last + 1) or (is_regular and not is_closed) {
       steps.push(Period { first, last })
       first = last + 1
     }

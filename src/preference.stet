@@ -57,7 +57,6 @@ fn likely_days(draft: Draft, case: CaseId, object: ObjectId, turn: Period, left:
     turn.day_count()
   }
 
-  lighting = draft.museum.cases[case].lighting
-  weekly_light = F64(lighting.hours.sum() * lighting.lux)
+  weekly_light = F64(draft.museum.cases[case].lighting.weekly())
   if weekly_light == 0 { F64(free_days) } else { min(F64(free_days), left / weekly_light * 7) }
 }
