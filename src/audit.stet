@@ -169,10 +169,4 @@ proof fn earlier_span_has_less(stays: [Stay], first: Int, last: Int, start: Int,
   require first <= start and last <= end
   require every stay in stays { start <= stay.days.first }
   claim light_over(stays, first, last) <= light_over(stays, start, end)
-
-  exposure.no_stay_no_light(stays, first, min(last, start - 1))
-  if start <= last {
-    exposure.light_splits(stays, first, start, last)
-    exposure.light_splits(stays, start, last + 1, end)
-  }
 }

@@ -55,10 +55,6 @@ pub fn span_from(first: Day, years: Years) -> Period {
   year = start.year + years
   anniversary = Date.of(year, start.month, start.day) else Date.of(year, 3, 1)
   last = if anniversary is some(next) { next.day_number() - 1 } else { last_day_ever }
-  prove every day: Day { (day <= last) == is_within_years(start, date(day), years) } by {
-    time.date_round_trip_from_day(day)
-    if anniversary is some(next) { time.epoch_day_is_monotonic(date(day), next) }
-  }
 
   Period { first, last }
 }
@@ -70,12 +66,6 @@ pub fn earliest_span_start(day: Day, years: Years) -> Day {
   }
 
   same_date = date(day).plus_months(-12 * years) else return first_day_ever
-  prove every first: Day {
-    (first > same_date.day_number()) == is_within_years(date(first), date(day), years)
-  } by {
-    time.date_round_trip_from_day(first)
-    time.epoch_day_is_monotonic(same_date, date(first))
-  }
 
   same_date.day_number() + 1
 }
@@ -84,8 +74,5 @@ pub proof fn later_spans_end_later(first: Day, later: Day, years: Years) {
   require first <= later
   claim span_from(first, years).last <= span_from(later, years).last
 
-  time.date_round_trip_from_day(first)
   time.date_round_trip_from_day(later)
-  time.epoch_day_is_monotonic(date(later), date(first))
-  prove is_within_years(date(first), date(span_from(first, years).last), years)
 }

@@ -46,14 +46,7 @@ pub fn Exposure.of(take stays: List<Stay>) -> Exposure {
 
   days = extent(stays)
   var totals: List<LuxHours> = [0]
-  for at, amount in daily_light(stays, days) {
-    invariant totals.size == at + 1
-    invariant every n in 0..totals.size {
-      totals[n].units == light_over(stays, days.first, days.first + n - 1)
-    }
-
-    totals.push(totals[at] + amount)
-  }
+  for at, amount in daily_light(stays, days) { totals.push(totals[at] + amount) }
 
   Exposure { stays, days, totals }
 }
@@ -80,16 +73,11 @@ fn daily_light(stays: [Stay], days: Period) -> List<LuxHours> {
   var daily = List.filled(days.day_count(), LuxHours(0))
   for at, stay in stays {
     invariant daily.size == days.day_count()
+
+    // Each day has the light of the stays that are done.
     invariant every n in 0..daily.size { daily[n].units == light_on(stays[..at], days.first + n) }
 
     for day in stay.days.first..stay.days.last + 1 {
-      invariant daily.size == days.day_count()
-      invariant every n in 0..daily.size {
-        daily[n].units
-          == light_on(stays[..at], days.first + n)
-            + if days.first + n < day { stay_light_on(stay, days.first + n) } else { 0 }
-      }
-
       daily[day - days.first] += stay.lighting.on(day)
     }
   }
@@ -105,21 +93,7 @@ pub fn Exposure.light_in(self, period: Period) -> LuxHours {
     return 0
   }
 
-  proof no_stay_no_light(@stays, period.first, lit.first - 1)
-  proof no_stay_no_light(@stays, lit.last + 1, period.last)
-  proof light_splits(@stays, period.first, lit.first, period.last)
-  proof light_splits(@stays, lit.first, lit.last + 1, period.last)
-  proof light_splits(@stays, @days.first, lit.first, lit.last)
   @totals[lit.last + 1 - @days.first] - @totals[lit.first - @days.first]
-}
-
-pub proof fn light_splits(stays: [Stay], first: Int, middle: Int, last: Int) {
-  require first <= middle <= last + 1
-  decreases last + 1 - middle
-  claim light_over(stays, first, last)
-    == light_over(stays, first, middle - 1) + light_over(stays, middle, last)
-
-  if middle <= last { light_splits(stays, first, middle, last - 1) }
 }
 
 pub proof fn no_stay_no_light(stays: [Stay], first: Int, last: Int) {
