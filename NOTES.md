@@ -15,3 +15,15 @@
 6. No light on file goes uncounted: a row that can't be understood stops the run, and so does a missing file.
 
 ## Other rules
+- A span is whole calendar years and may begin on any day. One that begins on February 29 runs through February 28 if its last year has no leap day. A budget may be used up exactly.
+- Loans and displays after `--to` keep their light too.
+- Warnings, exit code 1 and the PEAK column leave out spans that ended before `--from`, since nothing can be done about those.
+- An object is only planned for a step if it's free, and has the light, for all of it.
+- Steps run from `--from`. One is shorter where `--to`, or either end of a display on file in a case, falls inside it. A step that is dark in every case, because the museum is closed, joins the next one.
+- A turn is `--rotate` rounded up to whole steps.
+- When cases compete for an object, earlier rows of cases.csv choose first, unless another choice fills more cases.
+- An object may go straight from one case, or from a loan, into another case. There's no required rest.
+- Names of objects, groups, cases and columns match regardless of capitals and surrounding spaces. A name in `suits` that is both an object and a group is refused.
+- Rows that put an object in two places on a day are refused, and so are two displays in one case during the plan. A display during the plan can't name an unknown case, but one outside it can.
+- A display on file is kept even if its object doesn't suit the case.
+- Budgets and hours have at most two decimal places, `lux` is at most 1,000,000,000 and a span at most 10,000 years, so that light is added up exactly.
