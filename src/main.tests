@@ -78,6 +78,127 @@ test "a gap says what keeps each suitable object out, and when" with scenarios {
   })
 }
 
+test "a closed day before another case's display doesn't break a gap" with scenarios {
+  given = files(
+    "A,2300,1 / B,50000,1",
+    "Nook,50,0 8 8 8 8 8 6,A / Hall,50,0 8 8 8 8 8 6,B",
+    "B,Hall,2027-01-19,2027-01-31,50,0 8 8 8 8 8 6",
+  )
+  with_files(given, () => {
+    expect run_command("in --from 2027-01-04 --to 2027-01-31") == CommandResult {
+      stdout: """
+        Rotation schedule for 2027-01-04 to 2027-01-31
+        35 of 56 case-days are filled, with 1 gap.
+
+        CASE  DATES                     DAYS  LUX-HOURS  OBJECT
+        Nook  2027-01-04 to 2027-01-10     7      2,300  A
+        Nook  2027-01-11 to 2027-01-31    21             ** GAP **
+
+        Hall  2027-01-04 to 2027-01-18    15      4,600  B
+        Hall  2027-01-19 to 2027-01-31    13    on file  B
+
+        OBJECT  BUDGET  YEARS  PLANNED   PEAK  IN THE SPAN
+        A        2,300      1    2,300  2,300  2027-01-04 to 2028-01-03
+        B       50,000      1    4,600  9,200  2027-01-04 to 2028-01-03
+
+        Gap in Nook, 2027-01-11 to 2027-01-31
+          A
+            2027-01-11 to 2027-01-31: not enough light left
+              It needs 2,300 lux-hours for 2027-01-11 to 2027-01-17, and has none.
+              The span 2027-01-05 to 2028-01-04 has 2,300 of a budget of 2,300.
+              - 2,300 planned in this schedule
+
+        """,
+    }
+  })
+}
+
+test "a closed day at the end of the plan joins the gap before it" with scenarios {
+  given = files("A,2300,1", "Nook,50,0 8 8 8 8 8 6,A")
+  with_files(given, () => {
+    expect run_command("in --from 2027-01-04 --to 2027-02-01") == CommandResult {
+      stdout: """
+        Rotation schedule for 2027-01-04 to 2027-02-01
+        7 of 29 case-days are filled, with 1 gap.
+
+        CASE  DATES                     DAYS  LUX-HOURS  OBJECT
+        Nook  2027-01-04 to 2027-01-10     7      2,300  A
+        Nook  2027-01-11 to 2027-02-01    22             ** GAP **
+
+        OBJECT  BUDGET  YEARS  PLANNED   PEAK  IN THE SPAN
+        A        2,300      1    2,300  2,300  2027-01-04 to 2028-01-03
+
+        Gap in Nook, 2027-01-11 to 2027-02-01
+          A
+            2027-01-11 to 2027-02-01: not enough light left
+              It needs 2,300 lux-hours for 2027-01-11 to 2027-01-17, and has none.
+              The span 2027-01-05 to 2028-01-04 has 2,300 of a budget of 2,300.
+              - 2,300 planned in this schedule
+
+        """,
+    }
+  })
+}
+
+test "a closed day between two displays on file stays empty" with scenarios {
+  given = files(
+    "A,50000,1 / B,50000,1 / C,50000,1",
+    "Hall,50,0 8 8 8 8 8 6,A;B;C",
+    "A,Hall,2027-01-04,2027-01-17,50,0 8 8 8 8 8 6 / B,Hall,2027-01-19,2027-01-31,50,0 8 8 8 8 8 6",
+  )
+  with_files(given, () => {
+    expect run_command("in --from 2027-01-04 --to 2027-01-31") == CommandResult {
+      stdout: """
+        Rotation schedule for 2027-01-04 to 2027-01-31
+        27 of 28 case-days are filled, with 1 gap.
+
+        CASE  DATES                     DAYS  LUX-HOURS  OBJECT
+        Hall  2027-01-04 to 2027-01-17    14    on file  A
+        Hall  2027-01-18 to 2027-01-18     1             ** GAP **
+        Hall  2027-01-19 to 2027-01-31    13    on file  B
+
+        OBJECT  BUDGET  YEARS  PLANNED   PEAK  IN THE SPAN
+        A       50,000      1        0  4,600  2027-01-04 to 2028-01-03
+        B       50,000      1        0  4,600  2027-01-19 to 2028-01-18
+        C       50,000      1        0      0
+
+        Gap in Hall, 2027-01-18 to 2027-01-18
+          The museum is closed on these days.
+
+        """,
+    }
+  })
+}
+
+test "a planned display runs through the closed days beside it" with scenarios {
+  given = files(
+    "A,50000,1 / B,50000,1",
+    "Hall,50,0 8 8 8 8 8 6,A",
+    "B,Hall,2027-01-05,2027-01-17,50,0 8 8 8 8 8 6",
+  )
+  with_files(given, () => {
+    expect run_command("in --from 2027-01-04 --to 2027-02-01 --step 1") == CommandResult {
+      stdout: """
+        Rotation schedule for 2027-01-04 to 2027-02-01
+        28 of 29 case-days are filled, with 1 gap.
+
+        CASE  DATES                     DAYS  LUX-HOURS  OBJECT
+        Hall  2027-01-04 to 2027-01-04     1             ** GAP **
+        Hall  2027-01-05 to 2027-01-17    13    on file  B
+        Hall  2027-01-18 to 2027-02-01    15      4,600  A
+
+        OBJECT  BUDGET  YEARS  PLANNED   PEAK  IN THE SPAN
+        A       50,000      1    4,600  4,600  2027-01-18 to 2028-01-17
+        B       50,000      1        0  4,600  2027-01-05 to 2028-01-04
+
+        Gap in Hall, 2027-01-04 to 2027-01-04
+          The museum is closed on these days.
+
+        """,
+    }
+  })
+}
+
 test "a loan that is over budget gets a warning, and the rest is still planned" with scenarios {
   given =
     files("A,500,1 / B,9000,1", "North,10,10,A;B", loans: "A,Lyon,2027-06-01,2027-06-07,10,10")

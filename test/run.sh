@@ -23,6 +23,16 @@ example=$(dirname "$0")/../example
 expect_exit 0 "$PROGRAM" "$example" --from 2027-01-04 --to 2028-01-02
 expect_text out 'T1 (Silk banner)'
 
+# Displays that open on a Tuesday, after a closed Monday, leave the Alcove's gap whole.
+mkdir promised
+for file in objects cases displays loans; do cat "$example/$file.csv" > "promised/$file.csv"; done
+cat >> promised/displays.csv <<END
+T1,Hall,2027-09-07,2027-10-31,50,0 8 8 8 8 8 6
+T3,Hall,2027-11-02,2028-01-02,50,0 8 8 8 8 8 6
+END
+expect_exit 0 "$PROGRAM" promised --from 2027-01-04 --to 2028-01-02
+expect_text out 'Gap in Alcove, 2027-06-28 to 2028-01-02'
+
 expect_exit 2 "$PROGRAM" missing --from 2027-01-04 --to 2028-01-02
 expect_text err 'no such file or folder'
 
