@@ -8,6 +8,9 @@ import ./schedule { Entry, Schedule }
 
 pub spec fn is_safe(museum: Museum, schedule: Schedule) -> Bool {
   (every entry in schedule.entries { is_well_placed(museum, entry) })
+    and (every entry in schedule.entries {
+      if entry.content is :planned(_) { has_open_day(museum, entry.days) }
+    })
     and (every case: CaseId {
       if Int(case) < museum.cases.size { covers_once(schedule.entries_of(case), schedule.horizon) }
     })
@@ -23,6 +26,10 @@ pub fn check(museum: Museum, schedule: Schedule) -> Bool {
   claim if result { is_safe(museum, schedule) }
 
   if not schedule.entries.all(entry => check_placing(museum, entry)) { return false }
+  for entry in schedule.entries {
+    if entry.content is :planned(_) and not check_open_day(museum, entry.days) { return false }
+  }
+
   for case: CaseId, _ in museum.cases {
     if not check_cover(schedule.entries_of(case), schedule.horizon) { return false }
   }
@@ -67,6 +74,34 @@ fn check_placing(museum: Museum, entry: Entry) -> Bool {
       record => record.stay.days.overlaps(entry.days) and record.place == :case(entry.case)
     )
   })
+}
+
+// A closed day is dark in every case, though some case is lit on other weekdays.
+spec fn has_open_day(museum: Museum, days: Period) -> Bool {
+  (any day in days.first..days.last + 1 { is_lit(museum, day) })
+    or (every day in 0..7 { not is_lit(museum, day) })
+}
+
+spec fn is_lit(museum: Museum, day: Int) -> Bool {
+  any case in museum.cases {
+    case.lighting.lux * case.lighting.hours[(day + 3).floor_mod(7)].units > 0
+  }
+}
+
+fn check_open_day(museum: Museum, days: Period) -> Bool {
+  claim result == has_open_day(museum, days)
+
+  check_lit_day(museum, days) or not check_lit_day(museum, Period { first: 0, last: 6 })
+}
+
+fn check_lit_day(museum: Museum, days: Period) -> Bool {
+  claim result == any day in days.first..days.last + 1 { is_lit(museum, day) }
+
+  for day in days.first..days.last + 1 {
+    if museum.cases.any(case => case.lighting.on(day) > 0) { return true }
+  }
+
+  false
 }
 
 // Each day of the horizon has exactly one entry, and no other day has any.

@@ -84,6 +84,30 @@ test "nothing is planned for a case that a display on file has" {
   expect not accepts([(0, 1, 31, 0), (1, 1, 31, none)], "B,North,2026-12-31,2027-01-01,1,1")
 }
 
+test "a planned display has an open day, on which any case is lit" {
+  (cases, is_open) = each(
+    ("North,10,0 0 8 8 8 8 8,A", false),
+    ("North,10,0 8 0 0 0 0 0,A", true),
+    ("North,10,0 0 8 8 8 8 8,A / South,0,8,", false),
+    ("North,10,0 0 8 8 8 8 8,A / South,10,8,", true),
+    ("North,0,8,A", true),
+  )
+  days = period("2027-01-04", "2027-01-05")  // Monday and Tuesday
+  museum = input.read(files("A,1000,1", cases), days)
+  var schedule = Schedule { horizon: days, entries: [] }
+  for case: CaseId, details in museum.cases {
+    content: Content = if details.suits.first() is some(object) {
+      :planned(object)
+    } else {
+      :gap([])
+    }
+
+    schedule.entries.push(Entry { case, days, content })
+  }
+
+  expect check(museum, schedule) == is_open
+}
+
 test "each day of each case has one entry" {
   expect not accepts([(0, 1, 31, none)])
   expect not accepts([(0, 1, 31, none), (1, 1, 30, 0)])

@@ -6,7 +6,7 @@ import ./calendar { Period }
 import ./holdings { Case, CaseId, Museum, Object, ObjectId, Place, Record }
 import ./light { Lighting, LuxHours, Stay }
 import ./planner { Settings }
-import ./schedule { Obstacle, Schedule }
+import ./schedule { Entry, Obstacle, Schedule }
 import ./usage
 
 // Everything happens on the days from 0 up to `day_count` after this one, which include a leap day.
@@ -53,6 +53,33 @@ fn random_museum(edit rng: random.Rng) -> Museum {
   }
 
   museum
+}
+
+// Closes the museum on some weekdays, and adds short displays and loans during the horizon, so that
+// many steps begin or end beside closed days.
+fn add_closed_days(edit museum: Museum, horizon: Period, edit rng: random.Rng) {
+  for _ in 0..1 + rng.below(5) {
+    weekday = rng.below(7)
+    for edit case in museum.cases { case.lighting.hours[weekday] = 0 }
+  }
+
+  for at in 0..museum.objects.size {
+    for _ in 0..rng.below(8) {
+      first = horizon.first + rng.below(horizon.day_count())
+      days = Period { first, last: first + rng.below(4) }
+      if museum.objects[at].record_during(days) is not none { continue }
+      place: Place = if at < museum.cases.size {
+        :case(CaseId.at(museum.cases, at))
+      } else {
+        :loan("Oslo")
+      }
+
+      stay = Stay { days, lighting: random_lighting(edit rng) }
+      museum.objects[at].records.push(Record { place, stay })
+    }
+
+    museum.objects[at].records.sort_by(record => record.stay.days.first)
+  }
 }
 
 // An object's life, day by day: how many places it's in, and the light that it gets.
@@ -151,6 +178,10 @@ fn is_lit(museum: Museum, first: Int, last: Int) -> Bool {
   false
 }
 
+fn is_closed(museum: Museum, days: Period) -> Bool {
+  is_lit(museum, origin, origin + 6) and not is_lit(museum, days.first, days.last)
+}
+
 // Splits a gap after each regular step that isn't all closed days, and wherever a display on file
 // in a case begins or ends.
 fn steps_of(museum: Museum, settings: Settings, gap: Period) -> List<Period> {
@@ -163,12 +194,11 @@ fn steps_of(museum: Museum, settings: Settings, gap: Period) -> List<Period> {
     }
   }
 
-  is_ever_lit = is_lit(museum, origin, origin + 6)
   var steps = List<Period>(), first = gap.first
   for last in gap.first..=gap.last {
     is_regular = (last + 1 - settings.horizon.first) % settings.step == 0
-    is_closed = is_ever_lit and not is_lit(museum, last + 1 - settings.step, last)
-    if last == gap.last or edges.has(last + 1) or (is_regular and not is_closed) {
+    regular = Period { first: last + 1 - settings.step, last }
+    if last == gap.last or edges.has(last + 1) or (is_regular and not is_closed(museum, regular)) {
       steps.push(Period { first, last })
       first = last + 1
     }
@@ -208,17 +238,50 @@ fn check_obstacle(
   }
 }
 
-fn check_museum(seed: u64) {
-  var rng = random.new(seed)
-  museum = random_museum(edit rng)
-  first = origin + 300 + rng.below(400)
-  horizon = Period { first, last: first + rng.below(600) }
-  settings = Settings {
-    horizon,
-    step: [1, 7, 7, 30, 400][rng.below(5)],
-    rotation: 1 + rng.below(100),
+// In each open step of a gap, each suitable object has one obstacle, and it's true. Closed steps
+// share the obstacle of the next open one, or else of the last.
+fn check_gap(
+  museum: Museum,
+  schedule: Schedule,
+  diaries: [Diary],
+  case: Case,
+  steps: [Period],
+  obstacles: [Obstacle],
+) {
+  open_steps = steps.filter(days => not is_closed(museum, days))
+  last_open = open_steps.last() else {
+    expect obstacles.is_empty()
+    return
   }
 
+  for step in steps {
+    days = open_steps.first_where(open => open.first >= step.first) else last_open
+    for id in case.suits {
+      found = obstacles.filter(
+        o => o.object == id and o.days.first <= step.first and step.last <= o.days.last
+      )
+      expect found.size == 1
+      expect found[0].days.first <= days.first and days.last <= found[0].days.last
+      check_obstacle(museum, schedule, found[0], diaries[Int(id)], Stay {
+        days,
+        lighting: case.lighting,
+      })
+    }
+  }
+}
+
+// A closed step is only empty if the objects that are planned on either side are elsewhere.
+fn check_neighbors(entries: [Entry], diaries: [Diary], closed: Period) {
+  for entry in entries {
+    :planned(id) = entry.content else continue
+    if entry.days.last + 1 == closed.first or closed.last + 1 == entry.days.first {
+      expect diaries[Int(id)].places[closed.first - origin..closed.last + 1 - origin].has(1)
+    }
+  }
+}
+
+fn check_museum(museum: Museum, settings: Settings) {
+  horizon = settings.horizon
   schedule = planner.plan(museum, settings)
 
   var diaries = List<Diary>()
@@ -233,26 +296,37 @@ fn check_museum(seed: u64) {
     }
   }
 
-  // In each step of a gap, each suitable object has one obstacle, and it's true.
   for entry in schedule.entries {
+    if entry.content is :planned(_) { expect not is_closed(museum, entry.days) }
     :gap(obstacles) = entry.content else continue
-    case = museum.cases[entry.case]
-    for days in steps_of(museum, settings, entry.days) {
-      for id in case.suits {
-        found = obstacles.filter(
-          o => o.object == id and o.days.first <= days.first and days.last <= o.days.last
-        )
-        expect found.size == 1
-        check_obstacle(museum, schedule, found[0], diaries[Int(id)], Stay {
-          days,
-          lighting: case.lighting,
-        })
-      }
+    steps = steps_of(museum, settings, entry.days)
+    check_gap(museum, schedule, diaries, museum.cases[entry.case], steps, obstacles)
+    for closed in steps.filter(days => is_closed(museum, days)) {
+      check_neighbors(schedule.entries.filter(e => e.case == entry.case), diaries, closed)
     }
   }
 }
 
 test "schedules keep every rule, and their gaps are truly explained" {
   set_time_limit(120s)
-  for seed in 0..300 { check_museum(u64(seed)) }
+  for seed in 0..300 {
+    var rng = random.new(u64(seed))
+    museum = random_museum(edit rng)
+    first = origin + 300 + rng.below(400)
+    horizon = Period { first, last: first + rng.below(600) }
+    step = [1, 7, 7, 30, 400][rng.below(5)]
+    check_museum(museum, Settings { horizon, step, rotation: 1 + rng.below(100) })
+  }
+}
+
+test "the rules hold wherever closed days fall" {
+  set_time_limit(120s)
+  for seed in 0..1000 {
+    var rng = random.new(u64(seed))
+    var museum = random_museum(edit rng)
+    first = origin + 300 + rng.below(400)
+    horizon = Period { first, last: first + rng.below(50) }
+    add_closed_days(edit museum, horizon, edit rng)
+    check_museum(museum, Settings { horizon, step: 1 + rng.below(9), rotation: 1 + rng.below(30) })
+  }
 }
