@@ -11,15 +11,18 @@
 2. No object is in two places on the same day.
 3. An object is only planned for a case that it suits.
 4. Every day of every case is accounted for exactly once, by one object or by a gap.
-5. A case is empty only when none of the objects that suit it is available, and the schedule says why for each of them.
+5. A case is empty on an open day only when none of the objects that suit it is available, and the schedule says why for each of them.
 6. No light on file goes uncounted: a row that can't be understood stops the run, and so does a missing file.
+7. No object is planned into a case for closed days alone. A closed day is dark in every case, though some case is lit on other weekdays.
 
 ## Other rules
 - A span is whole calendar years and may begin on any day. One that begins on February 29 runs through February 28 if its last year has no leap day. A budget may be used up exactly.
 - Loans and displays after `--to` keep their light too.
 - Warnings, exit code 1 and the PEAK column leave out spans that ended before `--from`, since nothing can be done about those.
 - An object is only planned for a step if it's free, and has the light, for all of it.
-- Steps run from `--from`. One is shorter where `--to`, or either end of a display on file in a case, falls inside it. A step that is dark in every case, because the museum is closed, joins the next one.
+- Steps run from `--from`. One is shorter where `--to`, or either end of a display on file in a case, falls inside it. A regular step that has only closed days joins the next one.
+- Where those cuts leave a step of closed days, a planned display beside it in its case runs through it, if its object is free. If there's one on each side, either may.
+- Otherwise those days are empty, count as unfilled, and form one gap with any gap beside them. Each object's reason for the gap's next open step covers them, or else its reason for the step before. A gap that has only closed days says just that the museum is closed.
 - A turn is `--rotate` rounded up to whole steps.
 - When cases compete for an object, earlier rows of cases.csv choose first, unless another choice fills more cases.
 - An object may go straight from one case, or from a loan, into another case. There's no required rest.

@@ -71,8 +71,8 @@ fn cut_into_steps(
   for offset in step_days..horizon.day_count() by step_days {
     day = horizon.first + offset
 
-    // Closed days join the next step, or spent objects would be mounted just for those days.
-    if not is_closed(museum, Period { first: day - step_days, last: day - 1 }) { cuts.push(day) }
+    // A regular step of closed days joins the next. The other cuts can still leave a closed step.
+    if not museum.is_closed(Period { first: day - step_days, last: day - 1 }) { cuts.push(day) }
   }
 
   for days in booked { cuts.extend([days.first, days.last + 1]) }
@@ -81,13 +81,32 @@ fn cut_into_steps(
   List.filled_by(cuts.size - 1, at => Period { first: cuts[at], last: cuts[at + 1] - 1 })
 }
 
-// Says whether these days are dark in every case, though some case is lit on other weekdays.
-fn is_closed(museum: Museum, days: Period) -> Bool {
-  museum.cases.all(case => Stay { days, lighting: case.lighting }.light() == 0)
-    and museum.cases.any(case => case.lighting.weekly() > 0)
-}
+pub fn Draft.is_closed(self, step: Size) -> Bool { @museum.is_closed(@steps[step]) }
 
 pub fn Draft.slot(self, step: Size, case: CaseId) -> Slot { @slots[case][step] }
+
+// Returns the objects that are planned for the case just before and just after the step.
+pub fn Draft.neighbors(self, step: Size, case: CaseId) -> List<ObjectId> {
+  [step - 1, step + 1].filter_map(beside => {
+    if @slots[case].get(beside) is some(:planned(object)) { object } else { none }
+  })
+}
+
+// The steps `start..end`, in which a case doesn't change.
+pub data Run { start: Size, end: Size, days: Period, slot: Slot }
+
+pub fn Draft.runs(self, case: CaseId) -> List<Run> {
+  var found = List<Run>(), start = 0
+  for end in 1..=@steps.size {
+    slot = @slot(start, case)
+    if end < @steps.size and @slot(end, case) == slot { continue }
+    days = Period { first: @steps[start].first, last: @steps[end - 1].last }
+    found.push(Run { start, end, days, slot })
+    start = end
+  }
+
+  found
+}
 
 pub fn Draft.has_empty_case(self, step: Size) -> Bool {
   @slots.items.any(row => row[step] is :empty)

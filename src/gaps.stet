@@ -1,18 +1,18 @@
 // Finds why a case is empty.
 import ./calendar { Period }
-import ./draft { Draft }
+import ./draft { Draft, Run }
 import ./holdings { CaseId, Object, ObjectId }
 import ./schedule { Obstacle, Reason }
 
-// Returns what keeps each suitable object out of the case, in each of the steps `start..end`. The
+// Returns what keeps each suitable object out of the case, in each of the gap's open steps. The
 // draft has to be finished, since it's a bug in the planner if nothing does.
-pub fn explain(draft: Draft, case: CaseId, start: Size, end: Size) -> List<Obstacle> {
+pub fn explain(draft: Draft, case: CaseId, gap: Run) -> List<Obstacle> {
+  steps = open_steps(draft, gap)
   var obstacles = List<Obstacle>()
   for object in draft.museum.cases[case].suits {
-    for step in start..end {
-      days = draft.steps[step]
+    for at, (step, days) in steps {
       reason = reason_for(draft, step, case, object) else panic("a gap could have been filled")
-      if step > start
+      if at > 0
           and edit obstacles.last() is some(latest)
           and is_same_cause(draft.museum.objects[object], latest.reason, reason) {
         latest.days = Period { first: latest.days.first, last: days.last }
@@ -23,6 +23,21 @@ pub fn explain(draft: Draft, case: CaseId, start: Size, end: Size) -> List<Obsta
   }
 
   obstacles
+}
+
+// Returns each open step, and the days that its reasons cover. Closed steps go with the next open
+// one, or else with the last.
+fn open_steps(draft: Draft, gap: Run) -> List<(Size, Period)> {
+  var open = List<Size>()
+  for step in gap.start..gap.end {
+    if not draft.is_closed(step) { open.push(step) }
+  }
+
+  List.filled_by(open.size, at => {
+    first = if at == 0 { gap.days.first } else { draft.steps[open[at - 1]].last + 1 }
+    last = if at == open.size - 1 { gap.days.last } else { draft.steps[open[at]].last }
+    (open[at], Period { first, last })
+  })
 }
 
 fn reason_for(draft: Draft, step: Size, case: CaseId, object: ObjectId) -> Reason? {

@@ -24,6 +24,12 @@ pub data Record { place: Place, stay: Stay }
 
 pub type Place = case(CaseId) | other_display | loan(borrower: Text)
 
+// Says whether these days are dark in every case, though some case is lit on other weekdays.
+pub fn Museum.is_closed(self, days: Period) -> Bool {
+  @cases.all(case => Stay { days, lighting: case.lighting }.light() == 0)
+    and @cases.any(case => case.lighting.weekly() > 0)
+}
+
 pub fn Object.stays(self) -> List<Stay> { @records.map(record => record.stay) }
 
 // Returns a display or a loan that has the object on any of these days.

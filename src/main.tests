@@ -199,6 +199,13 @@ test "a planned display runs through the closed days beside it" with scenarios {
   })
 }
 
+test "a gap of closed days says only that, even if no object suits the case" with scenarios {
+  with_files(files("", "Annex,50,0 8 8 8 8 8 6,"), () => {
+    expect run_command("in --from 2027-02-01 --to 2027-02-01").stdout
+      .ends_with("Gap in Annex, 2027-02-01 to 2027-02-01\n  The museum is closed on these days.\n")
+  })
+}
+
 test "a loan that is over budget gets a warning, and the rest is still planned" with scenarios {
   given =
     files("A,500,1 / B,9000,1", "North,10,10,A;B", loans: "A,Lyon,2027-06-01,2027-06-07,10,10")

@@ -35,6 +35,8 @@ fn propose(museum: Museum, settings: Settings) -> List<Entry> {
     if draft.empty_count() == empty_before { break }
   }
 
+  drop_unseen_displays(edit draft)
+  extend_through_closed_steps(edit draft)
   entries(draft)
 }
 
@@ -47,6 +49,12 @@ fn fill_step(edit draft: Draft, step: Size, rotation: Days) {
     if draft.can_show(step, case, object) { draft.put(step, case, object) }
   }
 
+  match_step(edit draft, step, (emptied, case) => preference.choices(emptied, step, case, rotation))
+}
+
+// Fills as many of the step's empty cases as `choices` allows, and leaves the others filled.
+fn match_step(edit draft: Draft, step: Size, choices: fn(Draft, CaseId) -> List<ObjectId>) {
+  museum = draft.museum
   if not draft.has_empty_case(step) { return }
 
   // The step's objects are taken out meanwhile, so that each is judged for any case by its light in
@@ -55,11 +63,7 @@ fn fill_step(edit draft: Draft, step: Size, rotation: Days) {
   for case: CaseId, _ in museum.cases { holders.push(draft.take_out(step, case)) }
   matching.fill(edit holders, at => {
     case = CaseId.at(museum.cases, at)
-    if draft.slot(step, case) is :empty {
-      preference.choices(draft, step, case, rotation)
-    } else {
-      []
-    }
+    if draft.slot(step, case) is :empty { choices(draft, case) } else { [] }
   })
 
   for case: CaseId, _ in museum.cases {
@@ -67,23 +71,45 @@ fn fill_step(edit draft: Draft, step: Size, rotation: Days) {
   }
 }
 
-// Joins each run of steps in which a case doesn't change.
+// A display is left with only closed days if its open steps went to another object.
+fn drop_unseen_displays(edit draft: Draft) {
+  museum = draft.museum
+  for case: CaseId, _ in museum.cases {
+    for run in draft.runs(case) {
+      if run.slot is :planned(_) and museum.is_closed(run.days) {
+        for step in run.start..run.end { _ = draft.take_out(step, case) }
+      }
+    }
+  }
+}
+
+// Runs displays on through the empty closed steps beside them, which cost no light. There may be
+// several in a row, so this repeats until none is gained.
+fn extend_through_closed_steps(edit draft: Draft) {
+  loop {
+    empty_before = draft.empty_count()
+    for step in 0..draft.steps.size {
+      if not draft.is_closed(step) { continue }
+      match_step(edit draft, step, (emptied, case) => {
+        emptied.neighbors(step, case).filter(object => emptied.is_free(step, object))
+      })
+    }
+
+    if draft.empty_count() == empty_before { break }
+  }
+}
+
 fn entries(draft: Draft) -> List<Entry> {
   var found = List<Entry>()
   for case: CaseId, _ in draft.museum.cases {
-    var start = 0
-    for end in 1..=draft.steps.size {
-      slot = draft.slot(start, case)
-      if end < draft.steps.size and draft.slot(end, case) == slot { continue }
-      content: Content = match slot {
+    for run in draft.runs(case) {
+      content: Content = match run.slot {
         :planned(object) => :planned(object)
         :on_file(object) => :on_file(object)
-        :empty => :gap(gaps.explain(draft, case, start, end))
+        :empty => :gap(gaps.explain(draft, case, run))
       }
 
-      days = Period { first: draft.steps[start].first, last: draft.steps[end - 1].last }
-      found.push(Entry { case, days, content })
-      start = end
+      found.push(Entry { case, days: run.days, content })
     }
   }
 

@@ -2,10 +2,9 @@ import ./calendar
 import ./input { Files }
 import ./samples { files, period }
 
-// Plans eight weeks, with turns of two. Each case's row has a letter for each week: its object on
-// the Sunday, in lower case if that's on file, or a dot for a gap.
-fn weeks(given: Files) -> List<Text> {
-  horizon = period("2027-01-04", "2027-02-28")
+// Plans by the week, with turns of two. Each case's row has a letter for each day that `is_shown`:
+// its object, in lower case if that's on file, or a dot for a gap.
+fn letters(given: Files, horizon: Period, is_shown: fn(Int) -> Bool) -> List<Text> {
   museum = input.read(given, horizon)
   var rows = List.filled(museum.cases.size, Text(""))
   for entry in plan(museum, Settings { horizon, step: 7, rotation: 14 }).entries {
@@ -16,11 +15,21 @@ fn weeks(given: Files) -> List<Text> {
     }
 
     for day in entry.days.first..=entry.days.last {
-      if calendar.weekday(day) == 6 { rows[Int(entry.case)].add(letter) }
+      if is_shown(day) { rows[Int(entry.case)].add(letter) }
     }
   }
 
   rows
+}
+
+// Plans eight weeks, and shows their Sundays.
+fn weeks(given: Files) -> List<Text> {
+  letters(given, period("2027-01-04", "2027-02-28"), day => calendar.weekday(day) == 6)
+}
+
+// Plans two weeks from a Monday, and shows every day.
+fn fortnight(given: Files) -> List<Text> {
+  letters(given, period("2027-01-04", "2027-01-17"), _ => true)
 }
 
 // In these tests, a week at 10 lux for 10 hours a day is 700 lux-hours.
@@ -86,4 +95,26 @@ test "a trade that frees too little light is undone" {
 test "a museum may have no objects, or no cases" {
   expect weeks(files("", "North,10,10,")) == ["........"]
   expect weeks(files("A,1,1", "")).is_empty()
+}
+
+// In the rest, displays of Z in the Annex cut closed days off from the second week.
+
+test "a display runs through several closed steps, as far as its object is free" {
+  objects = "A,500,1 / Z,9000,1"
+  cases = "North,10,0 0 10 10 10 10 10,A / Annex,0,0,"
+  displays = "Z,Annex,2027-01-12,2027-01-12,0,0"
+  expect fortnight(files(objects, cases, displays))[0] == "AAAAAAAAA....."
+  expect fortnight(files(objects, cases, displays, "A,Lyon,2027-01-12,2027-01-12,0,0"))[0]
+    == "AAAAAAAA......"
+  expect fortnight(files(objects, cases, displays, "A,Lyon,2027-01-11,2027-01-11,0,0"))[0]
+    == "AAAAAAA......."
+  expect fortnight(files(objects, cases, displays, "A,Lyon,2027-01-04,2027-01-10,0,0"))[0]
+    == ".......AAAAAAA"
+}
+
+test "an object that changes cases spends a closed day in the one that has nothing else" {
+  cases = "North,10,0 10 10 10 10 10 10,A;B / South,10,0 10 10 10 10 10 10,A / Annex,0,0,"
+  displays = "Z,South,2027-01-04,2027-01-10,0,0 / Z,Annex,2027-01-12,2027-01-17,0,0"
+  expect fortnight(files("A,9000,1 / B,9000,1 / Z,9000,1", cases, displays))[..2]
+    == ["AAAAAAABBBBBBB", "zzzzzzzAAAAAAA"]
 }

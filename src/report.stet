@@ -81,7 +81,12 @@ fn budgets(museum: Museum, schedule: Schedule) -> Text {
 
 fn gap(museum: Museum, entry: Entry, obstacles: [Obstacle]) -> Text {
   var lines: List<Text> = ["Gap in {museum.cases[entry.case].name}, {entry.days}"]
-  if obstacles.is_empty() { lines.push("  No object suits this case.") }
+  if museum.is_closed(entry.days) {
+    lines.push("  The museum is closed on these days.")
+  } else if obstacles.is_empty() {
+    lines.push("  No object suits this case.")
+  }
+
   for at, obstacle in obstacles {
     object = museum.objects[obstacle.object]
     if at == 0 or obstacles[at - 1].object != obstacle.object { lines.push("  {label(object)}") }

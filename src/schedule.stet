@@ -12,7 +12,7 @@ pub data Entry { case: CaseId, days: Period, content: Content }
 pub type Content =
   | planned(ObjectId)
   | on_file(ObjectId)    // The user has already given the case to this object.
-  | gap(List<Obstacle>)  // There are no obstacles if no object suits the case.
+  | gap(List<Obstacle>)  // It has none if no object suits the case, or all its days are closed.
 
 // What keeps a suitable object out of an empty case, on some of the gap's days.
 pub data Obstacle { object: ObjectId, days: Period, reason: Reason }

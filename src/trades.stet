@@ -146,7 +146,6 @@ fn is_dimmer(draft: Draft, step: Size, case: CaseId, than: CaseId) -> Bool {
 
 // Puts first the objects that the case has just before or after the step, which save a changeover.
 fn neighbors_first(draft: Draft, step: Size, case: CaseId, objects: [ObjectId]) -> List<ObjectId> {
-  before = if step > 0 { draft.slot(step - 1, case) } else { :empty }
-  after = if step + 1 < draft.steps.size { draft.slot(step + 1, case) } else { :empty }
-  objects.sorted_by(object => before != :planned(object) and after != :planned(object))
+  neighbors = draft.neighbors(step, case)
+  objects.sorted_by(object => not neighbors.has(object))
 }
