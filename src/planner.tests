@@ -118,3 +118,9 @@ test "an object that changes cases spends a closed day in the one that has nothi
   expect fortnight(files("A,9000,1 / B,9000,1 / Z,9000,1", cases, displays))[..2]
     == ["AAAAAAABBBBBBB", "zzzzzzzAAAAAAA"]
 }
+
+test "a display isn't cut short to make room for an object that can only fill a closed day" {
+  cases = "North,10,0 10 10 10 10 10 10,A;B / South,10,0 10 10 10 10 10 10,A / Annex,0,0,"
+  given = files("A,9000,1 / B,0,1 / Z,9000,1", cases, "Z,Annex,2027-01-12,2027-01-17,0,0")
+  expect fortnight(given)[..2] == ["AAAAAAAAAAAAAA", ".............."]
+}
