@@ -25,7 +25,11 @@ pub fn choices(draft: Draft, step: Size, case: CaseId, rotation: Days) -> List<O
   first = draft.steps[step].first
   turn = Period { first, last: first + min(rotation - 1, draft.horizon.last - first) }
   staying = stays_on(draft, step, case, rotation)
-  available = draft.museum.cases[case].suits.filter(object => draft.can_show(step, case, object))
+  is_open = not draft.is_closed(step)
+  available = draft.museum.cases[case].suits.filter(object => {
+    draft.can_show(step, case, object) and (is_open or might_be_seen(draft, step, case, object))
+  })
+
   ranks = available.map(object => {
     left = F64(draft.ledgers[object].least_left(turn))
     budget = F64(draft.museum.objects[object].budget)
@@ -35,6 +39,18 @@ pub fn choices(draft: Draft, step: Size, case: CaseId, rotation: Days) -> List<O
   })
 
   ranks.sorted_by(rank => (rank.0, rank.1, rank.2, rank.3)).map(rank => rank.4)
+}
+
+// Says whether an object that gets this closed step could also have the case on an open day next to
+// it. Any other would only seem to fill the case, and could push out one that really does.
+fn might_be_seen(draft: Draft, step: Size, case: CaseId, object: ObjectId) -> Bool {
+  if draft.neighbors(step, case).has(object) { return true }
+  for later in step + 1..draft.steps.size {
+    if draft.slot(later, case) is not :empty or not draft.can_show(later, case, object) { break }
+    if not draft.is_closed(later) { return true }
+  }
+
+  false
 }
 
 fn whereabouts(draft: Draft, step: Size, case: CaseId, object: ObjectId) -> Whereabouts {
