@@ -206,6 +206,58 @@ test "a gap of closed days says only that, even if no object suits the case" wit
   })
 }
 
+test "the light needed is dated up to where its span ends" with scenarios {
+  given = files("A,24000,1", "Hall,50,8,A", "A,Hall,2026-01-12,2026-02-08,100,8")
+  with_files(given, () => {
+    expect run_command("in --from 2027-01-04 --to 2027-01-31 --step 28") == CommandResult {
+      stdout: """
+        Rotation schedule for 2027-01-04 to 2027-01-31
+        0 of 28 case-days are filled, with 1 gap.
+
+        CASE  DATES                     DAYS  LUX-HOURS  OBJECT
+        Hall  2027-01-04 to 2027-01-31    28             ** GAP **
+
+        OBJECT  BUDGET  YEARS  PLANNED    PEAK  IN THE SPAN
+        A       24,000      1        0  22,400  2026-01-12 to 2027-01-11
+
+        Gap in Hall, 2027-01-04 to 2027-01-31
+          A
+            2027-01-04 to 2027-01-31: not enough light left
+              It needs 3,200 lux-hours for 2027-01-04 to 2027-01-11, and has only 1,600.
+              The span 2026-01-12 to 2027-01-11 has 22,400 of a budget of 24,000.
+              - 22,400 on display in Hall, 2026-01-12 to 2026-02-08
+
+        """,
+    }
+  })
+}
+
+test "the light needed is dated from where its span begins" with scenarios {
+  given = files("A,24000,1", "Hall,50,8,A", loans: "A,Lyon,2027-12-24,2028-01-20,100,8")
+  with_files(given, () => {
+    expect run_command("in --from 2027-01-04 --to 2027-01-31 --step 28") == CommandResult {
+      stdout: """
+        Rotation schedule for 2027-01-04 to 2027-01-31
+        0 of 28 case-days are filled, with 1 gap.
+
+        CASE  DATES                     DAYS  LUX-HOURS  OBJECT
+        Hall  2027-01-04 to 2027-01-31    28             ** GAP **
+
+        OBJECT  BUDGET  YEARS  PLANNED    PEAK  IN THE SPAN
+        A       24,000      1        0  22,400  2027-12-24 to 2028-12-23
+
+        Gap in Hall, 2027-01-04 to 2027-01-31
+          A
+            2027-01-04 to 2027-01-31: not enough light left
+              It needs 4,400 lux-hours for 2027-01-21 to 2027-01-31, and has only 1,600.
+              The span 2027-01-21 to 2028-01-20 has 22,400 of a budget of 24,000.
+              - 22,400 on loan to Lyon, 2027-12-24 to 2028-01-20
+
+        """,
+    }
+  })
+}
+
 test "a loan that is over budget gets a warning, and the rest is still planned" with scenarios {
   given =
     files("A,500,1 / B,9000,1", "North,10,10,A;B", loans: "A,Lyon,2027-06-01,2027-06-07,10,10")
