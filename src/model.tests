@@ -6,6 +6,8 @@ import ./calendar { Period }
 import ./holdings { Case, CaseId, Museum, Object, ObjectId, Place, Record }
 import ./light { Lighting, LuxHours, Stay }
 import ./planner { Settings }
+import ./report
+import ./samples { period }
 import ./schedule { Entry, Obstacle, Schedule }
 import ./usage
 
@@ -85,6 +87,10 @@ fn add_closed_days(edit museum: Museum, horizon: Period, edit rng: random.Rng) {
 // An object's life, day by day: how many places it's in, and the light that it gets.
 type Diary { places: List<Int>, light: List<Int> }
 
+fn Diary.new() -> Diary {
+  Diary { places: List.filled(day_count, 0), light: List.filled(day_count, 0) }
+}
+
 fn Diary.add(edit self, days: Period, lighting: Lighting) {
   for day in days.first..=days.last {
     @places[day - origin] += 1
@@ -94,7 +100,7 @@ fn Diary.add(edit self, days: Period, lighting: Lighting) {
 }
 
 fn diary_on_file(object: Object) -> Diary {
-  var diary = Diary { places: List.filled(day_count, 0), light: List.filled(day_count, 0) }
+  var diary = Diary.new()
   for record in object.records { diary.add(record.stay.days, record.stay.lighting) }
   diary
 }
@@ -280,6 +286,36 @@ fn check_neighbors(entries: [Entry], diaries: [Diary], closed: Period) {
   }
 }
 
+// Reads the first "DATE to DATE" in a line.
+fn printed_period(line: Str) -> Period {
+  (before, some(after)) = line.cut_text(" to ") else panic("the line has no dates")
+  period(before.last_bytes(10), after.first_bytes(10))
+}
+
+// Checks the printed report as a conservator would. Each need is what the gap's case gives on the
+// dates beside it, which are the days of the reason's first open step that lie in the span below.
+fn check_printed_needs(museum: Museum, settings: Settings, schedule: Schedule) {
+  text = report.render(museum, schedule)
+  sections = text.split_text("\nGap in ").list()
+  for at, gap in schedule.entries.filter(entry => entry.content is :gap(_)) {
+    lines = sections[at + 1].lines()
+    for number, line in lines {
+      if not line.ends_with("not enough light left") { continue }
+      need = lines[number + 1]
+      days = printed_period(need)
+      var diary = Diary.new()
+      diary.add(days, museum.cases[gap.case].lighting)
+      amount = LuxHours.units(diary.light.sum()).text().without_trailing_zeros().with_commas()
+      expect need.contains("It needs {amount} lux-hours")
+
+      span = printed_period(lines[number + 2])
+      steps = steps_of(museum, settings, printed_period(line))
+      step = steps.first_where(step => not is_closed(museum, step)) else panic("no open step")
+      expect days.first == max(step.first, span.first) and days.last == min(step.last, span.last)
+    }
+  }
+}
+
 fn check_museum(museum: Museum, settings: Settings) {
   horizon = settings.horizon
   schedule = planner.plan(museum, settings)
@@ -305,6 +341,8 @@ fn check_museum(museum: Museum, settings: Settings) {
       check_neighbors(schedule.entries.filter(e => e.case == entry.case), diaries, closed)
     }
   }
+
+  check_printed_needs(museum, settings, schedule)
 }
 
 test "schedules keep every rule, and their gaps are truly explained" {
