@@ -14,6 +14,7 @@
 5. A case is empty on an open day only when none of the objects that suit it is available, and the schedule says why for each of them.
 6. No light on file goes uncounted: a row that can't be understood stops the run, and so does a missing file.
 7. No object is planned into a case for closed days alone. A closed day is dark in every case, though some case is lit on other weekdays.
+8. The light that a gap says an object needs is exactly what that case gives on the dates named beside it. Those are the days of the step that lie in the span on the next line.
 
 ## Other rules
 - A span is whole calendar years and may begin on any day. One that begins on February 29 runs through February 28 if its last year has no leap day. A budget may be used up exactly.

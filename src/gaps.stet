@@ -44,7 +44,9 @@ fn reason_for(draft: Draft, step: Size, case: CaseId, object: ObjectId) -> Reaso
   days = draft.steps[step]
   if draft.museum.objects[object].record_during(days) is some(record) { return :away(record) }
   if draft.showings[object].get(step) is some(other) { return :in_case(other) }
-  :no_light(step: days, shortfall: try draft.ledgers[object].shortfall(draft.stay(step, case)))
+  shortfall = try draft.ledgers[object].shortfall(draft.stay(step, case))
+  in_span = days.overlap(shortfall.span) else panic("the step adds light to the span")
+  :no_light(days: in_span, shortfall: shortfall)
 }
 
 // The figures of a shortfall shift with every step, so it only counts as new if other loans are to

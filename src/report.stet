@@ -94,11 +94,11 @@ fn gap(museum: Museum, entry: Entry, obstacles: [Obstacle]) -> Text {
     match obstacle.reason {
       :away(record) => lines.push("{lead} {describe(museum, record)}")
       :in_case(other) => lines.push("{lead} planned for {museum.cases[other].name}")
-      :no_light(step, shortfall) => {
+      :no_light(days, shortfall) => {
         left = if shortfall.left > 0 { "only {amount_text(shortfall.left)}" } else { "none" }
         lines.push("{lead} not enough light left")
         lines.push(
-          "      It needs {amount_text(shortfall.needed)} lux-hours for {step}, and has {left}."
+          "      It needs {amount_text(shortfall.needed)} lux-hours for {days}, and has {left}."
         )
         lines.extend(
           span_account(museum, object, shortfall.span, object.budget - shortfall.left, "      ")

@@ -20,7 +20,8 @@ pub data Obstacle { object: ObjectId, days: Period, reason: Reason }
 pub type Reason =
   | away(Record)
   | in_case(CaseId)
-  | no_light(step: Period, shortfall: Shortfall)  // These are the figures of the first step.
+  // These are the figures of the first open step, and its days that lie in the shortfall's span.
+  | no_light(days: Period, shortfall: Shortfall)
 
 // Returns the displays that the schedule adds for this object, each lit as its case is.
 pub fn Schedule.planned_stays(self, museum: Museum, object: ObjectId) -> List<Stay> {
