@@ -1,10 +1,7 @@
 # Notes
 
 ## Open questions about the spec
-- **What if the displays and loans on file already exceed a budget?** No schedule can undo that. The planner adds no light to such a span, plans everything else, and warns. It doesn't refuse to run.
-- **Is a loan of unknown length or light allowed?** No. The user gives an estimate, since a guess by the program would be a limit that they didn't supply.
-- **Must the schedule be the fullest one possible?** The spec leaves the method open, so it needn't be. A gap means that no suitable object fits beside the rest of this schedule.
-- **Does a case hold several objects?** It holds one. A case with several mounts is listed once for each.
+There are none.
 
 ## Rules that must always hold
 1. The schedule never takes an object over its budget in any span, counting past displays, planned ones and loans. So it never spends light that is promised to a later loan.
@@ -17,6 +14,10 @@
 8. The light that a gap says an object needs is exactly what that case gives on the dates named beside it. Those are the days of the step that lie in the span on the next line.
 
 ## Other rules
+- If the displays and loans on file already exceed a budget, the planner adds no light to such a span, plans everything else, and warns.
+- A loan of unknown length or light isn't allowed. The user gives an estimate.
+- A gap means that no suitable object fits beside the rest of this schedule, which needn't be the fullest one possible.
+- A case with several mounts is listed once for each.
 - A span is whole calendar years and may begin on any day. One that begins on February 29 runs through February 28 if its last year has no leap day. A budget may be used up exactly.
 - Loans and displays after `--to` keep their light too.
 - Warnings, exit code 1 and the PEAK column leave out spans that ended before `--from`, since nothing can be done about those.
