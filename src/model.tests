@@ -11,9 +11,15 @@ import ./samples { period }
 import ./schedule { Entry, Obstacle, Schedule }
 import ./usage
 
-// Everything happens on the days from 0 up to `day_count` after this one, which include a leap day.
+// Nothing happens before this day, or more than `max_days` after it.
 const origin = 20_500
-const day_count = 1600
+const max_days = 9000
+
+// How long a museum's spans are, and for how many days it has records. Those include a leap day.
+data Scale { fewest_years: Int, most_years: Int, day_count: Int }
+
+const short_spans = Scale { fewest_years: 1, most_years: 2, day_count: 1600 }
+const long_spans = Scale { fewest_years: 3, most_years: 10, day_count: max_days }
 
 fn random_lighting(edit rng: random.Rng) -> Lighting {
   var lighting = Lighting { lux: 10 * rng.below(6), hours: [8; 7] }
@@ -22,11 +28,12 @@ fn random_lighting(edit rng: random.Rng) -> Lighting {
   lighting
 }
 
-fn random_museum(edit rng: random.Rng) -> Museum {
+fn random_museum(edit rng: random.Rng, scale: Scale) -> Museum {
   var museum = Museum { objects: [], cases: [] }
   for _ in 0..1 + rng.below(5) {
-    budget = LuxHours(1000 * rng.below(60))
-    museum.objects.push(Object { name: "", budget, years: 1 + rng.below(2) })
+    budget = LuxHours(1000 * rng.below(30 * scale.most_years))
+    years = scale.fewest_years + rng.below(scale.most_years - scale.fewest_years + 1)
+    museum.objects.push(Object { name: "", budget, years })
   }
 
   for _ in 0..1 + rng.below(3) {
@@ -40,7 +47,7 @@ fn random_museum(edit rng: random.Rng) -> Museum {
 
   for at in 0..museum.objects.size {
     var first = origin + rng.below(700)
-    while first < origin + day_count - 60 {
+    while first < origin + scale.day_count - 60 {
       days = Period { first, last: first + rng.below(60) }
       place: Place = match rng.below(3) {
         0 if at < museum.cases.size => :case(CaseId.at(museum.cases, at))
@@ -84,11 +91,12 @@ fn add_closed_days(edit museum: Museum, horizon: Period, edit rng: random.Rng) {
   }
 }
 
-// An object's life, day by day: how many places it's in, and the light that it gets.
+// An object's life, day by day: how many places it's in, and the light that it gets. It runs from
+// `origin` through the horizon and the last of the object's records.
 type Diary { places: List<Int>, light: List<Int> }
 
-fn Diary.new() -> Diary {
-  Diary { places: List.filled(day_count, 0), light: List.filled(day_count, 0) }
+fn Diary.new(last: Int) -> Diary {
+  Diary { places: List.filled(last + 1 - origin, 0), light: List.filled(last + 1 - origin, 0) }
 }
 
 fn Diary.add(edit self, days: Period, lighting: Lighting) {
@@ -99,18 +107,19 @@ fn Diary.add(edit self, days: Period, lighting: Lighting) {
   }
 }
 
-fn diary_on_file(object: Object) -> Diary {
-  var diary = Diary.new()
+fn diary_on_file(object: Object, horizon: Period) -> Diary {
+  ends = object.records.map(record => record.stay.days.last)
+  var diary = Diary.new(max(horizon.last, ends.max() else origin))
   for record in object.records { diary.add(record.stay.days, record.stay.lighting) }
   diary
 }
 
-// Each span is a range of positions in a diary.
+// Each span is a range of positions, which may run past the end of a diary.
 fn all_spans(years: Int) -> List<(Int, Int)> {
   var spans = List<(Int, Int)>(), end = 0
-  for start in 0..day_count {
+  for start in 0..max_days {
     from = Date.from_day_number(origin + start)
-    while end < day_count {
+    loop {
       date = Date.from_day_number(origin + end)
       if (date.year, date.month, date.day) >= (from.year + years, from.month, from.day) { break }
       end += 1
@@ -122,26 +131,41 @@ fn all_spans(years: Int) -> List<(Int, Int)> {
   spans
 }
 
-const spans_by_years: List<List<(Int, Int)>> = [[], all_spans(1), all_spans(2)]
+const spans_by_years: List<List<(Int, Int)>> = List.filled_by(11, years => all_spans(years))
 
-fn running_totals(diary: Diary) -> List<Int> {
+// Returns the light in the span that begins on each of the diary's days.
+fn Diary.span_totals(self, years: Int) -> List<Int> {
   var totals: List<Int> = [0]
-  for at, light in diary.light { totals.push(totals[at] + light) }
-  totals
+  for at, light in @light { totals.push(totals[at] + light) }
+  spans_by_years[years][..@light.size].map(
+    ((start, end)) => totals[min(end, @light.size)] - totals[start]
+  )
 }
 
 // Says whether some span has more light than it had before, and more than the budget.
 fn does_harm(object: Object, before: Diary, after: Diary) -> Bool {
-  was = running_totals(before)
-  now = running_totals(after)
-  spans_by_years[object.years].any(((start, end)) => {
-    now[end] - now[start] > max(was[end] - was[start], object.budget.units)
-  })
+  was = before.span_totals(object.years)
+  for start, now in after.span_totals(object.years) {
+    if now > max(was[start], object.budget.units) { return true }
+  }
+
+  false
+}
+
+// Returns the most light in any span that hasn't ended before the horizon.
+fn Diary.peak(self, years: Int, horizon: Period) -> Int {
+  var most = 0
+  for start, total in @span_totals(years) {
+    (_, end) = spans_by_years[years][start]
+    if origin + end > horizon.first { most = max(most, total) }
+  }
+
+  most
 }
 
 fn check_object(museum: Museum, schedule: Schedule, id: ObjectId) -> Diary {
   object = museum.objects[id]
-  on_file = diary_on_file(object)
+  on_file = diary_on_file(object, schedule.horizon)
   var diary = copy on_file
   for entry in schedule.entries {
     if entry.content != :planned(id) { continue }
@@ -152,11 +176,7 @@ fn check_object(museum: Museum, schedule: Schedule, id: ObjectId) -> Diary {
   expect diary.places.all(places => places <= 1)
   expect not does_harm(object, on_file, diary)
 
-  totals = running_totals(on_file)
-  is_over = spans_by_years[object.years].any(((start, end)) => {
-    origin + end > schedule.horizon.first and totals[end] - totals[start] > object.budget.units
-  })
-
+  is_over = on_file.peak(object.years, schedule.horizon) > object.budget.units
   expect usage.overruns(object, schedule.horizon).is_empty() != is_over
   diary
 }
@@ -238,7 +258,7 @@ fn check_obstacle(
       expect does_harm(object, diary, with_step)
 
       start = max(shortfall.span.first - origin, 0)
-      end = min(shortfall.span.last + 1 - origin, day_count)
+      end = min(shortfall.span.last + 1 - origin, diary.light.size)
       expect shortfall.left.units == object.budget.units - diary.light[start..end].sum()
     }
   }
@@ -303,7 +323,7 @@ fn check_printed_needs(museum: Museum, settings: Settings, schedule: Schedule) {
       if not line.ends_with("not enough light left") { continue }
       need = lines[number + 1]
       days = printed_period(need)
-      var diary = Diary.new()
+      var diary = Diary.new(days.last)
       diary.add(days, museum.cases[gap.case].lighting)
       amount = LuxHours.units(diary.light.sum()).text().without_trailing_zeros().with_commas()
       expect need.contains("It needs {amount} lux-hours")
@@ -349,7 +369,7 @@ test "schedules keep every rule, and their gaps are truly explained" {
   set_time_limit(120s)
   for seed in 0..300 {
     var rng = random.new(u64(seed))
-    museum = random_museum(edit rng)
+    museum = random_museum(edit rng, short_spans)
     first = origin + 300 + rng.below(400)
     horizon = Period { first, last: first + rng.below(600) }
     step = [1, 7, 7, 30, 400][rng.below(5)]
@@ -361,10 +381,23 @@ test "the rules hold wherever closed days fall" {
   set_time_limit(120s)
   for seed in 0..1000 {
     var rng = random.new(u64(seed))
-    var museum = random_museum(edit rng)
+    var museum = random_museum(edit rng, short_spans)
     first = origin + 300 + rng.below(400)
     horizon = Period { first, last: first + rng.below(50) }
     add_closed_days(edit museum, horizon, edit rng)
     check_museum(museum, Settings { horizon, step: 1 + rng.below(9), rotation: 1 + rng.below(30) })
+  }
+}
+
+test "the rules hold over spans of 3 to 10 years" {
+  set_time_limit(120s)
+  for seed in 0..200 {
+    var rng = random.new(u64(seed))
+    var museum = random_museum(edit rng, long_spans)
+    step = [1, 7, 30, 91, 400, 1200][rng.below(6)]
+    first = origin + 300 + rng.below(4000)
+    horizon = Period { first, last: first + rng.below(min(60 * step, 4500)) }
+    if rng.below(3) == 0 { add_closed_days(edit museum, horizon, edit rng) }
+    check_museum(museum, Settings { horizon, step, rotation: 1 + rng.below(400) })
   }
 }
