@@ -1,0 +1,132 @@
+// Random museums for the tests. A seed always gives the same one.
+import random
+import ./calendar { Period }
+import ./holdings { Case, CaseId, Museum, Object, ObjectId, Place, Record }
+import ./light { Lighting, LuxHours, Stay }
+import ./planner { Settings }
+
+// Nothing happens before this day, or more than `max_days` after it.
+pub const origin = 20_500
+pub const max_days = 9000
+
+// How long a museum's spans are, and for how many days it has records. Those include a leap day.
+data Scale { fewest_years: Int, most_years: Int, day_count: Int }
+
+const short_spans = Scale { fewest_years: 1, most_years: 2, day_count: 1600 }
+const long_spans = Scale { fewest_years: 3, most_years: 10, day_count: max_days }
+
+const titles: List<Text> = ["", "Silk banner", `Étude, "Hands"`]
+
+// What one run is asked to plan.
+pub data Job { museum: Museum, settings: Settings }
+
+pub fn with_short_spans(seed: u64) -> Job {
+  var rng = random.new(seed)
+  museum = random_museum(edit rng, short_spans)
+  first = origin + 300 + rng.below(400)
+  horizon = Period { first, last: first + rng.below(600) }
+  step = [1, 7, 7, 30, 400][rng.below(5)]
+  Job { museum, settings: Settings { horizon, step, rotation: 1 + rng.below(100) } }
+}
+
+pub fn with_closed_days(seed: u64) -> Job {
+  var rng = random.new(seed)
+  var museum = random_museum(edit rng, short_spans)
+  first = origin + 300 + rng.below(400)
+  horizon = Period { first, last: first + rng.below(50) }
+  add_closed_days(edit museum, horizon, edit rng)
+  Job {
+    museum,
+    settings: Settings { horizon, step: 1 + rng.below(9), rotation: 1 + rng.below(30) },
+  }
+}
+
+pub fn with_long_spans(seed: u64) -> Job {
+  var rng = random.new(seed)
+  var museum = random_museum(edit rng, long_spans)
+  step = [1, 7, 30, 91, 400, 1200][rng.below(6)]
+  first = origin + 300 + rng.below(4000)
+  horizon = Period { first, last: first + rng.below(min(60 * step, 4500)) }
+  if rng.below(3) == 0 { add_closed_days(edit museum, horizon, edit rng) }
+  Job { museum, settings: Settings { horizon, step, rotation: 1 + rng.below(400) } }
+}
+
+// Takes each of those kinds in turn.
+pub fn of_any_kind(seed: u64) -> Job {
+  match seed % 3 {
+    0 => with_short_spans(seed)
+    1 => with_closed_days(seed)
+    else => with_long_spans(seed)
+  }
+}
+
+fn random_lighting(edit rng: random.Rng) -> Lighting {
+  var lighting = Lighting { lux: 10 * rng.below(6), hours: [8; 7] }
+  lighting.hours[rng.below(7)] = 0
+  lighting.hours[rng.below(7)] = 10.25
+  lighting
+}
+
+fn random_museum(edit rng: random.Rng, scale: Scale) -> Museum {
+  var museum = Museum { objects: [], cases: [] }
+  for at in 0..1 + rng.below(5) {
+    budget = LuxHours(1000 * rng.below(30 * scale.most_years))
+    years = scale.fewest_years + rng.below(scale.most_years - scale.fewest_years + 1)
+    title = titles[at % titles.size]
+    museum.objects.push(Object { name: "Item {at}", title, group: "Group {at % 2}", budget, years })
+  }
+
+  for at in 0..1 + rng.below(3) {
+    var suits = List<ObjectId>()
+    for id: ObjectId, _ in museum.objects {
+      if rng.below(3) > 0 { suits.push(id) }
+    }
+
+    museum.cases.push(Case { name: "Case {at}", lighting: random_lighting(edit rng), suits })
+  }
+
+  for at in 0..museum.objects.size {
+    var first = origin + rng.below(700)
+    while first < origin + scale.day_count - 60 {
+      days = Period { first, last: first + rng.below(60) }
+      place: Place = match rng.below(3) {
+        0 if at < museum.cases.size => :case(CaseId.at(museum.cases, at))
+        1 => :other_display
+        else => :loan("Lyon")
+      }
+
+      stay = Stay { days, lighting: random_lighting(edit rng) }
+      museum.objects[at].records.push(Record { place, stay })
+      first = days.last + 1 + rng.below(700)
+    }
+  }
+
+  museum
+}
+
+// Closes the museum on some weekdays, and adds short displays and loans during the horizon, so that
+// many steps begin or end beside closed days.
+fn add_closed_days(edit museum: Museum, horizon: Period, edit rng: random.Rng) {
+  for _ in 0..1 + rng.below(5) {
+    weekday = rng.below(7)
+    for edit case in museum.cases { case.lighting.hours[weekday] = 0 }
+  }
+
+  for at in 0..museum.objects.size {
+    for _ in 0..rng.below(8) {
+      first = horizon.first + rng.below(horizon.day_count())
+      days = Period { first, last: first + rng.below(4) }
+      if museum.objects[at].record_during(days) is not none { continue }
+      place: Place = if at < museum.cases.size {
+        :case(CaseId.at(museum.cases, at))
+      } else {
+        :loan("Oslo")
+      }
+
+      stay = Stay { days, lighting: random_lighting(edit rng) }
+      museum.objects[at].records.push(Record { place, stay })
+    }
+
+    museum.objects[at].records.sort_by(record => record.stay.days.first)
+  }
+}
