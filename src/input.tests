@@ -1,3 +1,7 @@
+import random
+import ./exports
+import ./light { Hours, Lighting, LuxHours }
+import ./museums
 import ./samples { every_day, period }
 
 const good = Files {
@@ -86,4 +90,98 @@ test "a case holds one object during the plan, but may have held more before" {
   expect problem_with_display("T2,North,2027-01-31,2027-02-09,50,8")
     == `displays.csv, line 4: "North" holds two objects from 2027-01-31 to 2027-01-31 (see displays.csv, line 2)`
   expect problem_with_display("T2,North,2026-11-01,2026-12-31,50,8") == "none"
+}
+
+// Any that the files allow, and often the same on every day.
+fn any_lighting(edit rng: random.Rng) -> Lighting {
+  lux = [rng.below(100), rng.below(1_000_000_001), 1_000_000_000][rng.below(3)]
+  var lighting = every_day(lux, Hours.units(rng.below(2401)))
+  for _ in 0..[0, 1, 12][rng.below(3)] {
+    lighting.hours[rng.below(7)] = Hours.units([0, rng.below(2401), 2400][rng.below(3)])
+  }
+
+  lighting
+}
+
+test "every row reaches its object, with its own place, dates, lux and hours" {
+  for seed in 0..600 {
+    var rng = random.new(u64(seed)), job = museums.of_any_kind(u64(seed))
+    for edit case in job.museum.cases { case.lighting = any_lighting(edit rng) }
+    for edit object in job.museum.objects {
+      object.budget = LuxHours.units(rng.below(10.pow(1 + rng.below(18))))
+      for edit record in object.records { record.stay.lighting = any_lighting(edit rng) }
+    }
+
+    var museum = read(exports.files(exports.sheets(job, edit rng), edit rng), job.settings.horizon)
+    for edit case in museum.cases { case.suits.sort_by(id => Int(id)) }
+    expect museum == job.museum
+  }
+}
+
+// Returns cells that can't be understood in this column.
+fn nonsense_for(column: Str) -> List<Text> {
+  match column {
+    "object" => ["", " "]
+    "borrower" => [""]
+    "suits" => ["Item 9", "Item 0,Item 1", "Group"]
+    "budget" => ["", "-1", "50,000", "50 000", "1.005", "50k", "1e-3"]
+    "span_years" => ["", "0", "2.5", "10001", "5 years"]
+    "lux" => ["", "-50", "50.5", "1,000", "50 lux", "50-80", "1000000001"]
+    "hours" => ["", "-8", "7,5", "7:30", "24.01", "8 8 8 8 8 8", "8 8 8 8 8 8 8 8", "8 8 8 8 8 8 x"]
+    "first_day" | "last_day" => ["", "2027-02-29", "2027-3-1", "01/03/2027", "2027-03-01?", "tbc"]
+    else => []
+  }
+}
+
+test "one cell that can't be understood stops the run, whichever row has it" {
+  set_time_limit(120s)
+  for seed in 0..12 {
+    var rng = random.new(u64(seed))
+    job = museums.with_short_spans(u64(seed))
+    sheets = exports.sheets(job, edit rng)
+    for at, given in sheets {
+      for row in 1..given.rows.size {
+        for column, name in given.rows[0] {
+          for nonsense in nonsense_for(name) {
+            var spoiled = copy sheets
+            spoiled[at].rows[row][column] = nonsense
+            expect read(
+              exports.files(spoiled, edit rng),
+              job.settings.horizon,
+            ) fails sheet.Problem { file: given.file, line: row + 1, .. }
+          }
+        }
+      }
+    }
+  }
+}
+
+// The rows crowd three objects into the days around the start of the plan.
+test "rows are refused just when an object is in two places, or a case has two during the plan" {
+  set_time_limit(120s)
+  var rng = random.new(1)
+  for _ in 0..3000 {
+    var displays = List<Text>(), loans = List<Text>(), taken = Set<(Text, Int)>(), clashes = false
+    for _ in 0..2 + rng.below(3) {
+      object = ["A", "B", "C"][rng.below(3)]
+      place = ["North", "North", "South", "", "Lyon"][rng.below(5)]
+      first = horizon.first - 4 + rng.below(8)
+      last = first + rng.below(4)
+      row = "{object},{place},{calendar.date(first)},{calendar.date(last)},1,1"
+      if place == "Lyon" { loans.push(row) } else { displays.push(row) }
+      for day in first..=last {
+        if not taken.add((object, day)) { clashes = true }
+        is_in_case = place is "North" | "South" and day >= horizon.first
+        if is_in_case and not taken.add((place, day)) { clashes = true }
+      }
+    }
+
+    given = samples.files(
+      "A,1,1 / B,1,1 / C,1,1",
+      "North,1,1, / South,1,1,",
+      displays.join(" / "),
+      loans.join(" / "),
+    )
+    expect (problem(given) != "none") == clashes
+  }
 }

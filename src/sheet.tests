@@ -47,3 +47,7 @@ test "a period is two real dates, in order" {
     each("2027-03-02,2027-03-01", "2027-02-29,2027-03-01", "1/3/2027,2027-03-01", "2027-03-01,")
   expect only_row("first_day,last_day\n{cells}").period() fails Problem { line: 2, .. }
 }
+
+test "a budget with an exponent, as a spreadsheet may save it, has its exact value" {
+  expect only_row("budget\n1.5E+05").lux_hours("budget") == 150_000
+}

@@ -1,0 +1,120 @@
+// Writes a museum's files as a person or a spreadsheet might, by none of the program's own code.
+import random
+import time { Date }
+import ./holdings { Case, Museum, Object, Record }
+import ./input { Files }
+import ./light { Lighting }
+import ./museums { Job }
+
+// The first of `rows` is the header.
+pub data Sheet { file: Text, rows: List<List<Text>> }
+
+// Returns objects.csv, cases.csv, displays.csv and loans.csv. The records are in no order.
+pub fn sheets(job: Job, edit rng: random.Rng) -> List<Sheet> {
+  museum = job.museum
+  objects = museum.objects.map(object => {
+    cells([object.name, object.title, object.group, "{object.budget}", "{object.years}"])
+  })
+
+  cases = museum.cases.map(case => {
+    cells([case.name]) + lighting_cells(case.lighting) + [suits_cell(museum, case, edit rng)]
+  })
+
+  var displays = List<List<Text>>(), loans = List<List<Text>>()
+  for object in museum.objects {
+    for record in object.records {
+      row = record_cells(job, object, record, edit rng)
+      if record.place is :loan(_) { loans.push(row) } else { displays.push(row) }
+    }
+  }
+
+  rng.shuffle(edit displays)
+  rng.shuffle(edit loans)
+  [
+    sheet("objects.csv", "object title group budget span_years", objects),
+    sheet("cases.csv", "case lux hours suits", cases),
+    sheet("displays.csv", "object case first_day last_day lux hours", displays),
+    sheet("loans.csv", "object borrower first_day last_day lux hours", loans),
+  ]
+}
+
+fn cells(texts: [Text]) -> List<Text> { copy texts }
+
+fn sheet(file: Str, header: Str, rows: [List<Text>]) -> Sheet {
+  Sheet { file, rows: [header.words().map(word => Text(word))] + rows }
+}
+
+fn lighting_cells(lighting: Lighting) -> List<Text> {
+  is_even = lighting.hours.all(hours => hours == lighting.hours[0])
+  week = lighting.hours.map(hours => hours.text().without_trailing_zeros())
+  ["{lighting.lux}", if is_even { week[0] } else { week.join(" ") }]
+}
+
+// A group that suits as a whole may be named in place of its objects, or beside them.
+fn suits_cell(museum: Museum, case: Case, edit rng: random.Rng) -> Text {
+  suited = case.suits.map(id => museum.objects[id])
+  var names = List<Text>()
+  for object in suited {
+    is_whole = museum.objects.all(other => other.group != object.group or suited.has(other))
+    name = if is_whole and rng.below(2) == 0 { object.group } else { object.name }
+    names.push(retyped(name, edit rng))
+  }
+
+  names.join(";")
+}
+
+fn record_cells(job: Job, object: Object, record: Record, edit rng: random.Rng) -> List<Text> {
+  days = record.stay.days
+  is_outside = days.last < job.settings.horizon.first or days.first > job.settings.horizon.last
+  place: Text = match record.place {
+    :case(case) => retyped(job.museum.cases[case].name, edit rng)
+    :other_display => if is_outside and rng.below(2) == 0 { "Old wing" } else { "" }
+    :loan(borrower) => borrower
+  }
+
+  dates = [days.first, days.last].map(day => Text("{Date.from_day_number(day)}"))
+  cells([retyped(object.name, edit rng), place]) + dates + lighting_cells(record.stay.lighting)
+}
+
+fn retyped(name: Str, edit rng: random.Rng) -> Text {
+  match rng.below(3) {
+    0 => name
+    1 => name.upper_ascii()
+    else => " {name.lower_ascii()}"
+  }
+}
+
+pub fn files(given: [Sheet], edit rng: random.Rng) -> Files {
+  texts = given.map(each_sheet => csv_text(each_sheet, edit rng))
+  Files { objects: texts[0], cases: texts[1], displays: texts[2], loans: texts[3] }
+}
+
+// Each row takes one line. The columns are in any order, and have one of notes among them.
+fn csv_text(given: Sheet, edit rng: random.Rng) -> Text {
+  var order = List.filled_by(given.rows[0].size + 1, at => at)
+  rng.shuffle(edit order)
+
+  var lines = List<Text>()
+  for number, row in given.rows {
+    written = if number == 0 {
+      (row + ["notes"]).map(name => retyped(name, edit rng))
+    } else {
+      row + [Text(["", "# see file", "12, or 14"][rng.below(3)])]
+    }
+
+    lines.push(order.map(at => csv_cell(written[at], edit rng)).join(","))
+  }
+
+  ending = ["\n", "\r\n"][rng.below(2)]
+  "{["", "\u{feff}"][rng.below(2)]}{lines.join(ending)}{["", ending][rng.below(2)]}"
+}
+
+fn csv_cell(text: Str, edit rng: random.Rng) -> Text {
+  if text.has(',') or text.has('"') or rng.below(4) == 0 {
+    "\"{text.replace("\"", "\"\"")}\""
+  } else if rng.below(4) == 0 {
+    " {text} "
+  } else {
+    text
+  }
+}
