@@ -1,87 +1,14 @@
-// Holds the schedules of random museums to the rules, by a slow model that works day by day. It has
-// its own calendar and its own sums, and calls none of the program's.
-import time { Date }
+// Holds the schedules of random museums to the rules, by a slow model that works day by day.
 import ./calendar { Period }
+import ./diaries { Diary, diary_on_file, does_harm, is_closed, steps_of }
 import ./holdings { Case, CaseId, Museum, Object, ObjectId, Place, Record }
 import ./light { Lighting, LuxHours, Stay }
-import ./museums { Job, max_days, origin }
+import ./museums { Job, origin }
 import ./planner { Settings }
 import ./report
 import ./samples { period }
 import ./schedule { Entry, Obstacle, Schedule }
 import ./usage
-
-// An object's life, day by day: how many places it's in, and the light that it gets. It runs from
-// `origin` through the horizon and the last of the object's records.
-type Diary { places: List<Int>, light: List<Int> }
-
-fn Diary.new(last: Int) -> Diary {
-  Diary { places: List.filled(last + 1 - origin, 0), light: List.filled(last + 1 - origin, 0) }
-}
-
-fn Diary.add(edit self, days: Period, lighting: Lighting) {
-  for day in days.first..=days.last {
-    @places[day - origin] += 1
-    @light[day - origin] += lighting.lux
-      * lighting.hours[Date.from_day_number(day).weekday() - 1].units
-  }
-}
-
-fn diary_on_file(object: Object, horizon: Period) -> Diary {
-  ends = object.records.map(record => record.stay.days.last)
-  var diary = Diary.new(max(horizon.last, ends.max() else origin))
-  for record in object.records { diary.add(record.stay.days, record.stay.lighting) }
-  diary
-}
-
-// Each span is a range of positions, which may run past the end of a diary.
-fn all_spans(years: Int) -> List<(Int, Int)> {
-  var spans = List<(Int, Int)>(), end = 0
-  for start in 0..max_days {
-    from = Date.from_day_number(origin + start)
-    loop {
-      date = Date.from_day_number(origin + end)
-      if (date.year, date.month, date.day) >= (from.year + years, from.month, from.day) { break }
-      end += 1
-    }
-
-    spans.push((start, end))
-  }
-
-  spans
-}
-
-const spans_by_years: List<List<(Int, Int)>> = List.filled_by(11, years => all_spans(years))
-
-// Returns the light in the span that begins on each of the diary's days.
-fn Diary.span_totals(self, years: Int) -> List<Int> {
-  var totals: List<Int> = [0]
-  for at, light in @light { totals.push(totals[at] + light) }
-  spans_by_years[years][..@light.size].map(
-    ((start, end)) => totals[min(end, @light.size)] - totals[start]
-  )
-}
-
-// Says whether some span has more light than it had before, and more than the budget.
-fn does_harm(object: Object, before: Diary, after: Diary) -> Bool {
-  was = before.span_totals(object.years)
-  for start, now in after.span_totals(object.years) {
-    if now > max(was[start], object.budget.units) { return true }
-  }
-
-  false
-}
-
-// Returns the most light in any span that hasn't ended before the horizon.
-fn Diary.peak(self, years: Int, horizon: Period) -> Int {
-  var most = 0
-  for start, total in @span_totals(years) {
-    (_, end) = spans_by_years[years][start]
-    if origin + end > horizon.first { most = max(most, total) }
-  }
-
-  most
-}
 
 fn check_object(museum: Museum, schedule: Schedule, id: ObjectId) -> Diary {
   object = museum.objects[id]
@@ -111,46 +38,6 @@ fn booked_for(museum: Museum, case: CaseId, day: Int) -> ObjectId? {
   }
 
   none
-}
-
-fn is_lit(museum: Museum, first: Int, last: Int) -> Bool {
-  for day in first..=last {
-    weekday = Date.from_day_number(day).weekday() - 1
-    if museum.cases.any(case => case.lighting.lux > 0 and case.lighting.hours[weekday] > 0) {
-      return true
-    }
-  }
-
-  false
-}
-
-fn is_closed(museum: Museum, days: Period) -> Bool {
-  is_lit(museum, origin, origin + 6) and not is_lit(museum, days.first, days.last)
-}
-
-// Splits a gap after each regular step that isn't all closed days, and wherever a display on file
-// in a case begins or ends.
-fn steps_of(museum: Museum, settings: Settings, gap: Period) -> List<Period> {
-  var edges = Set<Int>()
-  for object in museum.objects {
-    for record in object.records {
-      if record.place is :case(_) {
-        edges.extend([record.stay.days.first, record.stay.days.last + 1])
-      }
-    }
-  }
-
-  var steps = List<Period>(), first = gap.first
-  for last in gap.first..=gap.last {
-    is_regular = (last + 1 - settings.horizon.first) % settings.step == 0
-    regular = Period { first: last + 1 - settings.step, last }
-    if last == gap.last or edges.has(last + 1) or (is_regular and not is_closed(museum, regular)) {
-      steps.push(Period { first, last })
-      first = last + 1
-    }
-  }
-
-  steps
 }
 
 fn check_obstacle(
@@ -189,7 +76,7 @@ fn check_obstacle(
 fn check_gap(
   museum: Museum,
   schedule: Schedule,
-  diaries: [Diary],
+  lives: [Diary],
   case: Case,
   steps: [Period],
   obstacles: [Obstacle],
@@ -208,7 +95,7 @@ fn check_gap(
       )
       expect found.size == 1
       expect found[0].days.first <= days.first and days.last <= found[0].days.last
-      check_obstacle(museum, schedule, found[0], diaries[Int(id)], Stay {
+      check_obstacle(museum, schedule, found[0], lives[Int(id)], Stay {
         days,
         lighting: case.lighting,
       })
@@ -217,11 +104,11 @@ fn check_gap(
 }
 
 // A closed step is only empty if the objects that are planned on either side are elsewhere.
-fn check_neighbors(entries: [Entry], diaries: [Diary], closed: Period) {
+fn check_neighbors(entries: [Entry], lives: [Diary], closed: Period) {
   for entry in entries {
     :planned(id) = entry.content else continue
     if entry.days.last + 1 == closed.first or closed.last + 1 == entry.days.first {
-      expect diaries[Int(id)].places[closed.first - origin..closed.last + 1 - origin].has(1)
+      expect lives[Int(id)].places[closed.first - origin..closed.last + 1 - origin].has(1)
     }
   }
 }
@@ -261,8 +148,8 @@ fn check_job(job: Job) {
   horizon = settings.horizon
   schedule = planner.plan(museum, settings)
 
-  var diaries = List<Diary>()
-  for id: ObjectId, _ in museum.objects { diaries.push(check_object(museum, schedule, id)) }
+  var lives = List<Diary>()
+  for id: ObjectId, _ in museum.objects { lives.push(check_object(museum, schedule, id)) }
 
   for case: CaseId, _ in museum.cases {
     for day in horizon.first..=horizon.last {
@@ -277,9 +164,9 @@ fn check_job(job: Job) {
     if entry.content is :planned(_) { expect not is_closed(museum, entry.days) }
     :gap(obstacles) = entry.content else continue
     steps = steps_of(museum, settings, entry.days)
-    check_gap(museum, schedule, diaries, museum.cases[entry.case], steps, obstacles)
+    check_gap(museum, schedule, lives, museum.cases[entry.case], steps, obstacles)
     for closed in steps.filter(days => is_closed(museum, days)) {
-      check_neighbors(schedule.entries.filter(e => e.case == entry.case), diaries, closed)
+      check_neighbors(schedule.entries.filter(e => e.case == entry.case), lives, closed)
     }
   }
 
