@@ -117,3 +117,18 @@ pub fn steps_of(museum: Museum, settings: Settings, gap: Period) -> List<Period>
 
   steps
 }
+
+// Returns the light that these days give, or just those of them that are `within` a span.
+pub fn light_of(days: Period, lighting: Lighting, within: Period? = none) -> Int {
+  span = within else days
+  var total = 0
+  for day in max(days.first, span.first)..=min(days.last, span.last) {
+    total += lighting.lux * lighting.hours[Date.from_day_number(day).weekday() - 1].units
+  }
+
+  total
+}
+
+pub fn is_whole_span(span: Period, years: Int) -> Bool {
+  spans_by_years[years].get(span.first - origin) == (span.first - origin, span.last + 1 - origin)
+}

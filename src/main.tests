@@ -1,5 +1,9 @@
 // These tests run the real main on a simulated machine.
+import random
 import server/scenarios { CommandResult, run_command, start_command, write_file }
+import ./diaries { diary_on_file }
+import ./exports
+import ./museums
 import ./samples { files, period }
 
 // Runs a test's commands on a machine that has these files in the folder `in`.
@@ -14,6 +18,9 @@ fn with_files(given: Files, scene: fn()) {
 }
 
 const february = "in --from 2027-02-01 --to 2027-02-28"
+
+const overrun_message =
+  "lightplan: the displays and loans on file exceed a budget (see the warnings)\n"
 
 const small = files(
   "A,2100,1 / B,5000,3",
@@ -273,6 +280,28 @@ test "a loan that is over budget gets a warning, and the rest is still planned" 
   })
 }
 
+test "any museum's plan is printed whole, with exit code 1 just for an overrun" with scenarios {
+  set_time_limit(120s)
+  seed = u64(each(0..60))
+  var rng = random.new(seed)
+  job = museums.of_any_kind(seed)
+  Settings { horizon, step, rotation } = job.settings
+  given = exports.files(exports.sheets(job, edit rng), edit rng)
+  museum = input.read(given, horizon)
+  is_over = job.museum.objects.any(object => {
+    diary_on_file(object, horizon).peak(object.years, horizon) > object.budget.units
+  })
+
+  with_files(given, () => {
+    dates = "--from {calendar.date(horizon.first)} --to {calendar.date(horizon.last)}"
+    expect run_command("in {dates} --step {step} --rotate {rotation}") == CommandResult {
+      exit_code: if is_over { 1 } else { 0 },
+      stdout: report.render(museum, planner.plan(museum, job.settings)),
+      stderr: if is_over { overrun_message } else { "" },
+    }
+  })
+}
+
 test "a name can't send escape codes to the terminal" with scenarios {
   with_files(files("\u{1b}A,0,1", "\u{1b}North,1,1,\u{1b}A"), () => {
     output = run_command(february).stdout
@@ -312,14 +341,26 @@ test "a bad row is named" with scenarios {
 }
 
 test "a missing file isn't taken for an empty one" with scenarios {
+  missing = each("objects", "cases", "displays", "loans")
   with_files(small, () => {
-    write_file("part/objects.csv", small.objects)
-    write_file("part/cases.csv", small.cases)
-    write_file("part/displays.csv", small.displays)
+    if missing != "objects" { write_file("part/objects.csv", small.objects) }
+    if missing != "cases" { write_file("part/cases.csv", small.cases) }
+    if missing != "displays" { write_file("part/displays.csv", small.displays) }
+    if missing != "loans" { write_file("part/loans.csv", small.loans) }
     expect run_command("part --from 2027-02-01 --to 2027-02-28") == CommandResult {
       exit_code: 2,
-      stderr: "lightplan: \"part/loans.csv\": no such file or folder\n",
+      stderr: "lightplan: \"part/{missing}.csv\": no such file or folder\n",
     }
+  })
+}
+
+test "a file that is empty or isn't UTF-8 isn't taken for one with no rows" with scenarios {
+  file = each("displays", "loans")
+  contents = each(List<u8>(), [0xff, 0xfe, 'o', 0])
+  with_files(small, () => {
+    write_file("in/{file}.csv", contents)
+    result = run_command(february)
+    expect result.exit_code == 2 and result.stdout == "" and result.stderr.contains("{file}.csv")
   })
 }
 

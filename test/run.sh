@@ -33,6 +33,12 @@ END
 expect_exit 0 "$PROGRAM" promised --from 2027-01-04 --to 2028-01-02
 expect_text out 'Gap in Alcove, 2027-06-28 to 2028-01-02'
 
+# A schedule that couldn't be saved in full isn't reported as a success.
+if [ -w /dev/full ]; then
+  expect_exit 3 sh -c '"$@" > /dev/full' sh "$PROGRAM" "$example" --from 2027-01-04 --to 2028-01-02
+  expect_text err 'the schedule is incomplete'
+fi
+
 expect_exit 2 "$PROGRAM" missing --from 2027-01-04 --to 2028-01-02
 expect_text err 'no such file or folder'
 
