@@ -78,6 +78,19 @@ pub fn Diary.peak(self, years: Int, horizon: Period) -> Int {
   most
 }
 
+// Returns the spans that are over the object's budget, and haven't ended before the horizon.
+pub fn Diary.spans_over(self, object: Object, horizon: Period) -> List<Period> {
+  var over = List<Period>()
+  for start, total in @span_totals(object.years) {
+    (_, end) = spans_by_years[object.years][start]
+    if origin + end > horizon.first and total > object.budget.units {
+      over.push(Period { first: origin + start, last: origin + end - 1 })
+    }
+  }
+
+  over
+}
+
 fn is_lit(museum: Museum, first: Int, last: Int) -> Bool {
   for day in first..=last {
     weekday = Date.from_day_number(day).weekday() - 1

@@ -66,6 +66,10 @@ fn light_planned(museum: Museum, schedule: Schedule, id: ObjectId, span: Period)
     .sum(entry => light_of(entry.days, museum.cases[entry.case].lighting, span))
 }
 
+fn is_lit_in_any(stay: Stay, spans: [Period]) -> Bool {
+  spans.any(span => light_of(stay.days, stay.lighting, span) > 0)
+}
+
 fn Page.expect_heading(edit self, schedule: Schedule) {
   var all = 0, filled = 0, gaps = 0
   for entry in schedule.entries {
@@ -103,9 +107,10 @@ fn Page.expect_account(
   }
 }
 
-// Each warning is true, and one of them is for the object's worst span.
+// Each warning is true. Between them they have the object's worst span, and every loan that adds
+// light to a span that is over budget.
 fn Page.expect_warnings(edit self, museum: Museum, object: Object, horizon: Period) {
-  var worst = 0
+  var worst = 0, warned = List<Period>()
   lead = "WARNING: {full_name(object)} is"
   while @peek(1).starts_with(lead) {
     span = span_in(@peek(2), object)
@@ -115,10 +120,18 @@ fn Page.expect_warnings(edit self, museum: Museum, object: Object, horizon: Peri
     @expect_line("{lead} {figure(excess)} lux-hours over budget before anything is planned.")
     @expect_account("  ", museum, object, span, 0)
     worst = max(worst, excess)
+    warned.push(span)
   }
 
-  peak = diary_on_file(object, horizon).peak(object.years, horizon)
-  expect worst == max(peak - object.budget.units, 0)
+  diary = diary_on_file(object, horizon)
+  expect worst == max(diary.peak(object.years, horizon) - object.budget.units, 0)
+
+  over = diary.spans_over(object, horizon)
+  for record in object.records {
+    if record.place is :loan(_) and is_lit_in_any(record.stay, over) {
+      expect is_lit_in_any(record.stay, warned)
+    }
+  }
 }
 
 fn Page.expect_rotation(edit self, museum: Museum, schedule: Schedule) {

@@ -15,8 +15,8 @@ pub fn fullest(object: Object, planned: [Stay], horizon: Period) -> SpanLight? {
 }
 
 // Returns spans that the records alone put over budget. Neighboring spans are nearly the same, so
-// only the worst of a run is kept. A loan that comes into the span starts a new run, so that no
-// loan that needs renegotiating is hidden behind a worse span.
+// only the worst of a run is kept. No loan that needs renegotiating is hidden behind a worse span:
+// one that comes into the span starts a new run, and a span stays if it alone shows a loan.
 pub fn overruns(object: Object, horizon: Period) -> List<SpanLight> {
   var found = List<SpanLight>(), run_loans: Int? = none
   for next in spans_from(object, object.stays(), horizon.first) {
@@ -30,13 +30,20 @@ pub fn overruns(object: Object, horizon: Period) -> List<SpanLight> {
     if run_loans != loans {
       found.push(next)
     } else if next.total > found[found.size - 1].total {
-      found[found.size - 1] = next
+      lesser = found.remove(found.size - 1)
+      found.push(next)
+      if alone_shows_a_loan(object, lesser, found) { found.insert(found.size - 1, lesser) }
     }
 
     run_loans = loans
   }
 
   found
+}
+
+fn alone_shows_a_loan(object: Object, overrun: SpanLight, others: [SpanLight]) -> Bool {
+  object.loans_lit_in(overrun.span)
+    .any(loan => others.all(other => loan.stay.light_in(other.span) == 0))
 }
 
 // Returns the spans that end on `day` or later, and begin between the first and the last day of the

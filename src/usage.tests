@@ -39,3 +39,8 @@ test "a loan isn't hidden behind an earlier and worse span" {
   expect overrun_totals("A,,2026-06-01,2026-07-30,10,10", "A,Lyon,2027-07-01,2027-07-01,10,10")
     == [LuxHours(6000), 3000]
 }
+
+test "a loan isn't hidden behind a later and worse span" {
+  displays = "A,,2027-06-01,2027-06-05,10,10 / A,,2028-01-01,2028-01-20,10,10"
+  expect overrun_totals(displays, "A,Lyon,2027-01-04,2027-01-09,10,10") == [LuxHours(1400), 2500]
+}
