@@ -8,6 +8,7 @@ import ./schedule { Entry, Schedule }
 
 pub spec fn is_safe(museum: Museum, schedule: Schedule) -> Bool {
   (every entry in schedule.entries { is_well_placed(museum, entry) })
+    and (every entry in schedule.entries { matches_records(museum, entry) })
     and (every entry in schedule.entries {
       if entry.content is :planned(_) { has_open_day(museum, entry.days) }
     })
@@ -26,6 +27,7 @@ pub fn check(museum: Museum, schedule: Schedule) -> Bool {
   claim if result { is_safe(museum, schedule) }
 
   if not schedule.entries.all(entry => check_placing(museum, entry)) { return false }
+  if not schedule.entries.all(entry => check_records(museum, entry)) { return false }
   for entry in schedule.entries {
     if entry.content is :planned(_) and not check_open_day(museum, entry.days) { return false }
   }
@@ -52,28 +54,59 @@ spec fn planned_stays(museum: Museum, schedule: Schedule, id: ObjectId) -> [Stay
     .map(entry => Stay { days: entry.days, lighting: museum.cases[entry.case].lighting })
 }
 
-// An object is only planned for a case that it suits, on days when no record has that case.
+// An object is only planned for a case that it suits.
 spec fn is_well_placed(museum: Museum, entry: Entry) -> Bool {
   Int(entry.case) < museum.cases.size
     and if entry.content is :planned(id) {
-      museum.cases[entry.case].suits.has(id) and every object in museum.objects {
-        every record in object.records {
-          if record.place == :case(entry.case) { are_apart(record.stay.days, entry.days) }
-        }
-      }
+      Int(id) < museum.objects.size and museum.cases[entry.case].suits.has(id)
     }
 }
 
 fn check_placing(museum: Museum, entry: Entry) -> Bool {
-  claim if result { is_well_placed(museum, entry) }
+  claim result == is_well_placed(museum, entry)
 
   if Int(entry.case) >= museum.cases.size { return false }
   :planned(id) = entry.content else return true
-  museum.cases[entry.case].suits.has(id) and not museum.objects.any(object => {
-    object.records.any(
-      record => record.stay.days.overlaps(entry.days) and record.place == :case(entry.case)
-    )
-  })
+  Int(id) < museum.objects.size and museum.cases[entry.case].suits.has(id)
+}
+
+// On each of its days, an entry shows an object as on file just when a record puts that object in
+// its case. So such a day is never planned for, shown as a gap, or shown with another object.
+spec fn matches_records(museum: Museum, entry: Entry) -> Bool {
+  every day in entry.days.first..entry.days.last + 1 {
+    every id: ObjectId {
+      (entry.content == :on_file(id)) == is_booked(museum, id, entry.case, day)
+    }
+  }
+}
+
+spec fn is_booked(museum: Museum, id: ObjectId, case: CaseId, day: Int) -> Bool {
+  Int(id) < museum.objects.size and any record in museum.objects[id].records {
+    record.place == :case(case) and record.stay.days.first <= day <= record.stay.days.last
+  }
+}
+
+fn check_records(museum: Museum, entry: Entry) -> Bool {
+  claim if result { matches_records(museum, entry) }
+
+  for id: ObjectId, object in museum.objects {
+    if has_case(object, entry.case, entry.days) and entry.content != :on_file(id) { return false }
+  }
+
+  :on_file(id) = entry.content else return true
+  if Int(id) >= museum.objects.size { return false }
+  for day in entry.days.first..entry.days.last + 1 {
+    if not has_case(museum.objects[id], entry.case, Period { first: day, last: day }) {
+      return false
+    }
+  }
+
+  true
+}
+
+// Says whether a display on file puts the object in this case on any of these days.
+fn has_case(object: Object, case: CaseId, days: Period) -> Bool {
+  object.records.any(record => record.stay.days.overlaps(days) and record.place == :case(case))
 }
 
 // A closed day is dark in every case, though some case is lit on other weekdays.

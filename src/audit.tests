@@ -114,3 +114,47 @@ test "each day of each case has one entry" {
   expect not accepts([(0, 1, 10, 1), (0, 10, 31, none), (1, 1, 31, 0)])
   expect not accepts([(0, 1, 10, 1), (0, 12, 31, none), (1, 1, 31, 0)])
 }
+
+// Checks a schedule for the first six days of January. Each case has a letter for each day: its
+// object, in lower case if that's on file, or a dot for a gap.
+fn accepts_days(north: Str, displays: Str, south: Str = "......") -> Bool {
+  horizon = period("2027-01-01", "2027-01-06")
+  museum = input.read(files("A,900,1 / B,900,1", "North,1,1,A;B / South,1,1,", displays), horizon)
+  var schedule = Schedule { horizon, entries: [] }
+  for case: CaseId, _ in museum.cases {
+    var first: Int = horizon.first
+    for run in [north, south][Int(case)].bytes.chunks_by(letter => letter) {
+      content: Content = match run[0] {
+        'A' | 'B' => :planned(ObjectId.at(museum.objects, Int(run[0]) - Int('A')))
+        'a' | 'b' => :on_file(ObjectId.at(museum.objects, Int(run[0]) - Int('a')))
+        else => :gap([])
+      }
+
+      days = Period { first, last: first + run.size - 1 }
+      schedule.entries.push(Entry { case, days, content })
+      first += run.size
+    }
+  }
+
+  check(museum, schedule)
+}
+
+test "a display on file is shown with its own object, on just its own days" {
+  display = "A,North,2027-01-02,2027-01-04,1,1"
+  expect accepts_days(".aaa..", display) and accepts_days("BaaaAA", display)
+
+  wrong = each("......", ".bbb..", ".AAA..", ".BBB..", "..aa..", ".aa...", "aaaa..", ".aaaa.")
+  expect not accepts_days(wrong, display)
+}
+
+test "displays on file share an entry only if no day lies between them" {
+  first = "A,North,2026-12-01,2027-01-02,1,1"
+  expect accepts_days("aaaaaa", "{first} / A,North,2027-01-03,2027-02-01,1,1")
+  expect not accepts_days("aaaaaa", "{first} / A,North,2027-01-04,2027-02-01,1,1")
+}
+
+test "a display on file isn't shown in another case" {
+  expect accepts_days("......", "B,South,2027-01-01,2027-01-03,1,1", south: "bbb...")
+  expect not accepts_days("bbb...", "B,South,2027-01-01,2027-01-03,1,1", south: "bbb...")
+  expect not accepts_days("bbb...", "B,,2027-01-01,2027-01-03,1,1")
+}
