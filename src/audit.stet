@@ -1,9 +1,9 @@
 // The check that every schedule passes before it is printed. It shares none of the planner's
 // bookkeeping, so the planner can be changed freely. Each check is proved to imply its rule.
 import ./calendar { Day, Period }
-import ./exposure { Exposure, light_over }
+import ./exposure { Exposure }
 import ./holdings { CaseId, Museum, Object, ObjectId }
-import ./light { Stay }
+import ./light { Stay, light_over }
 import ./schedule { Entry, Schedule }
 
 pub spec fn is_safe(museum: Museum, schedule: Schedule) -> Bool {
@@ -225,7 +225,7 @@ fn check_budget(object: Object, planned: [Stay]) -> Bool {
       earlier_span_has_less(on_file.stays, first, last, earliest, covering_last)
       earlier_span_has_less(planned, first, last, earliest, covering_last)
     } else if first > added.days.last {
-      exposure.no_stay_no_light(planned, first, last)
+      light.no_stay_no_light(planned, first, last)
     }
   }
 

@@ -1,31 +1,6 @@
 // Running totals of an object's light, which give the light in any span at once.
 import ./calendar { Period }
-import ./light { LuxHours, Stay }
-
-// What "light" means in claims: lux times hours, day by day, in hundredths of a lux-hour.
-pub spec fn light_on(stays: [Stay], day: Int) -> Int {
-  claim result >= 0
-
-  stays.sum(stay => stay_light_on(stay, day))
-}
-
-spec fn stay_light_on(stay: Stay, day: Int) -> Int {
-  claim result >= 0
-
-  if stay.days.first <= day <= stay.days.last {
-    stay.lighting.lux * stay.lighting.hours[(day + 3).floor_mod(7)].units
-  } else {
-    0
-  }
-}
-
-// The light from the day `first` through the day `last`.
-pub spec fn light_over(stays: [Stay], first: Int, last: Int) -> Int {
-  decreases last - first + 1
-  claim result >= 0
-
-  if last < first { 0 } else { light_over(stays, first, last - 1) + light_on(stays, last) }
-}
+import ./light { LuxHours, Stay, light_on, light_over, no_stay_no_light }
 
 // `totals[n]` is the light in the first n of `days`.
 pub type Exposure {
@@ -94,12 +69,4 @@ pub fn Exposure.light_in(self, period: Period) -> LuxHours {
   }
 
   @totals[lit.last + 1 - @days.first] - @totals[lit.first - @days.first]
-}
-
-pub proof fn no_stay_no_light(stays: [Stay], first: Int, last: Int) {
-  require last < first or every stay in stays { stay.days.last < first or last < stay.days.first }
-  decreases last + 1 - first
-  claim light_over(stays, first, last) == 0
-
-  if first <= last { no_stay_no_light(stays, first, last - 1) }
 }

@@ -16,8 +16,35 @@ pub const dark = Lighting { lux: 0, hours: [0; 7] }
 
 pub data Stay { days: Period, lighting: Lighting }
 
-pub fn Lighting.on(self, day: Int) -> LuxHours {
+// What "light" means in claims: lux times hours, day by day, in hundredths of a lux-hour.
+pub spec fn light_on(stays: [Stay], day: Int) -> Int {
   claim result >= 0
+
+  stays.sum(stay => stay_light_on(stay, day))
+}
+
+spec fn stay_light_on(stay: Stay, day: Int) -> Int {
+  claim result >= 0
+
+  if stay.days.first <= day <= stay.days.last { day_light(stay.lighting, day) } else { 0 }
+}
+
+pub spec fn day_light(lighting: Lighting, day: Int) -> Int {
+  claim result >= 0
+
+  lighting.lux * lighting.hours[(day + 3).floor_mod(7)].units
+}
+
+// The light from the day `first` through the day `last`.
+pub spec fn light_over(stays: [Stay], first: Int, last: Int) -> Int {
+  decreases last - first + 1
+  claim result >= 0
+
+  if last < first { 0 } else { light_over(stays, first, last - 1) + light_on(stays, last) }
+}
+
+pub fn Lighting.on(self, day: Int) -> LuxHours {
+  claim result >= 0 and result.units == day_light(self, day)
 
   LuxHours.units(@hours[calendar.weekday(day)].units * @lux)
 }
@@ -26,13 +53,19 @@ pub fn Lighting.weekly(self) -> LuxHours { LuxHours.units(@hours.sum().units * @
 
 // Returns the light that this stay gives on the days that it shares with `period`.
 pub fn Stay.light_in(self, period: Period) -> LuxHours {
+  claim result.units == light_over([self], period.first, period.last)
+
+  proof only_shared_days_count(self, period.first, period.last)
   days = @days.overlap(period) else return 0
   var total: LuxHours = 0
   for offset in 0..min(7, days.day_count()) {
+    invariant total.units == by_weekday(@lighting, days.first, days.day_count(), offset)
+
     repeats = (days.day_count() - offset).ceil_div(7)
     total += @lighting.on(days.first + offset) * repeats
   }
 
+  proof weekdays_add_up(self, days.first, days.day_count())
   total
 }
 
@@ -41,4 +74,61 @@ pub fn Stay.light(self) -> LuxHours { @light_in(@days) }
 // Formats an amount as people write it, such as 12,500 or 337.5.
 pub fn amount_text(amount: LuxHours) -> Text {
   amount.text().without_trailing_zeros().with_commas()
+}
+
+pub proof fn no_stay_no_light(stays: [Stay], first: Int, last: Int) {
+  require last < first or every stay in stays { stay.days.last < first or last < stay.days.first }
+  decreases last + 1 - first
+  claim light_over(stays, first, last) == 0
+
+  if first <= last { no_stay_no_light(stays, first, last - 1) }
+}
+
+proof fn only_shared_days_count(stay: Stay, first: Int, last: Int) {
+  decreases last + 1 - first
+  claim light_over([stay], first, last)
+    == light_over([stay], max(first, stay.days.first), min(last, stay.days.last))
+
+  if first <= last { only_shared_days_count(stay, first, last - 1) }
+}
+
+// Of `count` days from `first`, the light of those that share a weekday with the first `weekdays`.
+spec fn by_weekday(lighting: Lighting, first: Int, count: Int, weekdays: Int) -> Int {
+  decreases weekdays
+
+  if weekdays <= 0 { return 0 }
+  offset = weekdays - 1
+  by_weekday(lighting, first, count, offset)
+    + day_light(lighting, first + offset) * (count - offset).ceil_div(7)
+}
+
+proof fn weekdays_add_up(stay: Stay, first: Int, count: Int) {
+  require count >= 0 and stay.days.first <= first and first + count - 1 <= stay.days.last
+  decreases count
+  claim light_over([stay], first, first + count - 1)
+    == by_weekday(stay.lighting, first, count, min(7, count))
+
+  if count > 0 {
+    weekdays_add_up(stay, first, count - 1)
+    one_more_day(stay.lighting, first, count - 1, min(7, count))
+  }
+}
+
+proof fn one_more_day(lighting: Lighting, first: Int, count: Int, weekdays: Int) {
+  require count >= 0 and 0 <= weekdays <= 7
+  decreases weekdays
+  claim by_weekday(lighting, first, count + 1, weekdays)
+    == by_weekday(lighting, first, count, weekdays)
+      + if count % 7 < weekdays { day_light(lighting, first + count) } else { 0 }
+
+  if weekdays > 0 {
+    offset = weekdays - 1
+    one_more_day(lighting, first, count, offset)
+    if count % 7 == offset {
+      prove (count + 1 - offset).ceil_div(7) == (count - offset).ceil_div(7) + 1
+      prove day_light(lighting, first + offset) == day_light(lighting, first + count)
+    } else {
+      prove (count + 1 - offset).ceil_div(7) == (count - offset).ceil_div(7)
+    }
+  }
 }
