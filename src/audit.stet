@@ -2,7 +2,7 @@
 // bookkeeping, so the planner can be changed freely. Each check is proved to imply its rule.
 import ./calendar { Day, Period }
 import ./exposure { Exposure }
-import ./holdings { CaseId, Museum, Object, ObjectId }
+import ./holdings { CaseId, Museum, Object, ObjectId, has_open_day, is_lit }
 import ./light { Stay, light_over }
 import ./schedule { Entry, Schedule }
 
@@ -107,18 +107,6 @@ fn check_records(museum: Museum, entry: Entry) -> Bool {
 // Says whether a display on file puts the object in this case on any of these days.
 fn has_case(object: Object, case: CaseId, days: Period) -> Bool {
   object.records.any(record => record.stay.days.overlaps(days) and record.place == :case(case))
-}
-
-// A closed day is dark in every case, though some case is lit on other weekdays.
-spec fn has_open_day(museum: Museum, days: Period) -> Bool {
-  (any day in days.first..days.last + 1 { is_lit(museum, day) })
-    or (every day in 0..7 { not is_lit(museum, day) })
-}
-
-spec fn is_lit(museum: Museum, day: Int) -> Bool {
-  any case in museum.cases {
-    case.lighting.lux * case.lighting.hours[(day + 3).floor_mod(7)].units > 0
-  }
 }
 
 fn check_open_day(museum: Museum, days: Period) -> Bool {

@@ -3,8 +3,7 @@ import ./calendar { Day, Period }
 import ./holdings { CaseId, Museum, ObjectId }
 import ./ledger { Ledger }
 import ./light { Stay }
-
-pub type Days = Int where it >= 1, "must be at least 1"
+import ./steps { Days, cut }
 
 pub type Slot = empty | planned(ObjectId) | on_file(ObjectId)
 
@@ -20,11 +19,10 @@ pub type Draft {
 
 // Starts with only the displays that are on file.
 pub fn Draft.new(museum: Museum, horizon: Period, step_days: Days) -> Draft {
-  booked = bookings(museum, horizon)
-  steps = cut_into_steps(museum, horizon, step_days, booked.map(booking => booking.days))
+  steps = cut(museum, horizon, step_days)
   var slots =
     SideTable<CaseId, List<Slot>>.filled(museum.cases, List.filled(steps.size, Slot.empty))
-  for booking in booked {
+  for booking in bookings(museum, horizon) {
     for step, days in steps {
       if days.overlaps(booking.days) { slots[booking.case][step] = :on_file(booking.object) }
     }
@@ -57,28 +55,6 @@ fn bookings(museum: Museum, horizon: Period) -> List<Booking> {
   }
 
   found
-}
-
-// A step is also cut where a booking begins or ends, so that a case is free for all of a step or
-// for none of it.
-fn cut_into_steps(
-  museum: Museum,
-  horizon: Period,
-  step_days: Days,
-  booked: [Period],
-) -> List<Period> {
-  var cuts: List<Int> = [horizon.first, horizon.last + 1]
-  for offset in step_days..horizon.day_count() by step_days {
-    day = horizon.first + offset
-
-    // A regular step of closed days joins the next. The other cuts can still leave a closed step.
-    if not museum.is_closed(Period { first: day - step_days, last: day - 1 }) { cuts.push(day) }
-  }
-
-  for days in booked { cuts.extend([days.first, days.last + 1]) }
-  cuts.sort()
-  cuts.dedup()
-  List.filled_by(cuts.size - 1, at => Period { first: cuts[at], last: cuts[at + 1] - 1 })
 }
 
 pub fn Draft.is_closed(self, step: Size) -> Bool { @museum.is_closed(@steps[step]) }

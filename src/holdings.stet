@@ -24,8 +24,20 @@ pub data Record { place: Place, stay: Stay }
 
 pub type Place = case(CaseId) | other_display | loan(borrower: Text)
 
-// Says whether these days are dark in every case, though some case is lit on other weekdays.
+// A closed day is dark in every case, though some case is lit on other weekdays.
+pub spec fn has_open_day(museum: Museum, days: Period) -> Bool {
+  (any day in days.first..days.last + 1 { is_lit(museum, day) })
+    or (every day in 0..7 { not is_lit(museum, day) })
+}
+
+pub spec fn is_lit(museum: Museum, day: Int) -> Bool {
+  any case in museum.cases { light.day_light(case.lighting, day) > 0 }
+}
+
+// Says whether all of these days are closed.
 pub fn Museum.is_closed(self, days: Period) -> Bool {
+  claim result == not has_open_day(self, days)
+
   @cases.all(case => Stay { days, lighting: case.lighting }.light() == 0)
     and @cases.any(case => case.lighting.weekly() > 0)
 }

@@ -49,7 +49,11 @@ pub fn Lighting.on(self, day: Int) -> LuxHours {
   LuxHours.units(@hours[calendar.weekday(day)].units * @lux)
 }
 
-pub fn Lighting.weekly(self) -> LuxHours { LuxHours.units(@hours.sum().units * @lux) }
+pub fn Lighting.weekly(self) -> LuxHours {
+  claim (result > 0) == any day in 0..7 { day_light(self, day) > 0 }
+
+  LuxHours.units(@hours.sum().units * @lux)
+}
 
 // Returns the light that this stay gives on the days that it shares with `period`.
 pub fn Stay.light_in(self, period: Period) -> LuxHours {
@@ -69,7 +73,13 @@ pub fn Stay.light_in(self, period: Period) -> LuxHours {
   total
 }
 
-pub fn Stay.light(self) -> LuxHours { @light_in(@days) }
+pub fn Stay.light(self) -> LuxHours {
+  claim result.units == light_over([self], @days.first, @days.last)
+  claim (result > 0) == any day in @days.first..@days.last + 1 { day_light(@lighting, day) > 0 }
+
+  proof lit_on_some_day(self, @days.last)
+  @light_in(@days)
+}
 
 // Formats an amount as people write it, such as 12,500 or 337.5.
 pub fn amount_text(amount: LuxHours) -> Text {
@@ -82,6 +92,15 @@ pub proof fn no_stay_no_light(stays: [Stay], first: Int, last: Int) {
   claim light_over(stays, first, last) == 0
 
   if first <= last { no_stay_no_light(stays, first, last - 1) }
+}
+
+proof fn lit_on_some_day(stay: Stay, last: Int) {
+  require last <= stay.days.last
+  decreases last + 1 - stay.days.first
+  claim (light_over([stay], stay.days.first, last) > 0)
+    == any day in stay.days.first..last + 1 { day_light(stay.lighting, day) > 0 }
+
+  if stay.days.first <= last { lit_on_some_day(stay, last - 1) }
 }
 
 proof fn only_shared_days_count(stay: Stay, first: Int, last: Int) {

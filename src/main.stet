@@ -5,11 +5,11 @@ import system
 import time { Date }
 import ./audit
 import ./calendar { Period }
-import ./draft { Days }
 import ./input { Files }
 import ./planner { Settings }
 import ./report
 import ./sheet
+import ./steps { Days }
 import ./usage
 
 // No schedule is reported unless it keeps the rules.

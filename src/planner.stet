@@ -1,12 +1,13 @@
 // Chooses what goes in each case.
 import ./audit
 import ./calendar { Period }
-import ./draft { Days, Draft }
+import ./draft { Draft }
 import ./gaps
 import ./holdings { CaseId, Museum, ObjectId }
 import ./matching
 import ./preference
 import ./schedule { Content, Entry, Schedule }
+import ./steps { Days }
 import ./trades
 
 pub data Settings {

@@ -1,0 +1,90 @@
+// Cuts the horizon into steps, in each of which a case holds one object or none.
+import ./calendar { Period }
+import ./holdings { Museum, has_open_day }
+
+pub type Days = Int where it >= 1, "must be at least 1"
+
+// The steps cover the horizon in order, and a new one begins on just the days that it should.
+pub spec fn are_right(steps: [Period], museum: Museum, horizon: Period, step_days: Days) -> Bool {
+  steps.size > 0
+    and steps[0].first == horizon.first
+    and steps[steps.size - 1].last == horizon.last
+    and (every at in 1..steps.size { steps[at].first == steps[at - 1].last + 1 })
+    and (every step in steps {
+      every day in step.first..step.last + 1 {
+        (day == step.first) == begins_step(museum, horizon, step_days, day)
+      }
+    })
+}
+
+spec fn begins_step(museum: Museum, horizon: Period, step_days: Days, day: Int) -> Bool {
+  day == horizon.first or ends_open_step(museum, horizon, step_days, day) or is_edge(museum, day)
+}
+
+// A regular step that has an open day ended the day before.
+spec fn ends_open_step(museum: Museum, horizon: Period, step_days: Days, day: Int) -> Bool {
+  horizon.first < day <= horizon.last
+    and (day - horizon.first) % step_days == 0
+    and has_open_day(museum, Period { first: day - step_days, last: day - 1 })
+}
+
+// A display on file in one of the cases begins on this day, or ended the day before.
+spec fn is_edge(museum: Museum, day: Int) -> Bool {
+  any object in museum.objects {
+    any record in object.records {
+      record.place is :case(_)
+        and (day == record.stay.days.first or day == record.stay.days.last + 1)
+    }
+  }
+}
+
+// A step is also cut where a display on file begins or ends, so that a case is free for all of a
+// step or for none of it.
+pub fn cut(museum: Museum, horizon: Period, step_days: Days) -> List<Period> {
+  claim are_right(result, museum, horizon, step_days)
+
+  edges = display_edges(museum)
+  var steps = List<Period>(), first = horizon.first
+  for day in horizon.first + 1..horizon.last + 1 {
+    invariant horizon.first <= first < day and begins_step(museum, horizon, step_days, first)
+    invariant every later in first + 1..day { not begins_step(museum, horizon, step_days, later) }
+    invariant if steps.is_empty() {
+      first == horizon.first
+    } else {
+      steps[0].first == horizon.first and steps[steps.size - 1].last == first - 1
+    }
+
+    invariant every at in 1..steps.size { steps[at].first == steps[at - 1].last + 1 }
+    invariant every step in steps {
+      every done in step.first..step.last + 1 {
+        (done == step.first) == begins_step(museum, horizon, step_days, done)
+      }
+    }
+
+    // A regular step of closed days joins the next. The other cuts can still leave a closed step.
+    is_regular_cut = (day - horizon.first) % step_days == 0
+      and not museum.is_closed(Period { first: day - step_days, last: day - 1 })
+    if is_regular_cut or edges.has(day) {
+      steps.push(Period { first, last: day - 1 })
+      first = day
+    }
+  }
+
+  steps.push(Period { first, last: horizon.last })
+  steps
+}
+
+fn display_edges(museum: Museum) -> Set<Int> {
+  claim every day: Int { result.has(day) == is_edge(museum, day) }
+
+  var edges = Set<Int>()
+  for object in museum.objects {
+    for record in object.records {
+      if record.place is not :case(_) { continue }
+      edges.add(record.stay.days.first)
+      edges.add(record.stay.days.last + 1)
+    }
+  }
+
+  edges
+}
