@@ -210,19 +210,12 @@ fn check_budget(object: Object, planned: [Stay]) -> Bool {
     if first < earliest {
       calendar.later_spans_end_later(first, earliest, object.years)
       covering_last = calendar.span_from(earliest, object.years).last
-      earlier_span_has_less(on_file.stays, first, last, earliest, covering_last)
-      earlier_span_has_less(planned, first, last, earliest, covering_last)
+      light.earlier_span_has_less(on_file.stays, first, last, earliest, covering_last)
+      light.earlier_span_has_less(planned, first, last, earliest, covering_last)
     } else if first > added.days.last {
       light.no_stay_no_light(planned, first, last)
     }
   }
 
   true
-}
-
-// A span that begins before any stay has no more light than one that begins with the stays.
-proof fn earlier_span_has_less(stays: [Stay], first: Int, last: Int, start: Int, end: Int) {
-  require first <= start and last <= end
-  require every stay in stays { start <= stay.days.first }
-  claim light_over(stays, first, last) <= light_over(stays, start, end)
 }

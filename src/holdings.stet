@@ -1,6 +1,6 @@
 // The objects and cases that a schedule is made for, with the displays and loans that are on file.
 import ./calendar { Period, Years }
-import ./light { Lighting, LuxHours, Stay }
+import ./light { Budget, Lighting, Stay }
 
 pub type ObjectId = index of Museum.objects
 pub type CaseId = index of Museum.cases
@@ -11,8 +11,8 @@ pub data Object {
   name: Text,
   title: Text = "",
   group: Text = "",
-  budget: LuxHours,  // the most light that any span may have
-  years: Years,      // the length of a span
+  budget: Budget,  // the most light that any span may have
+  years: Years,    // the length of a span
   records: List<Record> = [],
 }
 

@@ -3,6 +3,7 @@ import ./calendar { Day, Period }
 
 // Hours have two decimal places, so lux-hours do too, and no amount of light is ever rounded.
 pub type LuxHours = Decimal(2)
+pub type Budget = LuxHours where it >= 0
 pub type Hours = Decimal(2)
 pub type DailyHours = Hours where 0 <= it <= 24
 
@@ -92,6 +93,13 @@ pub proof fn no_stay_no_light(stays: [Stay], first: Int, last: Int) {
   claim light_over(stays, first, last) == 0
 
   if first <= last { no_stay_no_light(stays, first, last - 1) }
+}
+
+// A span that begins before any stay has no more light than one that begins with the stays.
+pub proof fn earlier_span_has_less(stays: [Stay], first: Int, last: Int, start: Int, end: Int) {
+  require first <= start and last <= end
+  require every stay in stays { start <= stay.days.first }
+  claim light_over(stays, first, last) <= light_over(stays, start, end)
 }
 
 proof fn lit_on_some_day(stay: Stay, last: Int) {

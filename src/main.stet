@@ -52,6 +52,13 @@ fn report_error(exit_code: u8, message: Str) -> u8 {
 }
 
 fn main() -> u8 {
+  // Unless output is lost, the whole report is printed, and the exit code says whether the records
+  // alone exceed a budget.
+  claim every report.render(museum, schedule) returned text {
+    is_over = any object in museum.objects { usage.is_over_budget(object, schedule.horizon) }
+    result == lost_output or (io.printed() == text.bytes and result == if is_over { 1 } else { 0 })
+  }
+
   options = cli.read<Options>("lightplan") catch e { return cli.report(e) }
   horizon = Period { first: options.from.day_number(), last: options.to.day_number() }
   museum = input.read(read_files(options.folder.path()), horizon) catch e {

@@ -3,7 +3,7 @@ import csv
 import time
 import unicode
 import ./calendar { Day, Period, Years }
-import ./light { DailyHours, Hours, Lighting, Lux, LuxHours }
+import ./light { Budget, DailyHours, Hours, Lighting, Lux, LuxHours }
 
 pub data Problem { file: Text, line: Int, message: Text }
 
@@ -53,7 +53,7 @@ pub fn Row.name(self, column: Str) -> Str {
   @cell(column)
 }
 
-pub fn Row.lux_hours(self, column: Str) -> LuxHours {
+pub fn Row.lux_hours(self, column: Str) -> Budget {
   if LuxHours.read(@cell(column)) is some(amount) and amount >= 0 { return amount }
   fail @wrong(column, "a number such as 50000, with no commas and at most two decimal places")
 }
