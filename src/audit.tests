@@ -52,7 +52,7 @@ fn accepts(entries: [(Int, Int, Int, Int?)], displays: Str = "", loans: Str = ""
     content: Content = if object is some(at) {
       :planned(ObjectId.at(museum.objects, at))
     } else {
-      :gap([])
+      :gap(Map())
     }
 
     days = Period { first: horizon.first + first - 1, last: horizon.first + last - 1 }
@@ -99,7 +99,7 @@ test "a planned display has an open day, on which any case is lit" {
     content: Content = if details.suits.first() is some(object) {
       :planned(object)
     } else {
-      :gap([])
+      :gap(Map())
     }
 
     schedule.entries.push(Entry { case, days, content })
@@ -127,7 +127,7 @@ fn accepts_days(north: Str, displays: Str, south: Str = "......") -> Bool {
       content: Content = match run[0] {
         'A' | 'B' => :planned(ObjectId.at(museum.objects, Int(run[0]) - Int('A')))
         'a' | 'b' => :on_file(ObjectId.at(museum.objects, Int(run[0]) - Int('a')))
-        else => :gap([])
+        else => :gap(Map())
       }
 
       days = Period { first, last: first + run.size - 1 }

@@ -2,23 +2,33 @@
 import ./calendar { Period }
 import ./draft { Draft, Run }
 import ./holdings { CaseId, Object, ObjectId }
-import ./schedule { Obstacle, Reason }
+import ./schedule { Obstacle, Obstacles, Reason }
 
 // Returns what keeps each suitable object out of the case, in each of the gap's open steps. The
 // draft has to be finished, since it's a bug in the planner if nothing does.
-pub fn explain(draft: Draft, case: CaseId, gap: Run) -> List<Obstacle> {
+pub fn explain(draft: Draft, case: CaseId, gap: Run) -> Obstacles {
   steps = open_steps(draft, gap)
+  if steps.is_empty() { return Map() }
+  Map.of(
+    draft.museum.cases[case].suits,
+    object => (object, obstacles_for(draft, steps, case, object)),
+  )
+}
+
+fn obstacles_for(
+  draft: Draft,
+  steps: [(Size, Period)],
+  case: CaseId,
+  object: ObjectId,
+) -> List<Obstacle> {
   var obstacles = List<Obstacle>()
-  for object in draft.museum.cases[case].suits {
-    for at, (step, days) in steps {
-      reason = reason_for(draft, step, case, object) else panic("a gap could have been filled")
-      if at > 0
-          and edit obstacles.last() is some(latest)
-          and is_same_cause(draft.museum.objects[object], latest.reason, reason) {
-        latest.days = Period { first: latest.days.first, last: days.last }
-      } else {
-        obstacles.push(Obstacle { object, days, reason })
-      }
+  for (step, days) in steps {
+    reason = reason_for(draft, step, case, object) else panic("a gap could have been filled")
+    if edit obstacles.last() is some(latest)
+        and is_same_cause(draft.museum.objects[object], latest.reason, reason) {
+      latest.days = Period { first: latest.days.first, last: days.last }
+    } else {
+      obstacles.push(Obstacle { days, reason })
     }
   }
 

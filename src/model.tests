@@ -7,7 +7,7 @@ import ./museums { Job, origin }
 import ./planner { Settings }
 import ./report
 import ./samples { period }
-import ./schedule { Entry, Obstacle, Schedule }
+import ./schedule { Entry, Obstacle, Obstacles, Schedule }
 import ./usage
 
 fn check_object(museum: Museum, schedule: Schedule, id: ObjectId) -> Diary {
@@ -43,11 +43,12 @@ fn booked_for(museum: Museum, case: CaseId, day: Int) -> ObjectId? {
 fn check_obstacle(
   museum: Museum,
   schedule: Schedule,
+  id: ObjectId,
   obstacle: Obstacle,
   diary: Diary,
   step: Stay,
 ) {
-  object = museum.objects[obstacle.object]
+  object = museum.objects[id]
   match obstacle.reason {
     :away(record) => {
       expect object.records.has(record)
@@ -55,7 +56,7 @@ fn check_obstacle(
     }
     :in_case(case) => expect schedule.entries.any(entry => {
       entry.case == case
-        and entry.content == :planned(obstacle.object)
+        and entry.content == :planned(id)
         and entry.days.first <= step.days.first
         and step.days.last <= entry.days.last
     })
@@ -79,7 +80,7 @@ fn check_gap(
   lives: [Diary],
   case: Case,
   steps: [Period],
-  obstacles: [Obstacle],
+  obstacles: Obstacles,
 ) {
   open_steps = steps.filter(days => not is_closed(museum, days))
   last_open = open_steps.last() else {
@@ -90,12 +91,11 @@ fn check_gap(
   for step in steps {
     days = open_steps.first_where(open => open.first >= step.first) else last_open
     for id in case.suits {
-      found = obstacles.filter(
-        o => o.object == id and o.days.first <= step.first and step.last <= o.days.last
-      )
+      of_object = obstacles.get(id) else panic("each suitable object has obstacles")
+      found = of_object.filter(o => o.days.first <= step.first and step.last <= o.days.last)
       expect found.size == 1
       expect found[0].days.first <= days.first and days.last <= found[0].days.last
-      check_obstacle(museum, schedule, found[0], lives[Int(id)], Stay {
+      check_obstacle(museum, schedule, id, found[0], lives[Int(id)], Stay {
         days,
         lighting: case.lighting,
       })

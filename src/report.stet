@@ -3,7 +3,7 @@ import unicode
 import ./calendar { Period }
 import ./holdings { CaseId, Museum, Object, ObjectId, Record }
 import ./light { LuxHours, Stay, amount_text }
-import ./schedule { Entry, Obstacle, Schedule }
+import ./schedule { Entry, Obstacle, Obstacles, Schedule }
 import ./usage { SpanLight }
 
 pub fn render(museum: Museum, schedule: Schedule) -> Text {
@@ -79,7 +79,7 @@ fn budgets(museum: Museum, schedule: Schedule) -> Text {
   unicode.format_table(rows, [:left, :right, :right, :right, :right, :left])
 }
 
-fn gap(museum: Museum, entry: Entry, obstacles: [Obstacle]) -> Text {
+fn gap(museum: Museum, entry: Entry, obstacles: Obstacles) -> Text {
   var lines: List<Text> = ["Gap in {museum.cases[entry.case].name}, {entry.days}"]
   if museum.is_closed(entry.days) {
     lines.push("  The museum is closed on these days.")
@@ -87,27 +87,32 @@ fn gap(museum: Museum, entry: Entry, obstacles: [Obstacle]) -> Text {
     lines.push("  No object suits this case.")
   }
 
-  for at, obstacle in obstacles {
-    object = museum.objects[obstacle.object]
-    if at == 0 or obstacles[at - 1].object != obstacle.object { lines.push("  {label(object)}") }
-    lead = "    {obstacle.days}:"
-    match obstacle.reason {
-      :away(record) => lines.push("{lead} {describe(museum, record)}")
-      :in_case(other) => lines.push("{lead} planned for {museum.cases[other].name}")
-      :no_light(days, shortfall) => {
-        left = if shortfall.left > 0 { "only {amount_text(shortfall.left)}" } else { "none" }
-        lines.push("{lead} not enough light left")
-        lines.push(
-          "      It needs {amount_text(shortfall.needed)} lux-hours for {days}, and has {left}."
-        )
-        lines.extend(
-          span_account(museum, object, shortfall.span, object.budget - shortfall.left, "      ")
-        )
-      }
-    }
+  for id, of_object in obstacles {
+    object = museum.objects[id]
+    lines.push("  {label(object)}")
+    for obstacle in of_object { lines.append(obstacle_lines(museum, object, obstacle)) }
   }
 
   paragraph(lines)
+}
+
+fn obstacle_lines(museum: Museum, object: Object, obstacle: Obstacle) -> List<Text> {
+  lead = "    {obstacle.days}:"
+  match obstacle.reason {
+    :away(record) => ["{lead} {describe(museum, record)}"]
+    :in_case(other) => ["{lead} planned for {museum.cases[other].name}"]
+    :no_light(days, shortfall) => {
+      left = if shortfall.left > 0 { "only {amount_text(shortfall.left)}" } else { "none" }
+      var lines: List<Text> = [
+        "{lead} not enough light left",
+        "      It needs {amount_text(shortfall.needed)} lux-hours for {days}, and has {left}.",
+      ]
+      lines.append(
+        span_account(museum, object, shortfall.span, object.budget - shortfall.left, "      ")
+      )
+      lines
+    }
+  }
 }
 
 // Says where the `total` light of one of an object's spans goes.

@@ -190,7 +190,7 @@ fn Page.expect_gap(edit self, museum: Museum, schedule: Schedule, gap: Entry) {
   if case.suits.is_empty() { @expect_line("  No object suits this case.") }
   for id in case.suits {
     @expect_line("  {full_name(museum.objects[id])}")
-    for obstacle in obstacles.filter(o => o.object == id) {
+    for obstacle in obstacles.get(id) else panic("each has an obstacle") {
       @expect_obstacle(museum, schedule, case, id, obstacle)
     }
   }

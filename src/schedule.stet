@@ -11,11 +11,15 @@ pub data Entry { case: CaseId, days: Period, content: Content }
 
 pub type Content =
   | planned(ObjectId)
-  | on_file(ObjectId)    // The user has already given the case to this object.
-  | gap(List<Obstacle>)  // It has none if no object suits the case, or all its days are closed.
+  | on_file(ObjectId)  // The user has already given the case to this object.
+  | gap(Obstacles)
+
+// What keeps out each object that suits an empty case, in order of time. A gap that has only closed
+// days has none.
+pub type Obstacles = Map<ObjectId, List<Obstacle>>
 
 // What keeps a suitable object out of an empty case, on some of the gap's days.
-pub data Obstacle { object: ObjectId, days: Period, reason: Reason }
+pub data Obstacle { days: Period, reason: Reason }
 
 pub type Reason =
   | away(Record)
