@@ -45,7 +45,7 @@ pub fn check(museum: Museum, schedule: Schedule) -> Bool {
 }
 
 // The displays that the schedule adds for an object, each lit as its case is.
-spec fn planned_stays(museum: Museum, schedule: Schedule, id: ObjectId) -> [Stay] {
+pub spec fn planned_stays(museum: Museum, schedule: Schedule, id: ObjectId) -> [Stay] {
   require every entry in schedule.entries { Int(entry.case) < museum.cases.size }
   claim result.size <= schedule.entries.size
 

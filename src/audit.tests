@@ -47,7 +47,7 @@ fn accepts(entries: [(Int, Int, Int, Int?)], displays: Str = "", loans: Str = ""
   horizon = period("2027-01-01", "2027-01-31")
   given = files("A,3100,1 / B,1000,1", "North,10,10,A;B / South,10,10,A", displays, loans)
   museum = input.read(given, horizon)
-  var schedule = Schedule { horizon, entries: [] }
+  var schedule = Schedule { horizon, steps: [horizon], entries: [] }
   for (case, first, last, object) in entries {
     content: Content = if object is some(at) {
       :planned(ObjectId.at(museum.objects, at))
@@ -94,7 +94,7 @@ test "a planned display has an open day, on which any case is lit" {
   )
   days = period("2027-01-04", "2027-01-05")  // Monday and Tuesday
   museum = input.read(files("A,1000,1", cases), days)
-  var schedule = Schedule { horizon: days, entries: [] }
+  var schedule = Schedule { horizon: days, steps: [days], entries: [] }
   for case: CaseId, details in museum.cases {
     content: Content = if details.suits.first() is some(object) {
       :planned(object)
@@ -120,7 +120,7 @@ test "each day of each case has one entry" {
 fn accepts_days(north: Str, displays: Str, south: Str = "......") -> Bool {
   horizon = period("2027-01-01", "2027-01-06")
   museum = input.read(files("A,900,1 / B,900,1", "North,1,1,A;B / South,1,1,", displays), horizon)
-  var schedule = Schedule { horizon, entries: [] }
+  var schedule = Schedule { horizon, steps: [horizon], entries: [] }
   for case: CaseId, _ in museum.cases {
     var first: Int = horizon.first
     for run in [north, south][Int(case)].bytes.chunks_by(letter => letter) {

@@ -28,6 +28,8 @@ pub fn Period.day_count(self) -> Int { @last - @first + 1 }
 
 pub fn Period.has(self, day: Int) -> Bool { @first <= day <= @last }
 
+pub fn Period.covers(self, other: Period) -> Bool { @first <= other.first and other.last <= @last }
+
 pub fn Period.overlaps(self, other: Period) -> Bool {
   @first <= other.last and other.first <= @last
 }

@@ -3,7 +3,6 @@ import ./calendar { Day, Period }
 import ./holdings { CaseId, Museum, ObjectId }
 import ./ledger { Ledger }
 import ./light { Stay }
-import ./steps { Days, cut }
 
 pub type Slot = empty | planned(ObjectId) | on_file(ObjectId)
 
@@ -17,9 +16,8 @@ pub type Draft {
   slots: SideTable<CaseId, List<Slot>>,
 }
 
-// Starts with only the displays that are on file.
-pub fn Draft.new(museum: Museum, horizon: Period, step_days: Days) -> Draft {
-  steps = cut(museum, horizon, step_days)
+// Starts with only the displays that are on file. `steps` are the horizon's, from `steps.cut`.
+pub fn Draft.new(museum: Museum, horizon: Period, take steps: List<Period>) -> Draft {
   var slots =
     SideTable<CaseId, List<Slot>>.filled(museum.cases, List.filled(steps.size, Slot.empty))
   for booking in bookings(museum, horizon) {

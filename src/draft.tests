@@ -1,22 +1,23 @@
 import ./input
 import ./samples { files, period }
+import ./steps { cut }
 
 const horizon = period("2027-01-04", "2027-01-27")
 
 test "steps are cut at the horizon's end, and around a display on file" {
   given = files("A,0,1", "North,10,10,", "A,North,2026-12-01,2027-01-12,10,10")
   museum = input.read(given, horizon)
-  draft = Draft.new(museum, horizon, 7)
+  draft = Draft.new(museum, horizon, cut(museum, horizon, 7))
   expect draft.steps.map(step => step.day_count()) == [7, 2, 5, 7, 3]
 
   north = CaseId.at(museum.cases, 0)
   expect draft.slot(1, north) is :on_file(_) and draft.slot(2, north) is :empty
-  expect Draft.new(museum, horizon, Int.max_value()).steps.size == 2
+  expect cut(museum, horizon, Int.max_value()).size == 2
 }
 
 fn daily_steps(cases: Str) -> List<Int> {
   week = period("2027-01-04", "2027-01-10")
-  Draft.new(input.read(files("", cases), week), week, 1).steps.map(step => step.day_count())
+  cut(input.read(files("", cases), week), week, 1).map(step => step.day_count())
 }
 
 test "days when the museum is closed aren't a step of their own" {
@@ -32,7 +33,7 @@ test "an object can be shown if it's free for the whole step, and has the light"
   object = ObjectId.at(museum.objects, 0)
   north = CaseId.at(museum.cases, 0)
   south = CaseId.at(museum.cases, 1)
-  var draft = Draft.new(museum, horizon, 7)
+  var draft = Draft.new(museum, horizon, cut(museum, horizon, 7))
   expect draft.can_show(1, north, object) and not draft.can_show(2, north, object)
 
   draft.put(0, north, object)

@@ -5,6 +5,7 @@ import system
 import time { Date }
 import ./audit
 import ./calendar { Period }
+import ./gap_audit
 import ./input { Files }
 import ./planner { Settings }
 import ./report
@@ -12,8 +13,10 @@ import ./sheet
 import ./steps { Days }
 import ./usage
 
-// No schedule is reported unless it keeps the rules.
-claim before report.render(museum, schedule) { audit.is_safe(museum, schedule) }
+// No schedule is reported unless it keeps the rules, and its gaps are truly explained.
+claim before report.render(museum, schedule) {
+  audit.is_safe(museum, schedule) and gap_audit.explains_gaps(museum, schedule)
+}
 
 // Plans which object goes in each display case, and keeps every object within its light budget.
 data Options {

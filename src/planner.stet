@@ -2,12 +2,13 @@
 import ./audit
 import ./calendar { Period }
 import ./draft { Draft }
+import ./gap_audit
 import ./gaps
 import ./holdings { CaseId, Museum, ObjectId }
 import ./matching
 import ./preference
 import ./schedule { Content, Entry, Schedule }
-import ./steps { Days }
+import ./steps { Days, are_right, cut }
 import ./trades
 
 pub data Settings {
@@ -18,14 +19,19 @@ pub data Settings {
 
 pub fn plan(museum: Museum, settings: Settings) -> Schedule {
   claim audit.is_safe(museum, result) and result.horizon == settings.horizon
+  claim gap_audit.explains_gaps(museum, result)
+  claim are_right(result.steps, museum, settings.horizon, settings.step)
 
-  schedule = Schedule { horizon: settings.horizon, entries: propose(museum, settings) }
+  horizon = settings.horizon
+  steps = cut(museum, horizon, settings.step)
+  schedule = Schedule { horizon, steps, entries: propose(museum, settings, steps) }
   if not audit.check(museum, schedule) { panic("the planner made an unsafe schedule") }
+  if not gap_audit.check(museum, schedule) { panic("the planner left a gap without a true reason") }
   schedule
 }
 
-fn propose(museum: Museum, settings: Settings) -> List<Entry> {
-  var draft = Draft.new(museum, settings.horizon, settings.step)
+fn propose(museum: Museum, settings: Settings, steps: [Period]) -> List<Entry> {
+  var draft = Draft.new(museum, settings.horizon, steps)
 
   // Any change can free light for a step that was already passed. So this goes on until a whole
   // round fills nothing, which leaves no gap that an object could fill.

@@ -5,7 +5,7 @@ import ./ledger { Shortfall }
 import ./light { Stay }
 
 // The entries of each case are in order of time.
-pub data Schedule { horizon: Period, entries: List<Entry> }
+pub data Schedule { horizon: Period, steps: List<Period>, entries: List<Entry> }
 
 pub data Entry { case: CaseId, days: Period, content: Content }
 

@@ -17,6 +17,12 @@ pub spec fn are_right(steps: [Period], museum: Museum, horizon: Period, step_day
     })
 }
 
+pub spec fn are_in_order(steps: [Period]) -> Bool {
+  every at in 0..steps.size {
+    every earlier in 0..at { steps[earlier].last < steps[at].first }
+  }
+}
+
 spec fn begins_step(museum: Museum, horizon: Period, step_days: Days, day: Int) -> Bool {
   day == horizon.first or ends_open_step(museum, horizon, step_days, day) or is_edge(museum, day)
 }
@@ -41,7 +47,7 @@ spec fn is_edge(museum: Museum, day: Int) -> Bool {
 // A step is also cut where a display on file begins or ends, so that a case is free for all of a
 // step or for none of it.
 pub fn cut(museum: Museum, horizon: Period, step_days: Days) -> List<Period> {
-  claim are_right(result, museum, horizon, step_days)
+  claim are_right(result, museum, horizon, step_days) and are_in_order(result)
 
   edges = display_edges(museum)
   var steps = List<Period>(), first = horizon.first
@@ -54,6 +60,7 @@ pub fn cut(museum: Museum, horizon: Period, step_days: Days) -> List<Period> {
       steps[0].first == horizon.first and steps[steps.size - 1].last == first - 1
     }
 
+    invariant are_in_order(steps) and every step in steps { step.last < first }
     invariant every at in 1..steps.size { steps[at].first == steps[at - 1].last + 1 }
     invariant every step in steps {
       every done in step.first..step.last + 1 {
@@ -87,4 +94,14 @@ fn display_edges(museum: Museum) -> Set<Int> {
   }
 
   edges
+}
+
+// Returns the steps that have any of these days.
+pub fn overlapping(steps: [Period], days: Period) -> [Period] {
+  proved require are_in_order(steps)
+  claim result == steps.filter(step => step.overlaps(days))
+
+  start = steps.partition_point(step => step.last < days.first)
+  end = steps.partition_point(step => step.first <= days.last)
+  steps[start..end]
 }

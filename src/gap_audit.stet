@@ -1,0 +1,214 @@
+// The check that every gap passes before it is printed: each object that suits the case has a true
+// reason to stay out, in each open step. The check is proved to imply that rule.
+import ./audit { planned_stays }
+import ./calendar { Day, Period }
+import ./exposure { Exposure }
+import ./holdings { Museum, Object, ObjectId, has_open_day }
+import ./ledger { Ledger }
+import ./light { Lighting, Stay, light_over }
+import ./schedule { Entry, Obstacle, Schedule }
+import ./steps { are_in_order }
+
+pub spec fn explains_gaps(museum: Museum, schedule: Schedule) -> Bool {
+  require audit.is_safe(museum, schedule)
+
+  (every entry in schedule.entries { names_each_object(museum, entry) }) and every id: ObjectId {
+    if Int(id) < museum.objects.size { explains_absences(museum, schedule, id) }
+  }
+}
+
+pub fn check(museum: Museum, schedule: Schedule) -> Bool {
+  proved require audit.is_safe(museum, schedule) and are_in_order(schedule.steps)
+  claim if result { explains_gaps(museum, schedule) }
+
+  if not schedule.entries.all(entry => check_names(museum, entry)) { return false }
+  open = schedule.steps.filter(step => not museum.is_closed(step))
+  for id: ObjectId, _ in museum.objects {
+    if not check_absences(museum, schedule, open, id) { return false }
+  }
+
+  true
+}
+
+// A gap has obstacles for just the objects that suit its case, or none if all its days are closed.
+spec fn names_each_object(museum: Museum, entry: Entry) -> Bool {
+  Int(entry.case) < museum.cases.size
+    and if entry.content is :gap(obstacles) {
+      obstacles.keys()
+        == if has_open_day(museum, entry.days) { museum.cases[entry.case].suits } else { [] }
+    }
+}
+
+fn check_names(museum: Museum, entry: Entry) -> Bool {
+  claim if result { names_each_object(museum, entry) }
+
+  case = museum.cases[entry.case]
+  :gap(obstacles) = entry.content else return true
+  if museum.is_closed(entry.days) { obstacles.is_empty() } else { obstacles.keys() == case.suits }
+}
+
+// All that could keep an object out of a case: its records, the displays that are planned for it,
+// and the stays of both kinds, which use its light.
+spec data Commitments { object: Object, displays: List<Entry>, stays: List<Stay> }
+
+spec fn commitments(museum: Museum, schedule: Schedule, id: ObjectId) -> Commitments {
+  require audit.is_safe(museum, schedule) and Int(id) < museum.objects.size
+
+  object = museum.objects[id]
+  Commitments {
+    object,
+    displays: schedule.entries.filter(entry => entry.content == :planned(id)),
+    stays: object.records.map(record => record.stay) + planned_stays(museum, schedule, id),
+  }
+}
+
+// The check's own copy of those. Its ledger only suggests spans to look at.
+type Subject { object: read Object, displays: List<Entry>, light: Exposure, ledger: Ledger }
+
+spec fn Subject.commitments(self) -> Commitments {
+  Commitments { object: @object, displays: @displays, stays: @light.stays }
+}
+
+fn Subject.new(museum: Museum, schedule: Schedule, id: ObjectId) -> Subject {
+  proved require audit.is_safe(museum, schedule) and Int(id) < museum.objects.size
+  claim identical(result.commitments(), commitments(museum, schedule, id))
+
+  object = museum.objects[id]
+  planned = schedule.planned_stays(museum, id)
+  var ledger = Ledger.new(object, schedule.horizon)
+  for stay in planned { ledger.spend(stay) }
+
+  Subject {
+    object,
+    displays: schedule.entries.filter(entry => entry.content == :planned(id)),
+    light: Exposure.of(object.stays() + planned),
+    ledger,
+  }
+}
+
+spec fn explains_absences(museum: Museum, schedule: Schedule, id: ObjectId) -> Bool {
+  require audit.is_safe(museum, schedule) and Int(id) < museum.objects.size
+
+  open = schedule.steps.filter(step => has_open_day(museum, step))
+  every entry in schedule.entries {
+    if entry.content is :gap(obstacles) and obstacles.get(id) is some(found) {
+      lighting = museum.cases[entry.case].lighting
+      follow_on(found, entry.days) and every obstacle in found {
+        is_true(commitments(museum, schedule, id), obstacle, open, lighting)
+      }
+    }
+  }
+}
+
+fn check_absences(museum: Museum, schedule: Schedule, open: [Period], id: ObjectId) -> Bool {
+  proved require audit.is_safe(museum, schedule) and Int(id) < museum.objects.size
+  proved require open == schedule.steps.filter(step => has_open_day(museum, step))
+  proved require are_in_order(open)
+  claim if result { explains_absences(museum, schedule, id) }
+
+  if not schedule.entries.any(entry => entry.content is :gap(obstacles) and obstacles.has(id)) {
+    return true
+  }
+
+  subject = Subject.new(museum, schedule, id)
+  for entry in schedule.entries {
+    :gap(obstacles) = entry.content else continue
+    found = obstacles.get(id) else continue
+    lighting = museum.cases[entry.case].lighting
+    if not check_follow_on(found, entry.days) { return false }
+    if not found.all(obstacle => subject.check_obstacle(obstacle, open, lighting)) { return false }
+  }
+
+  true
+}
+
+// The obstacles cover the gap's days in order, each once.
+spec fn follow_on(obstacles: [Obstacle], gap: Period) -> Bool {
+  obstacles.size > 0
+    and obstacles[0].days.first == gap.first
+    and obstacles[obstacles.size - 1].days.last == gap.last
+    and every at in 1..obstacles.size {
+      obstacles[at].days.first == obstacles[at - 1].days.last + 1
+    }
+}
+
+fn check_follow_on(obstacles: [Obstacle], gap: Period) -> Bool {
+  claim if result { follow_on(obstacles, gap) }
+
+  if obstacles.is_empty() { return false }
+  for at in 1..obstacles.size {
+    if obstacles[at].days.first != obstacles[at - 1].days.last + 1 { return false }
+  }
+
+  obstacles[0].days.first == gap.first and obstacles[obstacles.size - 1].days.last == gap.last
+}
+
+// An obstacle covers one or more whole open steps, and its reason holds in each of them.
+spec fn is_true(of: Commitments, obstacle: Obstacle, open: [Period], lighting: Lighting) -> Bool {
+  opaque
+
+  covered = open.filter(step => step.overlaps(obstacle.days))
+  covered.size > 0 and every step in covered {
+    obstacle.days.covers(step) and match obstacle.reason {
+      :away(record) => of.object.records.has(record) and record.stay.days.overlaps(step)
+      :in_case(other) => any display in of.displays {
+        display.case == other and display.days.covers(step)
+      }
+      :no_light(_, _) => any first: Day { overspends(of, Stay { days: step, lighting }, first) }
+    }
+  }
+}
+
+fn Subject.check_obstacle(self, obstacle: Obstacle, open: [Period], lighting: Lighting) -> Bool {
+  proved require are_in_order(open)
+  claim if result { is_true(@commitments(), obstacle, open, lighting) }
+
+  covered = steps.overlapping(open, obstacle.days)
+  if covered.is_empty() or not covered.all(step => obstacle.days.covers(step)) { return false }
+  match obstacle.reason {
+    :away(record) =>
+      @object.records.has(record) and covered.all(step => record.stay.days.overlaps(step))
+    :in_case(other) => covered.all(step => {
+      @displays.any(display => display.case == other and display.days.covers(step))
+    })
+    :no_light(_, shortfall) => @check_no_light(covered, lighting, shortfall.span.first)
+  }
+}
+
+// The stay would add light to the span that begins on `first`, and leave it over budget.
+spec fn overspends(of: Commitments, stay: Stay, first: Day) -> Bool {
+  last = calendar.span_from(first, of.object.years).last
+  needed = light_over([stay], first, last)
+  needed > 0 and light_over(of.stays, first, last) + needed > of.object.budget.units
+}
+
+// One span usually rules out many steps, so each is tried until it fails, starting with the one
+// that begins on `suggested`.
+fn Subject.check_no_light(self, covered: [Period], lighting: Lighting, suggested: Day) -> Bool {
+  claim if result {
+    every step in covered {
+      any first: Day {
+        overspends(@commitments(), Stay { days: step, lighting }, first)
+      }
+    }
+  }
+
+  var start = suggested
+  for step in covered {
+    stay = Stay { days: step, lighting }
+    if @check_overspends(stay, start) { continue }
+    shortfall = @ledger.shortfall(stay) else return false
+    start = shortfall.span.first
+    if not @check_overspends(stay, start) { return false }
+  }
+
+  true
+}
+
+fn Subject.check_overspends(self, stay: Stay, first: Day) -> Bool {
+  claim result == overspends(@commitments(), stay, first)
+
+  span = calendar.span_from(first, @object.years)
+  needed = stay.light_in(span)
+  needed > 0 and needed > @object.budget - @light.light_in(span)
+}

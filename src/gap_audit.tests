@@ -1,0 +1,81 @@
+import ./holdings { CaseId }
+import ./input
+import ./planner { Settings }
+import ./samples { files, period }
+import ./schedule { Obstacles, Reason }
+
+const february = period("2027-02-01", "2027-02-28")
+
+// South stays empty. A is on loan in the first week, and then in North. B never has the light.
+const given = files(
+  "A,9000,1 / B,1000,1 / C,9000,1",
+  "North,10,10,A / South,10,10,A;B",
+  "B,,2026-06-01,2026-06-05,10,10",
+  "A,Lyon,2027-01-01,2027-02-02,0,0",
+)
+
+// Says whether the check accepts the schedule once `spoil` has changed South's obstacles.
+fn accepts(spoil: fn(edit Obstacles, Museum)) -> Bool {
+  museum = input.read(given, february)
+  var schedule = planner.plan(museum, Settings { horizon: february, step: 7, rotation: 90 })
+  edit south = schedule.entries.last() else panic("South has an entry")
+  :gap(found) = south.content else panic("South is empty")
+  var obstacles = copy found
+  spoil(edit obstacles, museum)
+  south.content = :gap(obstacles)
+  check(museum, schedule)
+}
+
+// The same, for a change to the obstacles of the object at this position.
+fn accepts_for(object: Size, spoil: fn(edit List<Obstacle>, Museum)) -> Bool {
+  accepts((edit obstacles, museum) => {
+    edit found = obstacles.get(ObjectId.at(museum.objects, object)) else panic("it suits South")
+    spoil(edit found, museum)
+  })
+}
+
+test "a gap names each object that suits its case, and no other" {
+  expect accepts((edit _, _) => {})
+  expect not accepts((edit obstacles, _) => obstacles.clear())
+  expect not accepts((edit obstacles, _) => obstacles.retain((id, _) => Int(id) == 0))
+  expect not accepts((edit obstacles, museum) => {
+    obstacles[ObjectId.at(museum.objects, 2)] = obstacles.values()[1]
+  })
+}
+
+test "an object's obstacles cover each day of the gap once, by whole steps" {
+  expect not accepts_for(0, (edit found, _) => found.clear())
+  expect not accepts_for(0, (edit found, _) => found.truncate(1))
+  expect not accepts_for(0, (edit found, _) => { _ = found.remove(0) })
+  expect not accepts_for(0, (edit found, _) => found.insert(0, found[0]))
+  expect not accepts_for(0, (edit found, _) => {
+    found[0].days = period("2027-02-01", "2027-02-02")
+    found[1].days = period("2027-02-03", "2027-02-28")
+  })
+}
+
+test "an object is only said to be away, or in another case, in the steps when it is" {
+  expect not accepts_for(0, (edit found, _) => found[1].reason = found[0].reason)
+  expect not accepts_for(0, (edit found, _) => found[0].reason = found[1].reason)
+  expect not accepts_for(0, (edit found, museum) => {
+    found[1].reason = :in_case(CaseId.at(museum.cases, 1))
+  })
+
+  expect not accepts_for(1, (edit found, museum) => {
+    found[0].reason = :away(museum.objects[0].records[0])
+    found[0].days = period("2027-02-01", "2027-02-07")
+    found.push(Obstacle { ..found[0], days: period("2027-02-08", "2027-02-28") })
+  })
+}
+
+test "a lack of light has to last through every step, and not just the first" {
+  // This light leaves the span just in time for the last week, or a day too late.
+  (past, is_short) = each(("2026-02-22,2026-02-28", false), ("2026-02-23,2026-03-01", true))
+  museum = input.read(files("A,700,1", "North,10,10,A", "A,,{past},10,10"), february)
+  var schedule = planner.plan(museum, Settings { horizon: february, step: 7, rotation: 90 })
+  :gap(found) = schedule.entries[0].content else panic("North starts empty")
+  var obstacles = copy found
+  for _, edit of_object in obstacles { of_object[0].days = february }
+  schedule.entries = [Entry { ..schedule.entries[0], days: february, content: :gap(obstacles) }]
+  expect check(museum, schedule) == is_short
+}
