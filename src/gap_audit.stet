@@ -4,7 +4,7 @@ import ./audit { planned_stays }
 import ./calendar { Day, Period }
 import ./exposure { Exposure }
 import ./holdings { Museum, Object, ObjectId, has_open_day }
-import ./ledger { Ledger }
+import ./ledger { Ledger, Shortfall }
 import ./light { Lighting, Stay, light_over }
 import ./schedule { Entry, Obstacle, Schedule }
 import ./steps { are_in_order }
@@ -154,7 +154,8 @@ spec fn is_true(of: Commitments, obstacle: Obstacle, open: [Period], lighting: L
       :in_case(other) => any display in of.displays {
         display.case == other and display.days.covers(step)
       }
-      :no_light(_, _) => any first: Day { overspends(of, Stay { days: step, lighting }, first) }
+      :no_light(days, shortfall) => has_true_figures(of, covered[0], lighting, days, shortfall)
+        and any first: Day { overspends(of, Stay { days: step, lighting }, first) }
     }
   }
 }
@@ -171,8 +172,44 @@ fn Subject.check_obstacle(self, obstacle: Obstacle, open: [Period], lighting: Li
     :in_case(other) => covered.all(step => {
       @displays.any(display => display.case == other and display.days.covers(step))
     })
-    :no_light(_, shortfall) => @check_no_light(covered, lighting, shortfall.span.first)
+    :no_light(days, shortfall) => @check_figures(covered[0], lighting, days, shortfall)
+      and @check_no_light(covered, lighting, shortfall.span.first)
   }
+}
+
+// `days` are those of the step that lie in a whole span. The light that is needed is what the case
+// gives on them, and it's more than that span has left.
+spec fn has_true_figures(
+  of: Commitments,
+  step: Period,
+  lighting: Lighting,
+  days: Period,
+  shortfall: Shortfall,
+) -> Bool {
+  span = shortfall.span
+  span == calendar.span_from(span.first, of.object.years)
+    and days.first == max(step.first, span.first)
+    and days.last == min(step.last, span.last)
+    and shortfall.needed.units == light_over([Stay { days, lighting }], days.first, days.last)
+    and shortfall.left.units == of.object.budget.units - light_over(of.stays, span.first, span.last)
+    and shortfall.needed.units > max(shortfall.left.units, 0)
+}
+
+fn Subject.check_figures(
+  self,
+  step: Period,
+  lighting: Lighting,
+  days: Period,
+  shortfall: Shortfall,
+) -> Bool {
+  claim result == has_true_figures(@commitments(), step, lighting, days, shortfall)
+
+  Shortfall { span, left, needed } = shortfall
+  span == calendar.span_from(span.first, @object.years)
+    and step.overlap(span) == days
+    and needed == Stay { days, lighting }.light()
+    and left == @object.budget - @light.light_in(span)
+    and needed > max(left, 0)
 }
 
 // The stay would add light to the span that begins on `first`, and leave it over budget.

@@ -1,5 +1,6 @@
 import ./holdings { CaseId }
 import ./input
+import ./light { LuxHours }
 import ./planner { Settings }
 import ./samples { files, period }
 import ./schedule { Obstacles, Reason }
@@ -78,4 +79,31 @@ test "a lack of light has to last through every step, and not just the first" {
   for _, edit of_object in obstacles { of_object[0].days = february }
   schedule.entries = [Entry { ..schedule.entries[0], days: february, content: :gap(obstacles) }]
   expect check(museum, schedule) == is_short
+}
+
+// Says whether the check accepts these figures for B's first week. The span is given by its ends.
+fn accepts_figures(days: Period, needed: LuxHours, first: Str, last: Str, left: LuxHours) -> Bool {
+  shortfall = Shortfall { span: period(first, last), left, needed }
+  accepts_for(1, (edit found, _) => found[0].reason = :no_light(days: days, shortfall: shortfall))
+}
+
+const first_week = period("2027-02-01", "2027-02-07")
+
+test "the light needed is what the case gives on the step's days that lie in the span" {
+  six_days = period("2027-02-01", "2027-02-06")
+  expect accepts_figures(first_week, 700, "2026-06-01", "2027-05-31", 500)
+  expect accepts_figures(six_days, 600, "2026-02-07", "2027-02-06", 500)
+
+  expect not accepts_figures(first_week, 700.01, "2026-06-01", "2027-05-31", 500)
+  expect not accepts_figures(six_days, 600, "2026-06-01", "2027-05-31", 500)
+  expect not accepts_figures(first_week, 600, "2026-02-07", "2027-02-06", 500)
+  expect not accepts_figures(first_week, 700, "2026-02-07", "2027-02-06", 500)
+  expect not accepts_figures(february, 2800, "2026-06-01", "2027-05-31", 500)
+}
+
+test "the span is a whole one, and has just the light left that is said, which is too little" {
+  expect not accepts_figures(first_week, 700, "2026-06-01", "2027-05-30", 500)
+  expect not accepts_figures(first_week, 700, "2026-06-01", "2027-05-31", 499.99)
+  expect accepts_figures(first_week, 700, "2026-06-02", "2027-06-01", 600)
+  expect not accepts_figures(first_week, 700, "2026-06-03", "2027-06-02", 700)
 }
