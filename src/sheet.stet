@@ -31,12 +31,25 @@ fn read_rows(file: Str, text: Str, columns: [Str]) -> List<Row> {
   while reader.next() {
     // Spreadsheets save an empty row as a line of commas.
     if reader.row.all(cell => cell.is_blank()) { continue }
+    if reader.row.any(cell => swallows_a_row(cell, reader.names.size)) {
+      message = "a lone quote joins this row to a later one (write the value, not a ditto mark)"
+      fail Problem { file, line: reader.line, message }
+    }
+
     var cells = Map<Text, Text>()
     for at, name in reader.names { cells[name] = unicode.trim(reader.row[at]) }
     found.push(Row { file, line: reader.line, cells })
   }
 
   found
+}
+
+// Two ditto marks in a column are valid CSV: they quote everything between them, which is a whole
+// row's commas and more. Such a cell begins just where the first mark's cell should have ended.
+fn swallows_a_row(cell: Str, column_count: Int) -> Bool {
+  cell.has('\n')
+    and cell.count(",") >= column_count - 1
+    and cell.trim_chars(" ").get(0) is some(',' | '\r' | '\n')
 }
 
 pub fn Row.problem(self, message: Str) -> Problem { Problem { file: @file, line: @line, message } }

@@ -51,3 +51,14 @@ test "a period is two real dates, in order" {
 test "a budget with an exponent, as a spreadsheet may save it, has its exact value" {
   expect only_row("budget\n1.5E+05").lux_hours("budget") == 150_000
 }
+
+test "ditto marks are refused, and don't swallow the rows between them" {
+  body =
+    each("\",1,a\n\",2,b", "A,\",a\nB,\",b", "A,1,\"\nB,2,\"", "A,1,\" \r\nB,2,b\r\n\r\nC,3,\"\r\n")
+  expect rows("a.csv", "id,lux,notes\nZ,9,z\n{body}", ["id"]) fails Problem { line: 3, .. }
+}
+
+test "a note may have several lines, and commas" {
+  note = each("torn, faded, foxed\nsee file", "\nsee file\n", ", , ,")
+  expect rows("a.csv", "id,lux,notes\nA,1,\"{note}\"\nB,2,b", ["id"]).size == 2
+}
