@@ -2,7 +2,7 @@
 import unicode
 import ./calendar { Period }
 import ./holdings { Case, CaseId, Museum, Object, ObjectId, Place, Record }
-import ./light { Stay }
+import ./light { LuxHours }
 import ./sheet { Row }
 
 pub const objects_file = "objects.csv"
@@ -18,37 +18,150 @@ type Listing { row: Row, object: ObjectId, record: Record }
 
 // `horizon` is the period to be planned.
 pub fn read(files: Files, horizon: Period) -> Museum {
+  // Each object has the budget that its row gives, and each case has its row's light.
+  claim if succeeds {
+    any sheet.rows(_, text, _) returned rows {
+      text == files.objects and are_listed(rows, result.objects)
+    }
+  }
+
+  claim if succeeds {
+    any sheet.rows(_, text, _) returned rows {
+      text == files.cases and are_lit_as_listed(rows, result.cases)
+    }
+  }
+
+  // No row of displays or loans is dropped, misread or given to another object.
+  claim if succeeds {
+    any record_rows(_, text, _) returned rows {
+      text == files.displays and are_counted(rows, result.objects)
+    }
+  }
+
+  claim if succeeds {
+    any record_rows(_, text, _) returned rows {
+      text == files.loans and are_counted(rows, result.objects)
+    }
+  }
+
   object_rows = sheet.rows(objects_file, files.objects, ["object", "budget", "span_years"])
   case_rows = sheet.rows(cases_file, files.cases, ["case", "lux", "hours", "suits"])
   object_positions = positions_by_name(object_rows, "object")
   case_positions = positions_by_name(case_rows, "case")
 
-  var museum = Museum { objects: object_rows.map(row => read_object(row)), cases: [] }
+  var museum = Museum { objects: read_objects(object_rows), cases: [] }
   groups = members_by_group(museum)
-  for row in case_rows {
+  for at, row in case_rows {
+    invariant are_lit_as_listed(case_rows[..at], museum.cases)
+
     suits = read_suits(row, museum, object_positions, groups)
     museum.cases.push(Case { name: row.name("case"), lighting: row.lighting(), suits })
   }
 
+  displays = record_rows(displays_file, files.displays, "case")
+  loans = record_rows(loans_file, files.loans, "borrower")
+  listings = read_listings(displays, loans, museum, object_positions, case_positions, horizon)
+  refuse_clashes(listings, horizon)
+  add_records(edit museum, listings)
+  museum
+}
+
+// There is one object for each row, with that row's name, budget and span.
+spec fn are_listed(rows: [Row], objects: [Object]) -> Bool {
+  objects.size == rows.size and every at, object in objects {
+    object.name == rows[at].cell("object")
+      and LuxHours.read(rows[at].cell("budget")) == object.budget
+      and rows[at].cell("span_years").to_int() == object.years
+  }
+}
+
+// There is one case for each row, with that row's name, lux and hours.
+spec fn are_lit_as_listed(rows: [Row], cases: [Case]) -> Bool {
+  cases.size == rows.size and every at, case in cases {
+    case.name == rows[at].cell("case") and rows[at].has_lighting(case.lighting)
+  }
+}
+
+// The object that each row names has a record with that row's dates, lux and hours.
+spec fn are_counted(rows: [Row], objects: [Object]) -> Bool {
+  every row in rows {
+    any object in objects {
+      names(row, object) and any record in object.records { row.gives(record.stay) }
+    }
+  }
+}
+
+spec fn names(row: Row, object: Object) -> Bool {
+  unicode.name_key(row.cell("object")) == unicode.name_key(object.name)
+}
+
+spec fn finds_by_name(positions: Map<Text, Size>, objects: [Object]) -> Bool {
+  every key, at in positions {
+    at < objects.size and unicode.name_key(objects[at].name) == key
+  }
+}
+
+spec fn Listing.is_for(self, row: Row, objects: [Object]) -> Bool {
+  Int(@object) < objects.size and names(row, objects[Int(@object)]) and row.gives(@record.stay)
+}
+
+// Returns a listing for each row, in order of their first days.
+fn read_listings(
+  displays: [Row],
+  loans: [Row],
+  museum: Museum,
+  object_positions: Map<Text, Size>,
+  case_positions: Map<Text, Size>,
+  horizon: Period,
+) -> List<Listing> {
+  proved require finds_by_name(object_positions, museum.objects)
+  claim if succeeds {
+    every row in displays + loans {
+      any listing in result { listing.is_for(row, museum.objects) }
+    }
+  }
+
   var listings = List<Listing>()
-  for row in record_rows(displays_file, files.displays, "case") {
+  for at, row in displays {
+    invariant listings.size == at
+    invariant every done in 0..at { listings[done].is_for(displays[done], museum.objects) }
+
     place = read_display_place(row, museum, case_positions, horizon)
     listings.push(read_listing(row, place, museum, object_positions))
   }
 
-  for row in record_rows(loans_file, files.loans, "borrower") {
+  for at, row in loans {
+    invariant listings.size == displays.size + at
+    invariant every done, listing in listings {
+      listing.is_for((displays + loans)[done], museum.objects)
+    }
+
     listings.push(read_listing(row, :loan(row.name("borrower")), museum, object_positions))
   }
 
   listings.sort_by(listing => listing.record.stay.days.first)
-  refuse_clashes(listings, horizon)
-  for listing in listings { museum.objects[listing.object].records.push(listing.record) }
+  listings
+}
 
-  museum
+fn add_records(edit museum: Museum, listings: [Listing]) {
+  claim museum.objects.size == (old museum.objects).size
+  claim every at, object in museum.objects { object.name == (old museum.objects)[at].name }
+  claim every listing in listings {
+    Int(listing.object) < museum.objects.size
+      and museum.objects[listing.object].records.has(listing.record)
+  }
+
+  for listing in listings { museum.objects[listing.object].records.push(listing.record) }
 }
 
 // Returns each row's position, by the `unicode.name_key` of its name, which has to be unique.
 fn positions_by_name(rows: [Row], column: Str) -> Map<Text, Size> {
+  claim if succeeds {
+    every key, at in result {
+      at < rows.size and unicode.name_key(rows[at].cell(column)) == key
+    }
+  }
+
   var positions = Map<Text, Size>()
   for at, row in rows {
     name = row.name(column)
@@ -63,14 +176,23 @@ fn positions_by_name(rows: [Row], column: Str) -> Map<Text, Size> {
   positions
 }
 
-fn read_object(row: Row) -> Object {
-  Object {
-    name: row.name("object"),
-    title: row.cell("title"),
-    group: row.cell("group"),
-    budget: row.lux_hours("budget"),
-    years: row.years("span_years"),
+fn read_objects(rows: [Row]) -> List<Object> {
+  claim if succeeds { are_listed(rows, result) }
+
+  var objects = List<Object>()
+  for at, row in rows {
+    invariant are_listed(rows[..at], objects)
+
+    objects.push(Object {
+      name: row.name("object"),
+      title: row.cell("title"),
+      group: row.cell("group"),
+      budget: row.lux_hours("budget"),
+      years: row.years("span_years"),
+    })
   }
+
+  objects
 }
 
 fn members_by_group(museum: Museum) -> Map<Text, List<ObjectId>> {
@@ -112,11 +234,14 @@ fn record_rows(file: Str, text: Str, place_column: Str) -> List<Row> {
 }
 
 fn read_listing(row: Row, place: Place, museum: Museum, positions: Map<Text, Size>) -> Listing {
+  proved require finds_by_name(positions, museum.objects)
+  claim if succeeds { result.is_for(row, museum.objects) }
+
   name = row.name("object")
   at = positions.get(unicode.name_key(name))
     else fail row.problem("{objects_file} has no object \"{name}\"")
-  stay = Stay { days: row.period(), lighting: row.lighting() }
-  Listing { row, object: ObjectId.at(museum.objects, at), record: Record { place, stay } }
+  record = Record { place, stay: row.stay() }
+  Listing { row, object: ObjectId.at(museum.objects, at), record }
 }
 
 // An old display may name a case that is long gone. But during the plan, an unknown name is likely

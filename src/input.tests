@@ -1,6 +1,6 @@
 import random
 import ./exports
-import ./light { Hours, Lighting, LuxHours }
+import ./light { Hours, Lighting, LuxHours, Stay }
 import ./museums
 import ./samples { every_day, period }
 

@@ -3,7 +3,7 @@ import csv
 import time
 import unicode
 import ./calendar { Day, Period, Years }
-import ./light { Budget, DailyHours, Hours, Lighting, Lux, LuxHours }
+import ./light { Budget, DailyHours, Hours, Lighting, Lux, LuxHours, Stay }
 
 pub data Problem { file: Text, line: Int, message: Text }
 
@@ -74,6 +74,27 @@ pub fn Row.lux_hours(self, column: Str) -> Budget {
 pub fn Row.years(self, column: Str) -> Years {
   if @cell(column).to_int() is some(number) and Years.of(number) is some(years) { return years }
   fail @wrong(column, "a whole number from 1 to 10000")
+}
+
+// The stay has this row's dates, lux and hours.
+pub spec fn Row.gives(self, stay: Stay) -> Bool {
+  @has_date("first_day", stay.days.first)
+    and @has_date("last_day", stay.days.last)
+    and @has_lighting(stay.lighting)
+}
+
+pub spec fn Row.has_lighting(self, lighting: Lighting) -> Bool {
+  @cell("lux").to_int() == lighting.lux and parse_week(@cell("hours")) == lighting.hours
+}
+
+spec fn Row.has_date(self, column: Str, day: Day) -> Bool {
+  time.Date.parse(@cell(column)) is some(date) and date.day_number() == day
+}
+
+pub fn Row.stay(self) -> Stay {
+  claim if succeeds { @gives(result) }
+
+  Stay { days: @period(), lighting: @lighting() }
 }
 
 // Reads the columns first_day and last_day.
