@@ -18,6 +18,22 @@ claim before report.render(museum, schedule) {
   audit.is_safe(museum, schedule) and gap_audit.explains_gaps(museum, schedule)
 }
 
+// It's for the days and the step that were asked for.
+claim before report.render(museum, schedule) {
+  any cli.read<Options>(_, _, _, _, _) returned options {
+    schedule.horizon.first == options.from.day_number()
+      and schedule.horizon.last == options.to.day_number()
+      and steps.are_right(schedule.steps, museum, schedule.horizon, options.step)
+  }
+}
+
+// It's for the museum just as it was read from the files.
+claim before report.render(museum, _) {
+  any input.read(files, _) returned found {
+    found == museum and any read_files(_) returned given { given == files }
+  }
+}
+
 // Plans which object goes in each display case, and keeps every object within its light budget.
 data Options {
   folder: cli.File,   // has objects.csv, cases.csv, displays.csv and loans.csv
@@ -42,6 +58,8 @@ const lost_output: u8 = 3
 // All four are required, so that a misnamed file can't hide light that an object has had or will
 // get.
 fn read_files(folder: Path) -> Files {
+  claim if succeeds { io.read_text never failed }
+
   Files {
     objects: io.read_text("{folder}/{input.objects_file}"),
     cases: io.read_text("{folder}/{input.cases_file}"),
