@@ -16,6 +16,7 @@ There are none.
 ## Other rules
 - If the displays and loans on file already exceed a budget, the planner adds no light to such a span, plans everything else, and warns.
 - Between them, an object's warnings show its worst span, and name every loan that adds light to a span that is over budget.
+- A lack of light that lasts several steps shows the figures of the first. It is listed again where other loans become the ones to blame.
 - A loan of unknown length or light isn't allowed. The user gives an estimate.
 - A gap means that no suitable object fits beside the rest of this schedule, which needn't be the fullest one possible.
 - A case with several mounts is listed once for each.

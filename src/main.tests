@@ -265,6 +265,29 @@ test "the light needed is dated from where its span begins" with scenarios {
   })
 }
 
+test "the least amounts of light are accounted for" with scenarios {
+  given = files("A,0.02,1", "North,1,0.01,A", loans: "A,Lyon,2027-06-01,2027-06-01,1,0.01")
+  with_files(given, () => {
+    expect run_command("{february} --step 1").stdout.contains("""
+          2027-02-02 to 2027-02-28: not enough light left
+            It needs 0.01 lux-hours for 2027-02-02 to 2027-02-02, and has none.
+            The span 2027-02-01 to 2028-01-31 has 0.02 of a budget of 0.02.
+            - 0.01 on loan to Lyon, 2027-06-01 to 2027-06-01
+            - 0.01 planned in this schedule
+      """)
+  })
+}
+
+test "a long gap names each loan that is to blame in its turn" with scenarios {
+  loans = "A,Lyon,2026-12-01,2026-12-07,10,10 / A,Oslo,2028-10-01,2028-10-07,10,10"
+  with_files(files("A,700,1", "North,10,10,A", loans: loans), () => {
+    output = run_command("in --from 2027-02-01 --to 2028-02-27").stdout
+    expect output.contains("Gap in North, 2027-02-01 to 2028-02-27")
+    expect output.count("not enough light left") == 2
+    expect output.contains("- 700 on loan to Lyon") and output.contains("- 700 on loan to Oslo")
+  })
+}
+
 test "a loan that is over budget gets a warning, and the rest is still planned" with scenarios {
   given =
     files("A,500,1 / B,9000,1", "North,10,10,A;B", loans: "A,Lyon,2027-06-01,2027-06-07,10,10")
