@@ -75,6 +75,4 @@ pub fn earliest_span_start(day: Day, years: Years) -> Day {
 pub proof fn later_spans_end_later(first: Day, later: Day, years: Years) {
   require first <= later
   claim span_from(first, years).last <= span_from(later, years).last
-
-  time.date_round_trip_from_day(later)
 }

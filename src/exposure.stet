@@ -47,8 +47,6 @@ fn daily_light(stays: [Stay], days: Period) -> List<LuxHours> {
 
   var daily = List.filled(days.day_count(), LuxHours(0))
   for at, stay in stays {
-    invariant daily.size == days.day_count()
-
     // Each day has the light of the stays that are done.
     invariant every n in 0..daily.size { daily[n].units == light_on(stays[..at], days.first + n) }
 

@@ -132,9 +132,6 @@ fn read_listings(
 
   for at, row in loans {
     invariant listings.size == displays.size + at
-    invariant every done, listing in listings {
-      listing.is_for((displays + loans)[done], museum.objects)
-    }
 
     listings.push(read_listing(row, :loan(row.name("borrower")), museum, object_positions))
   }
@@ -180,9 +177,7 @@ fn read_objects(rows: [Row]) -> List<Object> {
   claim if succeeds { are_listed(rows, result) }
 
   var objects = List<Object>()
-  for at, row in rows {
-    invariant are_listed(rows[..at], objects)
-
+  for row in rows {
     objects.push(Object {
       name: row.name("object"),
       title: row.cell("title"),

@@ -151,6 +151,8 @@ proof fn one_more_day(lighting: Lighting, first: Int, count: Int, weekdays: Int)
   if weekdays > 0 {
     offset = weekdays - 1
     one_more_day(lighting, first, count, offset)
+
+    // The new day adds one repeat to its own weekday, and none to the others.
     if count % 7 == offset {
       prove (count + 1 - offset).ceil_div(7) == (count - offset).ceil_div(7) + 1
       prove day_light(lighting, first + offset) == day_light(lighting, first + count)

@@ -60,8 +60,6 @@ pub fn cut(museum: Museum, horizon: Period, step_days: Days) -> List<Period> {
       steps[0].first == horizon.first and steps[steps.size - 1].last == first - 1
     }
 
-    invariant are_in_order(steps) and every step in steps { step.last < first }
-    invariant every at in 1..steps.size { steps[at].first == steps[at - 1].last + 1 }
     invariant every step in steps {
       every done in step.first..step.last + 1 {
         (done == step.first) == begins_step(museum, horizon, step_days, done)
