@@ -92,6 +92,31 @@ test "a case holds one object during the plan, but may have held more before" {
   expect problem_with_display("T2,North,2026-11-01,2026-12-31,50,8") == "none"
 }
 
+const joined_rows = "a quote joins this line to a later row (close it, or remove it)"
+
+test "a loan doesn't vanish between two stray quotes" {
+  (first, second) = each(
+    (`,,"Spring show`, `,,crate 24"`),
+    (`,"as above,`, `,",`),
+    (",,\"\t", `,,"`),
+    (`",","`, `",","`),
+  )
+  loans = """
+    object,borrower,first_day,last_day,lux,hours,courier,insurer,notes
+    T2,Lyon,2027-03-01,2027-03-01,50,8,{first}
+    T2,Oslo,2027-06-01,2027-06-28,50,8,{second}
+    """
+  expect problem(Files { ..good, loans }) == "loans.csv, line 2: {joined_rows}"
+}
+
+test "a loan doesn't vanish into the header" {
+  loans = """
+    object,borrower,first_day,last_day,lux,hours,"notes
+    T2,Oslo,2027-06-01,2027-06-28,50,8,crate 24"
+    """
+  expect problem(Files { ..good, loans }) == "loans.csv, line 1: {joined_rows}"
+}
+
 // Any that the files allow, and often the same on every day.
 fn any_lighting(edit rng: random.Rng) -> Lighting {
   lux = [rng.below(100), rng.below(1_000_000_001), 1_000_000_000][rng.below(3)]
