@@ -110,11 +110,39 @@ fn csv_text(given: Sheet, edit rng: random.Rng) -> Text {
 }
 
 fn csv_cell(text: Str, edit rng: random.Rng) -> Text {
-  if text.has(',') or text.has('"') or rng.below(4) == 0 {
-    "\"{text.replace("\"", "\"\"")}\""
+  if needs_quotes(text) or rng.below(4) == 0 {
+    quoted(text)
   } else if rng.below(4) == 0 {
     " {text} "
   } else {
     text
   }
 }
+
+// Adds one to three columns of notes, and puts all the columns in any order.
+pub fn with_notes(given: Sheet, edit rng: random.Rng) -> Sheet {
+  added = List.filled_by(1 + rng.below(3), at => Text("note {at}"))
+  var order = List.filled_by(given.rows[0].size + added.size, at => at)
+  rng.shuffle(edit order)
+  rows = given.rows.map(row => row + added)
+  Sheet { ..given, rows: rows.map(row => order.map(at => row[at])) }
+}
+
+// In a cell, this stands for a quote that was typed straight into the file.
+pub const stray_quote = "§"
+
+// Writes the files as in a text editor, where only a cell that needs quotes has them.
+pub fn typed_files(given: [Sheet]) -> Files {
+  texts = given.map(each_sheet => {
+    lines = each_sheet.rows.map(row => row.map(cell => typed_cell(cell)).join(","))
+    lines.join("\n").replace(stray_quote, "\"")
+  })
+
+  Files { objects: texts[0], cases: texts[1], displays: texts[2], loans: texts[3] }
+}
+
+fn typed_cell(text: Str) -> Text { if needs_quotes(text) { quoted(text) } else { text } }
+
+fn needs_quotes(text: Str) -> Bool { text.has(',') or text.has('"') or text.has('\n') }
+
+fn quoted(text: Str) -> Text { "\"{text.replace("\"", "\"\"")}\"" }

@@ -143,6 +143,70 @@ test "every row reaches its object, with its own place, dates, lux and hours" {
   }
 }
 
+fn has_every_row(found: Museum, given: Museum) -> Bool {
+  found.cases.size == given.cases.size
+    and found.objects.map(object => object.stays()) == given.objects.map(object => object.stays())
+}
+
+// Mistypes some cells of free text, in a few lines that follow each other.
+fn add_stray_quotes(edit given: exports.Sheet, edit rng: random.Rng) {
+  mark = exports.stray_quote
+  slips: List<Text> = [
+    mark,
+    mark,
+    "{mark}\t",
+    "{mark}Spring show",
+    "{mark}Oslo, Norway",
+    "24{mark}",
+  ]
+  header = copy given.rows[0]
+  first = rng.below(given.rows.size)
+  for row in first..min(first + 2 + rng.below(2), given.rows.size) {
+    for column, name in header {
+      is_free_text = name.starts_with("note") or name is "title" | "borrower"
+      if is_free_text and rng.below(3) > 0 {
+        given.rows[row][column] = slips[rng.below(slips.size)]
+      }
+    }
+  }
+}
+
+test "wherever stray quotes fall, either the run stops or no row is lost" {
+  set_time_limit(120s)
+  for seed in 0..10_000 {
+    var rng = random.new(u64(seed))
+    job = museums.with_short_spans(u64(seed))
+    var sheets = exports.sheets(job, edit rng).map(given => exports.with_notes(given, edit rng))
+    add_stray_quotes(edit sheets[seed % 4], edit rng)
+    museum = read(exports.typed_files(sheets), job.settings.horizon) catch sheet.Problem(_) {
+      continue
+    }
+
+    expect has_every_row(museum, job.museum)
+  }
+}
+
+test "a note of several lines is accepted, in any column of any file" {
+  set_time_limit(120s)
+  note = each(
+    "torn, faded, foxed\nsee file",
+    "Condition:\ntorn, faded, foxed, creased, stained, frayed, split, worn, mended",
+    "Shown in Rome 1990, Lyon 1995, Oslo 2001, Bern 2005, Riga 2010, York, 2024\nsee file",
+    "Print Room\n12, Rue Haute, Lyon\n2027-03-01\n50",
+  )
+  for seed in 0..100 {
+    var rng = random.new(u64(seed))
+    job = museums.with_short_spans(u64(seed))
+    var sheets = exports.sheets(job, edit rng).map(given => exports.with_notes(given, edit rng))
+    for edit given in sheets {
+      column = given.rows[0].find("note 0") else panic("there is a column of notes")
+      for row in 1..given.rows.size { given.rows[row][column] = note }
+    }
+
+    expect has_every_row(read(exports.typed_files(sheets), job.settings.horizon), job.museum)
+  }
+}
+
 // Returns cells that can't be understood in this column.
 fn nonsense_for(column: Str) -> List<Text> {
   match column {
