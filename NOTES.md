@@ -32,6 +32,6 @@ There are none.
 - An object may go straight from one case, or from a loan, into another case. There's no required rest.
 - Names of objects, groups, cases and columns match regardless of capitals and surrounding spaces. A name in `suits` that is both an object and a group is refused.
 - Rows that put an object in two places on a day are refused, and so are two displays in one case during the plan. A display during the plan can't name an unknown case, but one outside it can.
-- Ditto marks (a `"` alone in a cell) are refused, even in a column that is ignored, since CSV would join their rows into one.
+- Ditto marks (a `"` alone in a cell) and other stray quotes are refused where CSV would join their rows into one, even in the header or a column that is ignored. So is a real note that looks the same: it has two or more bare numbers or dates between its commas, and lies on two or more lines that each have a row's worth of commas. Semicolons in place of its commas make it acceptable.
 - A display on file is kept even if its object doesn't suit the case.
 - Budgets and hours have at most two decimal places, `lux` is at most 1,000,000,000 and a span at most 10,000 years, so that light is added up exactly.

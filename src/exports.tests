@@ -141,7 +141,9 @@ pub fn typed_files(given: [Sheet]) -> Files {
   Files { objects: texts[0], cases: texts[1], displays: texts[2], loans: texts[3] }
 }
 
-fn typed_cell(text: Str) -> Text { if needs_quotes(text) { quoted(text) } else { text } }
+fn typed_cell(text: Str) -> Text {
+  if needs_quotes(text) { quoted(text) } else { text }
+}
 
 fn needs_quotes(text: Str) -> Bool { text.has(',') or text.has('"') or text.has('\n') }
 

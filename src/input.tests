@@ -110,9 +110,10 @@ test "a loan doesn't vanish between two stray quotes" {
 }
 
 test "a loan doesn't vanish into the header" {
+  row = each(`T2,Oslo,2027-06-01,2027-06-28,50,8,crate 24"`, `T2,Oslo",2027-06-01,2027-06-28,50,8,`)
   loans = """
     object,borrower,first_day,last_day,lux,hours,"notes
-    T2,Oslo,2027-06-01,2027-06-28,50,8,crate 24"
+    {row}
     """
   expect problem(Files { ..good, loans }) == "loans.csv, line 1: {joined_rows}"
 }

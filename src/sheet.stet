@@ -5,6 +5,9 @@ import unicode
 import ./calendar { Day, Period, Years }
 import ./light { Budget, DailyHours, Hours, Lighting, Lux, LuxHours, Stay }
 
+const cell_ends = ascii_set(",\n")
+const joined_rows = "a quote joins this line to a later row (close it, or remove it)"
+
 pub data Problem { file: Text, line: Int, message: Text }
 
 Problem is Shown {
@@ -22,6 +25,9 @@ pub fn rows(file: Str, text: Str, columns: [Str]) -> List<Row> {
 
 fn read_rows(file: Str, text: Str, columns: [Str]) -> List<Row> {
   var reader = csv.named_reader(text, ',')
+  header = reader.names.join(",")
+  header_line = reader.line
+  refuse_joined_rows(file, header_line, reader.names)
   reader.rename_columns(name => unicode.name_key(name))
   if columns.first_where(column => not reader.names.has(column)) is some(missing) {
     fail Problem { file, line: 1, message: "the header has no column called {missing}" }
@@ -31,25 +37,60 @@ fn read_rows(file: Str, text: Str, columns: [Str]) -> List<Row> {
   while reader.next() {
     // Spreadsheets save an empty row as a line of commas.
     if reader.row.all(cell => cell.is_blank()) { continue }
-    if reader.row.any(cell => swallows_a_row(cell, reader.names.size)) {
-      message = "a lone quote joins this row to a later one (write the value, not a ditto mark)"
-      fail Problem { file, line: reader.line, message }
-    }
+    refuse_joined_rows(file, reader.line, reader.row)
 
     var cells = Map<Text, Text>()
     for at, name in reader.names { cells[name] = unicode.trim(reader.row[at]) }
     found.push(Row { file, line: reader.line, cells })
   }
 
+  // A header may have any number of cells, so one that runs to the end needn't line up with a row.
+  if found.is_empty() and header.cut('\n') is (_, some(rest)) and has_figures(rest) {
+    fail Problem { file, line: header_line, message: joined_rows }
+  }
+
   found
 }
 
-// Two ditto marks in a column are valid CSV: they quote everything between them, which is a whole
-// row's commas and more. Such a cell begins just where the first mark's cell should have ended.
-fn swallows_a_row(cell: Str, column_count: Int) -> Bool {
-  cell.has('\n')
-    and cell.count(",") >= column_count - 1
-    and cell.trim_chars(" ").get(0) is some(',' | '\r' | '\n')
+// Two stray quotes on different lines are valid CSV for one long cell, which hides the rows between
+// them. These checks tell such a cell from a note of several lines.
+fn refuse_joined_rows(file: Str, line: Int, cells: [Text]) {
+  for at, cell in cells {
+    if not cell.has('\n') { continue }
+    if follows_ditto_mark(cell, cells.size) {
+      message = "a lone quote joins this row to a later one (write the value, not a ditto mark)"
+      fail Problem { file, line, message }
+    }
+
+    if full_line_count(cells, at) >= 2 and has_figures(cell) {
+      fail Problem { file, line, message: joined_rows }
+    }
+  }
+}
+
+// The cell has a whole row's commas, and begins just where a ditto mark's cell would have ended.
+fn follows_ditto_mark(cell: Str, column_count: Int) -> Bool {
+  cell.count(",") >= column_count - 1 and cell.trim_chars(" ").get(0) is some(',' | '\r' | '\n')
+}
+
+// Counts the lines of the file that the cell at `at` lies on, and that have commas enough for a
+// row.
+fn full_line_count(cells: [Text], at: Size) -> Int {
+  var commas = cells[at].split('\n').map(line => Int(line.count(",")))
+  commas[0] += cells[..at].sum(cell => cell.count(",") + 1)
+  commas[commas.size - 1] += cells[at + 1..].sum(cell => cell.count(",") + 1)
+  commas.count(count => count >= cells.size - 1)
+}
+
+// A row of any file has at least two figures, each alone between commas or line breaks.
+fn has_figures(text: Str) -> Bool {
+  text.split_in(cell_ends).filter(part => is_figure(unicode.trim(part))).size >= 2
+}
+
+fn is_figure(text: Str) -> Bool {
+  LuxHours.read(text) is not none
+    or time.Date.parse(text) is not none
+    or parse_week(text) is not none
 }
 
 pub fn Row.problem(self, message: Str) -> Problem { Problem { file: @file, line: @line, message } }

@@ -62,3 +62,12 @@ test "a note may have several lines, and commas" {
   note = each("torn, faded, foxed\nsee file", "\nsee file\n", ", , ,")
   expect rows("a.csv", "id,lux,notes\nA,1,\"{note}\"\nB,2,b", ["id"]).size == 2
 }
+
+test "a note that reads as a row of figures is refused, unless it's on the row's own line" {
+  expect rows("a.csv", "id,lux,notes\nA,1,\"Shown:\n1990, 1995, 2001\"", []) fails Problem {
+    line: 2,
+    ..,
+  }
+
+  expect rows("a.csv", "id,lux,notes\nA,1,\"Shown 1990, 1995, 2001\nsee file\"", []).size == 1
+}
