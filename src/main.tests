@@ -206,6 +206,20 @@ test "a planned display runs through the closed days beside it" with scenarios {
   })
 }
 
+test "an object that is back on a closed day fills the next open one" with scenarios {
+  away = "2027-01-01,2027-01-11,0,0"
+  given = each(
+    files("A,50000,1", "Hall,50,0 8 8 8 8 8 6,A", loans: "A,Lyon,{away}"),
+    files("A,50000,1", "Hall,50,0 8 8 8 8 8 6,A", displays: "A,,{away}"),
+  )
+  with_files(given, () => {
+    expect run_command("in --from 2027-01-04 --to 2027-01-31 --step 1").stdout.contains("""
+      Hall  2027-01-04 to 2027-01-11     8             ** GAP **
+      Hall  2027-01-12 to 2027-01-31    20      6,900  A
+      """)
+  })
+}
+
 test "a gap of closed days says only that, even if no object suits the case" with scenarios {
   with_files(files("", "Annex,50,0 8 8 8 8 8 6,"), () => {
     expect run_command("in --from 2027-02-01 --to 2027-02-01").stdout
