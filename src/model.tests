@@ -103,6 +103,24 @@ fn check_gap(
   }
 }
 
+// However steps are joined, no open day is empty if a suitable object is free, and has the light,
+// for as much of that day's regular step as the gap has.
+fn check_nothing_available(job: Job, lives: [Diary], case: Case, gap: Period) {
+  Settings { horizon, step, .. } = job.settings
+  for first in horizon.first..=gap.last by step {
+    if first + step <= gap.first { continue }
+    days = Period { first: max(first, gap.first), last: min(first + step - 1, gap.last) }
+    if is_closed(job.museum, days) { continue }
+    for id in case.suits {
+      diary = lives[Int(id)]
+      if diary.places[days.first - origin..days.last + 1 - origin].has(1) { continue }
+      var shown = copy diary
+      shown.add(days, case.lighting)
+      expect does_harm(job.museum.objects[id], diary, shown)
+    }
+  }
+}
+
 // A closed step is only empty if the objects that are planned on either side are elsewhere.
 fn check_neighbors(entries: [Entry], lives: [Diary], closed: Period) {
   for entry in entries {
@@ -165,6 +183,7 @@ fn check_job(job: Job) {
     :gap(obstacles) = entry.content else continue
     steps = steps_of(museum, settings, entry.days)
     check_gap(museum, schedule, lives, museum.cases[entry.case], steps, obstacles)
+    check_nothing_available(job, lives, museum.cases[entry.case], entry.days)
     for closed in steps.filter(days => is_closed(museum, days)) {
       check_neighbors(schedule.entries.filter(e => e.case == entry.case), lives, closed)
     }
