@@ -24,7 +24,7 @@ There are none.
 - Loans and displays after `--to` keep their light too.
 - Warnings, exit code 1 and the PEAK column leave out spans that ended before `--from`, since nothing can be done about those.
 - An object is only planned for a step if it's free, and has the light, for all of it.
-- Steps run from `--from`. One is shorter where `--to`, or either end of a display on file in a case, falls inside it. A regular step that has only closed days joins the next one.
+- Steps run from `--from`. One is shorter where `--to`, or either end of a display on file in a case, falls inside it. A regular step that has only closed days joins the next one, unless a loan or a display ends in it.
 - Where those cuts leave a step of closed days, a planned display beside it in its case runs through it, if its object is free. If there's one on each side, either may.
 - Otherwise those days are empty, count as unfilled, and form one gap with any gap beside them. Each object's reason for the gap's next open step covers them, or else its reason for the step before. A gap that has only closed days says just that the museum is closed.
 - A turn is `--rotate` rounded up to whole steps.

@@ -106,12 +106,13 @@ pub fn is_closed(museum: Museum, days: Period) -> Bool {
   is_lit(museum, origin, origin + 6) and not is_lit(museum, days.first, days.last)
 }
 
-// Splits a gap after each regular step that isn't all closed days, and wherever a display on file
-// in a case begins or ends.
+// Splits a gap after each regular step that has an open day or a record's last day, and wherever a
+// display on file in a case begins or ends.
 pub fn steps_of(museum: Museum, settings: Settings, gap: Period) -> List<Period> {
-  var edges = Set<Int>()
+  var edges = Set<Int>(), ends = List<Int>()
   for object in museum.objects {
     for record in object.records {
+      ends.push(record.stay.days.last)
       if record.place is :case(_) {
         edges.extend([record.stay.days.first, record.stay.days.last + 1])
       }
@@ -122,7 +123,9 @@ pub fn steps_of(museum: Museum, settings: Settings, gap: Period) -> List<Period>
   for last in gap.first..=gap.last {
     is_regular = (last + 1 - settings.horizon.first) % settings.step == 0
     regular = Period { first: last + 1 - settings.step, last }
-    if last == gap.last or edges.has(last + 1) or (is_regular and not is_closed(museum, regular)) {
+    is_cut = is_regular
+      and (not is_closed(museum, regular) or ends.any(end => regular.first <= end <= last))
+    if last == gap.last or edges.has(last + 1) or is_cut {
       steps.push(Period { first, last })
       first = last + 1
     }

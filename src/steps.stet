@@ -24,14 +24,20 @@ pub spec fn are_in_order(steps: [Period]) -> Bool {
 }
 
 spec fn begins_step(museum: Museum, horizon: Period, step_days: Days, day: Int) -> Bool {
-  day == horizon.first or ends_open_step(museum, horizon, step_days, day) or is_edge(museum, day)
+  day == horizon.first or ends_regular_step(museum, horizon, step_days, day) or is_edge(museum, day)
 }
 
-// A regular step that has an open day ended the day before.
-spec fn ends_open_step(museum: Museum, horizon: Period, step_days: Days, day: Int) -> Bool {
+// A regular step ended the day before, and it has an open day or the last day of a record.
+spec fn ends_regular_step(museum: Museum, horizon: Period, step_days: Days, day: Int) -> Bool {
   horizon.first < day <= horizon.last
     and (day - horizon.first) % step_days == 0
-    and has_open_day(museum, Period { first: day - step_days, last: day - 1 })
+    and stands_alone(museum, Period { first: day - step_days, last: day - 1 })
+}
+
+spec fn stands_alone(museum: Museum, step: Period) -> Bool {
+  has_open_day(museum, step) or any object in museum.objects {
+    any record in object.records { step.first <= record.stay.days.last <= step.last }
+  }
 }
 
 // A display on file in one of the cases begins on this day, or ended the day before.
@@ -66,9 +72,8 @@ pub fn cut(museum: Museum, horizon: Period, step_days: Days) -> List<Period> {
       }
     }
 
-    // A regular step of closed days joins the next. The other cuts can still leave a closed step.
     is_regular_cut = (day - horizon.first) % step_days == 0
-      and not museum.is_closed(Period { first: day - step_days, last: day - 1 })
+      and not joins_next(museum, Period { first: day - step_days, last: day - 1 })
     if is_regular_cut or edges.has(day) {
       steps.push(Period { first, last: day - 1 })
       first = day
@@ -77,6 +82,16 @@ pub fn cut(museum: Museum, horizon: Period, step_days: Days) -> List<Period> {
 
   steps.push(Period { first, last: horizon.last })
   steps
+}
+
+// A regular step of closed days joins the next, unless a loan or a display ends in it. That would
+// keep its object out of open days on which it's free.
+fn joins_next(museum: Museum, step: Period) -> Bool {
+  claim result == not stands_alone(museum, step)
+
+  museum.is_closed(step) and not museum.objects.any(object => {
+    object.records.any(record => step.has(record.stay.days.last))
+  })
 }
 
 fn display_edges(museum: Museum) -> Set<Int> {
