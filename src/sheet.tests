@@ -71,3 +71,7 @@ test "a note that reads as a row of figures is refused, unless it's on the row's
 
   expect rows("a.csv", "id,lux,notes\nA,1,\"Shown 1990, 1995, 2001\nsee file\"", []).size == 1
 }
+
+test "a missing column is reported on the header's own line" {
+  expect rows("a.csv", "\n\nname\n", ["id"]) fails Problem { line: 3, .. }
+}
