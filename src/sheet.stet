@@ -30,7 +30,7 @@ fn read_rows(file: Str, text: Str, columns: [Str]) -> List<Row> {
   refuse_joined_rows(file, header_line, reader.names)
   reader.rename_columns(name => unicode.name_key(name))
   if columns.first_where(column => not reader.names.has(column)) is some(missing) {
-    fail Problem { file, line: 1, message: "the header has no column called {missing}" }
+    fail Problem { file, line: header_line, message: "the header has no column called {missing}" }
   }
 
   var found = List<Row>()
