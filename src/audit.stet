@@ -13,7 +13,9 @@ pub spec fn is_safe(museum: Museum, schedule: Schedule) -> Bool {
       if entry.content is :planned(_) { has_open_day(museum, entry.days) }
     })
     and (every case: CaseId {
-      if Int(case) < museum.cases.size { covers_once(schedule.entries_of(case), schedule.horizon) }
+      if Int(case) < museum.cases.size {
+        covers_once(schedule.entries.filter(entry => entry.case == case), schedule.horizon)
+      }
     })
     and (every id: ObjectId {
       if Int(id) < museum.objects.size {

@@ -149,15 +149,19 @@ spec fn is_true(of: Commitments, obstacle: Obstacle, open: [Period], lighting: L
 
   covered = open.filter(step => step.overlaps(obstacle.days))
   covered.size > 0 and every step in covered {
-    obstacle.days.covers(step) and match obstacle.reason {
+    lies_in(step, obstacle.days) and match obstacle.reason {
       :away(record) => of.object.records.has(record) and record.stay.days.overlaps(step)
       :in_case(other) => any display in of.displays {
-        display.case == other and display.days.covers(step)
+        display.case == other and lies_in(step, display.days)
       }
       :no_light(days, shortfall) => has_true_figures(of, covered[0], lighting, days, shortfall)
         and any first: Day { overspends(of, Stay { days: step, lighting }, first) }
     }
   }
+}
+
+spec fn lies_in(step: Period, days: Period) -> Bool {
+  every day in step.first..step.last + 1 { days.first <= day <= days.last }
 }
 
 fn Subject.check_obstacle(self, obstacle: Obstacle, open: [Period], lighting: Lighting) -> Bool {
