@@ -59,6 +59,12 @@ const lost_output: u8 = 3
 // get.
 fn read_files(folder: Path) -> Files {
   claim if succeeds { io.read_text never failed }
+  claim if succeeds {
+    was_read(result.objects)
+      and was_read(result.cases)
+      and was_read(result.displays)
+      and was_read(result.loans)
+  }
 
   Files {
     objects: io.read_text("{folder}/{input.objects_file}"),
@@ -66,6 +72,10 @@ fn read_files(folder: Path) -> Files {
     displays: io.read_text("{folder}/{input.displays_file}"),
     loans: io.read_text("{folder}/{input.loans_file}"),
   }
+}
+
+spec fn was_read(text: Str) -> Bool {
+  any io.read_text(_, _) returned found { found == text }
 }
 
 fn report_error(exit_code: u8, message: Str) -> u8 {
@@ -77,8 +87,13 @@ fn main() -> u8 {
   // alone exceed a budget.
   claim every report.render(museum, schedule) returned text {
     is_over = any object in museum.objects { usage.is_over_budget(object, schedule.horizon) }
-    result == lost_output or (io.printed() == text.bytes and result == if is_over { 1 } else { 0 })
+    result == 3 or (io.printed() == text.bytes and result == if is_over { 1 } else { 0 })
   }
+
+  // Once the options are accepted, a run without a report exits with 2, and only lost output
+  // gives 3.
+  claim if cli.read<Options> returned _ and report.render never called { result == 2 }
+  claim result != 3 or cli.read<Options> failed _ or io.with_stdout failed _
 
   options = cli.read<Options>("lightplan") catch e { return cli.report(e) }
   horizon = Period { first: options.from.day_number(), last: options.to.day_number() }
