@@ -1,7 +1,9 @@
 # Notes
 
 ## Open questions about the spec
-There are none.
+- **Should a cell be allowed several lines?** Today it is, so stray quotes are told from a note by their shape (see below). That can refuse a real note, and can miss a hidden row that also lacks cells or figures. Refusing every such cell would rule out hidden rows, but notes would have to be on one line.
+- **Should an object be mounted just for days when its own case is dark, if another case is lit?** Today it is, since those aren't closed days and rule 5 applies. With `--step 1` and one case that is lit all week, an object with no light left goes into a dark case for each Monday alone. The alternative is to judge closed days case by case.
+- **Should steps also be cut where a loan begins or ends?** Today they aren't, so a loan on one day of a week keeps its object out for all of that week. Cutting there would fill more days, with changeovers on odd ones.
 
 ## Rules that must always hold
 1. The schedule never takes an object over its budget in any span, counting past displays, planned ones and loans. So it never spends light that is promised to a later loan.
@@ -33,5 +35,6 @@ There are none.
 - Names of objects, groups, cases and columns match regardless of capitals and surrounding spaces. A name in `suits` that is both an object and a group is refused.
 - Rows that put an object in two places on a day are refused, and so are two displays in one case during the plan. A display during the plan can't name an unknown case, but one outside it can.
 - Ditto marks (a `"` alone in a cell) and other stray quotes are refused where CSV would join their rows into one, even in the header or a column that is ignored. So is a real note that looks the same: it has two or more bare numbers or dates between its commas, and lies on two or more lines that each have a row's worth of commas. Semicolons in place of its commas make it acceptable.
+- A file in the folder that is a link to somewhere outside it is refused.
 - A display on file is kept even if its object doesn't suit the case.
 - Budgets and hours have at most two decimal places, `lux` is at most 1,000,000,000 and a span at most 10,000 years, so that light is added up exactly.
