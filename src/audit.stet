@@ -2,7 +2,7 @@
 // bookkeeping, so the planner can be changed freely. Each check is proved to imply its rule.
 import ./calendar { Day, Period }
 import ./exposure { Exposure }
-import ./holdings { CaseId, Museum, Object, ObjectId, has_open_day, is_lit }
+import ./holdings { CaseId, Museum, Object, ObjectId, has_open_day, has_open_day_for, is_lit }
 import ./light { Stay, light_over }
 import ./schedule { Entry, Schedule }
 
@@ -10,7 +10,7 @@ pub spec fn is_safe(museum: Museum, schedule: Schedule) -> Bool {
   (every entry in schedule.entries { is_well_placed(museum, entry) })
     and (every entry in schedule.entries { matches_records(museum, entry) })
     and (every entry in schedule.entries {
-      if entry.content is :planned(_) { has_open_day(museum, entry.days) }
+      if entry.content is :planned(_) { has_open_day_for(museum, museum.cases[entry.case], entry.days) }
     })
     and (every case: CaseId {
       if Int(case) < museum.cases.size {

@@ -1,7 +1,7 @@
 // The slow model's calendar and sums. They work day by day, and call none of the program's.
 import time { Date }
 import ./calendar { Period }
-import ./holdings { Museum, Object }
+import ./holdings { Case, Museum, Object }
 import ./light { Lighting }
 import ./museums { max_days, origin }
 import ./planner { Settings }
@@ -104,6 +104,18 @@ fn is_lit(museum: Museum, first: Int, last: Int) -> Bool {
 
 pub fn is_closed(museum: Museum, days: Period) -> Bool {
   is_lit(museum, origin, origin + 6) and not is_lit(museum, days.first, days.last)
+}
+
+// On each of the days, the museum is closed, or the case is dark though it's lit on other weekdays.
+pub fn is_closed_for(museum: Museum, case: Case, days: Period) -> Bool {
+  is_ever_lit = light_of(Period { first: origin, last: origin + 6 }, case.lighting) > 0
+  for day in days.first..=days.last {
+    today = Period { first: day, last: day }
+    is_dark = is_ever_lit and light_of(today, case.lighting) == 0
+    if not is_dark and not is_closed(museum, today) { return false }
+  }
+
+  true
 }
 
 // Splits a gap after each regular step that has an open day or a record's last day, and wherever a

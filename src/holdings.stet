@@ -42,6 +42,16 @@ pub fn Museum.is_closed(self, days: Period) -> Bool {
     and @cases.any(case => case.lighting.weekly() > 0)
 }
 
+// A day is closed for a case if the museum is closed, or if the case is dark on it but lit on other
+// weekdays.
+pub spec fn has_open_day_for(museum: Museum, case: Case, days: Period) -> Bool {
+  if (any day in 0..7 { light.day_light(case.lighting, day) > 0 }) {
+    any day in days.first..days.last + 1 { light.day_light(case.lighting, day) > 0 }
+  } else {
+    has_open_day(museum, days)
+  }
+}
+
 pub fn Object.stays(self) -> List<Stay> { @records.map(record => record.stay) }
 
 // Returns a display or a loan that has the object on any of these days.

@@ -1,6 +1,6 @@
 // Holds the schedules of random museums to the rules, by a slow model that works day by day.
 import ./calendar { Period }
-import ./diaries { Diary, diary_on_file, does_harm, is_closed, steps_of }
+import ./diaries { Diary, diary_on_file, does_harm, is_closed_for, steps_of }
 import ./holdings { Case, CaseId, Museum, Object, ObjectId, Place, Record }
 import ./light { Lighting, LuxHours, Stay }
 import ./museums { Job, origin }
@@ -82,7 +82,7 @@ fn check_gap(
   steps: [Period],
   obstacles: Obstacles,
 ) {
-  open_steps = steps.filter(days => not is_closed(museum, days))
+  open_steps = steps.filter(days => not is_closed_for(museum, case, days))
   last_open = open_steps.last() else {
     expect obstacles.is_empty()
     return
@@ -110,7 +110,7 @@ fn check_nothing_available(job: Job, lives: [Diary], case: Case, gap: Period) {
   for first in horizon.first..=gap.last by step {
     if first + step <= gap.first { continue }
     days = Period { first: max(first, gap.first), last: min(first + step - 1, gap.last) }
-    if is_closed(job.museum, days) { continue }
+    if is_closed_for(job.museum, case, days) { continue }
     for id in case.suits {
       diary = lives[Int(id)]
       if diary.places[days.first - origin..days.last + 1 - origin].has(1) { continue }
@@ -143,19 +143,21 @@ fn check_printed_needs(museum: Museum, settings: Settings, schedule: Schedule) {
   text = report.render(museum, schedule)
   sections = text.split_text("\nGap in ").list()
   for at, gap in schedule.entries.filter(entry => entry.content is :gap(_)) {
+    case = museum.cases[gap.case]
     lines = sections[at + 1].lines()
     for number, line in lines {
       if not line.ends_with("not enough light left") { continue }
       need = lines[number + 1]
       days = printed_period(need)
       var diary = Diary.new(days.last)
-      diary.add(days, museum.cases[gap.case].lighting)
+      diary.add(days, case.lighting)
       amount = LuxHours.units(diary.light.sum()).text().without_trailing_zeros().with_commas()
       expect need.contains("It needs {amount} lux-hours")
 
       span = printed_period(lines[number + 2])
       steps = steps_of(museum, settings, printed_period(line))
-      step = steps.first_where(step => not is_closed(museum, step)) else panic("no open step")
+      step =
+        steps.first_where(step => not is_closed_for(museum, case, step)) else panic("no open step")
       expect days.first == max(step.first, span.first) and days.last == min(step.last, span.last)
     }
   }
@@ -179,12 +181,13 @@ fn check_job(job: Job) {
   }
 
   for entry in schedule.entries {
-    if entry.content is :planned(_) { expect not is_closed(museum, entry.days) }
+    case = museum.cases[entry.case]
+    if entry.content is :planned(_) { expect not is_closed_for(museum, case, entry.days) }
     :gap(obstacles) = entry.content else continue
     steps = steps_of(museum, settings, entry.days)
-    check_gap(museum, schedule, lives, museum.cases[entry.case], steps, obstacles)
-    check_nothing_available(job, lives, museum.cases[entry.case], entry.days)
-    for closed in steps.filter(days => is_closed(museum, days)) {
+    check_gap(museum, schedule, lives, case, steps, obstacles)
+    check_nothing_available(job, lives, case, entry.days)
+    for closed in steps.filter(days => is_closed_for(museum, case, days)) {
       check_neighbors(schedule.entries.filter(e => e.case == entry.case), lives, closed)
     }
   }
@@ -200,6 +203,11 @@ test "schedules keep every rule, and their gaps are truly explained" {
 test "the rules hold wherever closed days fall" {
   set_time_limit(120s)
   for seed in 0..1000 { check_job(museums.with_closed_days(u64(seed))) }
+}
+
+test "the rules hold when cases are dark on different days" {
+  set_time_limit(120s)
+  for seed in 0..1000 { check_job(museums.with_dark_cases(u64(seed))) }
 }
 
 test "the rules hold over spans of 3 to 10 years" {

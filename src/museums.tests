@@ -60,6 +60,25 @@ pub fn of_any_kind(seed: u64) -> Job {
   }
 }
 
+// Cases share their objects, and each is lit all week, on some weekdays or never. Steps are short, so
+// that many are closed for one case and open for another.
+pub fn with_dark_cases(seed: u64) -> Job {
+  var rng = random.new(seed)
+  var museum = random_museum(edit rng, short_spans)
+  first = origin + 300 + rng.below(400)
+  horizon = Period { first, last: first + rng.below(50) }
+  for edit case in museum.cases {
+    case.lighting.hours = [8; 7]
+    for _ in 0..[0, 1, 3, 8][rng.below(4)] { case.lighting.hours[rng.below(7)] = 0 }
+  }
+
+  add_short_records(edit museum, horizon, edit rng)
+  Job {
+    museum,
+    settings: Settings { horizon, step: [1, 1, 2, 7][rng.below(4)], rotation: 1 + rng.below(15) },
+  }
+}
+
 fn random_lighting(edit rng: random.Rng) -> Lighting {
   var lighting = Lighting { lux: 10 * rng.below(6), hours: [8; 7] }
   lighting.hours[rng.below(7)] = 0
@@ -112,6 +131,10 @@ fn add_closed_days(edit museum: Museum, horizon: Period, edit rng: random.Rng) {
     for edit case in museum.cases { case.lighting.hours[weekday] = 0 }
   }
 
+  add_short_records(edit museum, horizon, edit rng)
+}
+
+fn add_short_records(edit museum: Museum, horizon: Period, edit rng: random.Rng) {
   for at in 0..museum.objects.size {
     for _ in 0..rng.below(8) {
       first = horizon.first + rng.below(horizon.day_count())

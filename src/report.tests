@@ -1,6 +1,6 @@
 // Reads the reports of random museums line by line, and works each figure out again by the model.
 import time { Date }
-import ./diaries { diary_on_file, is_closed, is_whole_span, light_of }
+import ./diaries { diary_on_file, is_closed, is_closed_for, is_whole_span, light_of }
 import ./holdings { Case }
 import ./museums { Job }
 import ./planner
@@ -187,6 +187,10 @@ fn Page.expect_gap(edit self, museum: Museum, schedule: Schedule, gap: Entry) {
   @expect_line("")
   @expect_line("Gap in {case.name}, {dates(gap.days)}")
   if is_closed(museum, gap.days) { return @expect_line("  The museum is closed on these days.") }
+  if is_closed_for(museum, case, gap.days) {
+    return @expect_line("  This case is dark on these days.")
+  }
+
   if case.suits.is_empty() { @expect_line("  No object suits this case.") }
   for id in case.suits {
     @expect_line("  {full_name(museum.objects[id])}")
@@ -240,4 +244,9 @@ fn check_report(job: Job) {
 test "every line of a report is true, and none is missing" {
   set_time_limit(120s)
   for seed in 0..900 { check_report(museums.of_any_kind(u64(seed))) }
+}
+
+test "every line is true when cases are dark on different days" {
+  set_time_limit(120s)
+  for seed in 0..300 { check_report(museums.with_dark_cases(u64(seed))) }
 }
