@@ -1,18 +1,16 @@
 # Notes
 
 ## Open questions about the spec
-- **Should a cell be allowed several lines?** Today it is, so stray quotes are told from a note by their shape (see below). That can refuse a real note, and can miss a hidden row that also lacks cells or figures. Refusing every such cell would rule out hidden rows, but notes would have to be on one line.
-- **Should an object be mounted just for days when its own case is dark, if another case is lit?** Today it is, since those aren't closed days and rule 5 applies. With `--step 1` and one case that is lit all week, an object with no light left goes into a dark case for each Monday alone. The alternative is to judge closed days case by case.
-- **Should steps also be cut where a loan begins or ends?** Today they aren't, so a loan on one day of a week keeps its object out for all of that week. Cutting there would fill more days, with changeovers on odd ones.
+- **Should an object leave its case on a dark day, to fill a lit case that has nothing else?** Today it needn't. A display may begin on, run through or end on its case's closed days, and the lit case's gap then says that the object is planned for the other. Moving it would fill more open days, with more handling.
 
 ## Rules that must always hold
 1. The schedule never takes an object over its budget in any span, counting past displays, planned ones and loans. So it never spends light that is promised to a later loan.
 2. No object is in two places on the same day.
 3. An object is only planned for a case that it suits.
 4. Every day of every case is accounted for exactly once, by one object or by a gap.
-5. A case is empty on an open day only when none of the objects that suit it is available, and the schedule says why for each of them.
+5. A case is empty on one of its open days only when none of the objects that suit it is available, and the schedule says why for each of them.
 6. No light on file goes uncounted: a row that can't be understood stops the run, and so does a missing file.
-7. No object is planned into a case for closed days alone. A closed day is dark in every case, though some case is lit on other weekdays.
+7. No object is planned into a case only for days that are closed for that case. A day is closed for a case if the museum is closed, or if that case is dark on it but lit on other weekdays. The museum is closed on a day that is dark in every case, though some case is lit on other weekdays.
 8. The light that a gap says an object needs is exactly what that case gives on the dates named beside it. Those are the days of the step that lie in the span on the next line.
 
 ## Other rules
@@ -26,15 +24,15 @@
 - Loans and displays after `--to` keep their light too.
 - Warnings, exit code 1 and the PEAK column leave out spans that ended before `--from`, since nothing can be done about those.
 - An object is only planned for a step if it's free, and has the light, for all of it.
-- Steps run from `--from`. One is shorter where `--to`, or either end of a display on file in a case, falls inside it. A regular step that has only closed days joins the next one, unless a loan or a display ends in it.
-- Where those cuts leave a step of closed days, a planned display beside it in its case runs through it, if its object is free. If there's one on each side, either may.
-- Otherwise those days are empty, count as unfilled, and form one gap with any gap beside them. Each object's reason for the gap's next open step covers them, or else its reason for the step before. A gap that has only closed days says just that the museum is closed.
+- Steps run from `--from`, are the same for every case, and aren't cut where a loan begins or ends. One is shorter where `--to`, or either end of a display on file in a case, falls inside it. A regular step in which the museum is closed throughout joins the next one, unless a loan or a display ends in it.
+- Where a step has only days that are closed for a case, a planned display beside it in that case runs through it, if its object is free. If there's one on each side, either may.
+- Otherwise those days are empty, count as unfilled, and form one gap with any gap beside them. Each object's reason for the gap's next open step covers them, or else its reason for the step before. A gap whose days are all closed for its case says just that the museum is closed, if it is on all of them, or else that the case is dark.
 - A turn is `--rotate` rounded up to whole steps.
 - When cases compete for an object, earlier rows of cases.csv choose first, unless another choice fills more cases.
 - An object may go straight from one case, or from a loan, into another case. There's no required rest.
 - Names of objects, groups, cases and columns match regardless of capitals and surrounding spaces. A name in `suits` that is both an object and a group is refused.
 - Rows that put an object in two places on a day are refused, and so are two displays in one case during the plan. A display during the plan can't name an unknown case, but one outside it can.
-- Ditto marks (a `"` alone in a cell) and other stray quotes are refused where CSV would join their rows into one, even in the header or a column that is ignored. So is a real note that looks the same: it has two or more bare numbers or dates between its commas, and lies on two or more lines that each have a row's worth of commas. Semicolons in place of its commas make it acceptable.
+- A cell may have several lines. But ditto marks (a `"` alone in a cell) and other stray quotes are refused where CSV would join their rows into one, even in the header or a column that is ignored. So is a real note that looks the same: it has two or more bare numbers or dates between its commas, and lies on two or more lines that each have a row's worth of commas. Semicolons in place of its commas make it acceptable.
 - A file in the folder that is a link to somewhere outside it is refused.
 - A display on file is kept even if its object doesn't suit the case.
 - Budgets and hours have at most two decimal places, `lux` is at most 1,000,000,000 and a span at most 10,000 years, so that light is added up exactly.

@@ -2,7 +2,7 @@
 // bookkeeping, so the planner can be changed freely. Each check is proved to imply its rule.
 import ./calendar { Day, Period }
 import ./exposure { Exposure }
-import ./holdings { CaseId, Museum, Object, ObjectId, has_open_day, has_open_day_for, is_lit }
+import ./holdings { CaseId, Museum, Object, ObjectId, has_open_day_for }
 import ./light { Stay, light_over }
 import ./schedule { Entry, Schedule }
 
@@ -10,7 +10,9 @@ pub spec fn is_safe(museum: Museum, schedule: Schedule) -> Bool {
   (every entry in schedule.entries { is_well_placed(museum, entry) })
     and (every entry in schedule.entries { matches_records(museum, entry) })
     and (every entry in schedule.entries {
-      if entry.content is :planned(_) { has_open_day_for(museum, museum.cases[entry.case], entry.days) }
+      if entry.content is :planned(_) {
+        has_open_day_for(museum, museum.cases[entry.case], entry.days)
+      }
     })
     and (every case: CaseId {
       if Int(case) < museum.cases.size {
@@ -31,7 +33,9 @@ pub fn check(museum: Museum, schedule: Schedule) -> Bool {
   if not schedule.entries.all(entry => check_placing(museum, entry)) { return false }
   if not schedule.entries.all(entry => check_records(museum, entry)) { return false }
   for entry in schedule.entries {
-    if entry.content is :planned(_) and not check_open_day(museum, entry.days) { return false }
+    if entry.content is :planned(_) and museum.is_closed_for(museum.cases[entry.case], entry.days) {
+      return false
+    }
   }
 
   for case: CaseId, _ in museum.cases {
@@ -109,22 +113,6 @@ fn check_records(museum: Museum, entry: Entry) -> Bool {
 // Says whether a display on file puts the object in this case on any of these days.
 fn has_case(object: Object, case: CaseId, days: Period) -> Bool {
   object.records.any(record => record.stay.days.overlaps(days) and record.place == :case(case))
-}
-
-fn check_open_day(museum: Museum, days: Period) -> Bool {
-  claim result == has_open_day(museum, days)
-
-  check_lit_day(museum, days) or not check_lit_day(museum, Period { first: 0, last: 6 })
-}
-
-fn check_lit_day(museum: Museum, days: Period) -> Bool {
-  claim result == any day in days.first..days.last + 1 { is_lit(museum, day) }
-
-  for day in days.first..days.last + 1 {
-    if museum.cases.any(case => case.lighting.on(day) > 0) { return true }
-  }
-
-  false
 }
 
 // Each day of the horizon has exactly one entry, and no other day has any.

@@ -84,12 +84,14 @@ test "nothing is planned for a case that a display on file has" {
   expect not accepts([(0, 1, 31, 0), (1, 1, 31, none)], "B,North,2026-12-31,2027-01-01,1,1")
 }
 
-test "a planned display has an open day, on which any case is lit" {
+test "a planned display has a day that is open for its own case" {
   (cases, is_open) = each(
     ("North,10,0 0 8 8 8 8 8,A", false),
     ("North,10,0 8 0 0 0 0 0,A", true),
     ("North,10,0 0 8 8 8 8 8,A / South,0,8,", false),
-    ("North,10,0 0 8 8 8 8 8,A / South,10,8,", true),
+    ("North,10,0 0 8 8 8 8 8,A / South,10,8,", false),
+    ("North,0,8,A / South,10,0 0 8 8 8 8 8,", false),
+    ("North,0,8,A / South,10,0 8 8 8 8 8 8,", true),
     ("North,0,8,A", true),
   )
   days = period("2027-01-04", "2027-01-05")  // Monday and Tuesday

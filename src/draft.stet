@@ -55,7 +55,9 @@ fn bookings(museum: Museum, horizon: Period) -> List<Booking> {
   found
 }
 
-pub fn Draft.is_closed(self, step: Size) -> Bool { @museum.is_closed(@steps[step]) }
+pub fn Draft.is_closed(self, step: Size, case: CaseId) -> Bool {
+  @museum.is_closed_for(@museum.cases[case], @steps[step])
+}
 
 pub fn Draft.slot(self, step: Size, case: CaseId) -> Slot { @slots[case][step] }
 
@@ -84,6 +86,14 @@ pub fn Draft.runs(self, case: CaseId) -> List<Run> {
 
 pub fn Draft.has_empty_case(self, step: Size) -> Bool {
   @slots.items.any(row => row[step] is :empty)
+}
+
+pub fn Draft.has_empty_closed_case(self, step: Size) -> Bool {
+  for case: CaseId, _ in @museum.cases {
+    if @slot(step, case) is :empty and @is_closed(step, case) { return true }
+  }
+
+  false
 }
 
 pub fn Draft.empty_count(self) -> Int { @slots.items.sum(row => row.count(slot => slot is :empty)) }

@@ -1,9 +1,10 @@
 // The check that every gap passes before it is printed: each object that suits the case has a true
-// reason to stay out, in each open step. The check is proved to imply that rule.
+// reason to stay out, in each step that is open for the case. The check is proved to imply that
+// rule.
 import ./audit { planned_stays }
 import ./calendar { Day, Period }
 import ./exposure { Exposure }
-import ./holdings { Museum, Object, ObjectId, has_open_day }
+import ./holdings { Case, Museum, Object, ObjectId, has_open_day_for }
 import ./ledger { Ledger, Shortfall }
 import ./light { Lighting, Stay, light_over }
 import ./schedule { Entry, Obstacle, Schedule }
@@ -22,20 +23,31 @@ pub fn check(museum: Museum, schedule: Schedule) -> Bool {
   claim if result { explains_gaps(museum, schedule) }
 
   if not schedule.entries.all(entry => check_names(museum, entry)) { return false }
-  open = schedule.steps.filter(step => not museum.is_closed(step))
+  open_by_case = museum.cases.map(case => find_open_steps(museum, case, schedule.steps))
   for id: ObjectId, _ in museum.objects {
-    if not check_absences(museum, schedule, open, id) { return false }
+    if not check_absences(museum, schedule, open_by_case, id) { return false }
   }
 
   true
+}
+
+spec fn open_steps(museum: Museum, case: Case, all_steps: [Period]) -> List<Period> {
+  all_steps.filter(step => has_open_day_for(museum, case, step))
+}
+
+fn find_open_steps(museum: Museum, case: Case, all_steps: [Period]) -> List<Period> {
+  proved require are_in_order(all_steps)
+  claim result == open_steps(museum, case, all_steps) and are_in_order(result)
+
+  all_steps.filter(step => not museum.is_closed_for(case, step))
 }
 
 // A gap has obstacles for just the objects that suit its case, or none if all its days are closed.
 spec fn names_each_object(museum: Museum, entry: Entry) -> Bool {
   Int(entry.case) < museum.cases.size
     and if entry.content is :gap(obstacles) {
-      obstacles.keys()
-        == if has_open_day(museum, entry.days) { museum.cases[entry.case].suits } else { [] }
+      case = museum.cases[entry.case]
+      obstacles.keys() == if has_open_day_for(museum, case, entry.days) { case.suits } else { [] }
     }
 }
 
@@ -44,7 +56,11 @@ fn check_names(museum: Museum, entry: Entry) -> Bool {
 
   case = museum.cases[entry.case]
   :gap(obstacles) = entry.content else return true
-  if museum.is_closed(entry.days) { obstacles.is_empty() } else { obstacles.keys() == case.suits }
+  if museum.is_closed_for(case, entry.days) {
+    obstacles.is_empty()
+  } else {
+    obstacles.keys() == case.suits
+  }
 }
 
 // All that could keep an object out of a case: its records, the displays that are planned for it,
@@ -89,21 +105,29 @@ fn Subject.new(museum: Museum, schedule: Schedule, id: ObjectId) -> Subject {
 spec fn explains_absences(museum: Museum, schedule: Schedule, id: ObjectId) -> Bool {
   require audit.is_safe(museum, schedule) and Int(id) < museum.objects.size
 
-  open = schedule.steps.filter(step => has_open_day(museum, step))
   every entry in schedule.entries {
     if entry.content is :gap(obstacles) and obstacles.get(id) is some(found) {
-      lighting = museum.cases[entry.case].lighting
+      case = museum.cases[entry.case]
+      open = open_steps(museum, case, schedule.steps)
       follow_on(found, entry.days) and every obstacle in found {
-        is_true(commitments(museum, schedule, id), obstacle, open, lighting)
+        is_true(commitments(museum, schedule, id), obstacle, open, case.lighting)
       }
     }
   }
 }
 
-fn check_absences(museum: Museum, schedule: Schedule, open: [Period], id: ObjectId) -> Bool {
+fn check_absences(
+  museum: Museum,
+  schedule: Schedule,
+  open_by_case: [List<Period>],
+  id: ObjectId,
+) -> Bool {
   proved require audit.is_safe(museum, schedule) and Int(id) < museum.objects.size
-  proved require open == schedule.steps.filter(step => has_open_day(museum, step))
-  proved require are_in_order(open)
+  proved require open_by_case.size == museum.cases.size
+  proved require every at, open in open_by_case {
+    open == open_steps(museum, museum.cases[at], schedule.steps) and are_in_order(open)
+  }
+
   claim if result { explains_absences(museum, schedule, id) }
 
   if not schedule.entries.any(entry => entry.content is :gap(obstacles) and obstacles.has(id)) {
@@ -115,6 +139,7 @@ fn check_absences(museum: Museum, schedule: Schedule, open: [Period], id: Object
     :gap(obstacles) = entry.content else continue
     found = obstacles.get(id) else continue
     lighting = museum.cases[entry.case].lighting
+    open = open_by_case[Int(entry.case)]
     if not check_follow_on(found, entry.days) { return false }
     if not found.all(obstacle => subject.check_obstacle(obstacle, open, lighting)) { return false }
   }

@@ -7,7 +7,7 @@ import ./schedule { Obstacle, Obstacles, Reason }
 // Returns what keeps each suitable object out of the case, in each of the gap's open steps. The
 // draft has to be finished, since it's a bug in the planner if nothing does.
 pub fn explain(draft: Draft, case: CaseId, gap: Run) -> Obstacles {
-  steps = open_steps(draft, gap)
+  steps = open_steps(draft, case, gap)
   if steps.is_empty() { return Map() }
   Map.of(
     draft.museum.cases[case].suits,
@@ -37,10 +37,10 @@ fn obstacles_for(
 
 // Returns each open step, and the days that its reasons cover. Closed steps go with the next open
 // one, or else with the last.
-fn open_steps(draft: Draft, gap: Run) -> List<(Size, Period)> {
+fn open_steps(draft: Draft, case: CaseId, gap: Run) -> List<(Size, Period)> {
   var open = List<Size>()
   for step in gap.start..gap.end {
-    if not draft.is_closed(step) { open.push(step) }
+    if not draft.is_closed(step, case) { open.push(step) }
   }
 
   List.filled_by(open.size, at => {

@@ -24,7 +24,8 @@ pub data Record { place: Place, stay: Stay }
 
 pub type Place = case(CaseId) | other_display | loan(borrower: Text)
 
-// A closed day is dark in every case, though some case is lit on other weekdays.
+// The museum is closed on a day that is dark in every case, though some case is lit on other
+// weekdays.
 pub spec fn has_open_day(museum: Museum, days: Period) -> Bool {
   (any day in days.first..days.last + 1 { is_lit(museum, day) })
     or (every day in 0..7 { not is_lit(museum, day) })
@@ -34,7 +35,7 @@ pub spec fn is_lit(museum: Museum, day: Int) -> Bool {
   any case in museum.cases { light.day_light(case.lighting, day) > 0 }
 }
 
-// Says whether all of these days are closed.
+// Says whether the museum is closed on all of these days.
 pub fn Museum.is_closed(self, days: Period) -> Bool {
   claim result == not has_open_day(self, days)
 
@@ -49,6 +50,17 @@ pub spec fn has_open_day_for(museum: Museum, case: Case, days: Period) -> Bool {
     any day in days.first..days.last + 1 { light.day_light(case.lighting, day) > 0 }
   } else {
     has_open_day(museum, days)
+  }
+}
+
+// Says whether all of these days are closed for the case.
+pub fn Museum.is_closed_for(self, case: Case, days: Period) -> Bool {
+  claim result == not has_open_day_for(self, case, days)
+
+  if case.lighting.weekly() > 0 {
+    Stay { days, lighting: case.lighting }.light() == 0
+  } else {
+    @is_closed(days)
   }
 }
 

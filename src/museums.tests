@@ -60,8 +60,8 @@ pub fn of_any_kind(seed: u64) -> Job {
   }
 }
 
-// Cases share their objects, and each is lit all week, on some weekdays or never. Steps are short, so
-// that many are closed for one case and open for another.
+// Cases share their objects, and each is lit all week, on some weekdays or never. Steps are short,
+// so that many are closed for one case and open for another.
 pub fn with_dark_cases(seed: u64) -> Job {
   var rng = random.new(seed)
   var museum = random_museum(edit rng, short_spans)

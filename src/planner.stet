@@ -42,7 +42,7 @@ fn propose(museum: Museum, settings: Settings, steps: [Period]) -> List<Entry> {
     if draft.empty_count() == empty_before { break }
   }
 
-  drop_unseen_displays(edit draft)
+  reuse_unseen_objects(edit draft, settings.rotation)
   extend_through_closed_steps(edit draft)
   entries(draft)
 }
@@ -78,12 +78,29 @@ fn match_step(edit draft: Draft, step: Size, choices: fn(Draft, CaseId) -> List<
   }
 }
 
+// An object that is dropped from a closed case may be just what an open one lacks. Filling that can
+// move others, which may free light or leave another display unseen, so this repeats too.
+fn reuse_unseen_objects(edit draft: Draft, rotation: Days) {
+  loop {
+    drop_unseen_displays(edit draft)
+    empty_before = draft.empty_count()
+    for step in 0..draft.steps.size {
+      match_step(edit draft, step, (emptied, case) => {
+        if emptied.is_closed(step, case) { return [] }
+        preference.choices(emptied, step, case, rotation)
+      })
+    }
+
+    if draft.empty_count() == empty_before { break }
+  }
+}
+
 // A display is left with only closed days if its open steps went to another object.
 fn drop_unseen_displays(edit draft: Draft) {
   museum = draft.museum
-  for case: CaseId, _ in museum.cases {
+  for case: CaseId, details in museum.cases {
     for run in draft.runs(case) {
-      if run.slot is :planned(_) and museum.is_closed(run.days) {
+      if run.slot is :planned(_) and museum.is_closed_for(details, run.days) {
         for step in run.start..run.end { _ = draft.take_out(step, case) }
       }
     }
@@ -96,8 +113,9 @@ fn extend_through_closed_steps(edit draft: Draft) {
   loop {
     empty_before = draft.empty_count()
     for step in 0..draft.steps.size {
-      if not draft.is_closed(step) { continue }
+      if not draft.has_empty_closed_case(step) { continue }
       match_step(edit draft, step, (emptied, case) => {
+        if not emptied.is_closed(step, case) { return [] }
         emptied.neighbors(step, case).filter(object => emptied.is_free(step, object))
       })
     }

@@ -97,7 +97,7 @@ test "a museum may have no objects, or no cases" {
   expect weeks(files("A,1,1", "")).is_empty()
 }
 
-// In the rest, displays of Z in the Annex cut closed days off from the second week.
+// In the rest, displays of Z cut closed days off from their weeks.
 
 test "a display runs through several closed steps, as far as its object is free" {
   objects = "A,500,1 / Z,9000,1"
@@ -123,4 +123,19 @@ test "a display isn't cut short to make room for an object that can only fill a 
   cases = "North,10,0 10 10 10 10 10 10,A;B / South,10,0 10 10 10 10 10 10,A / Annex,0,0,"
   given = files("A,9000,1 / B,0,1 / Z,9000,1", cases, "Z,Annex,2027-01-12,2027-01-17,0,0")
   expect fortnight(given)[..2] == ["AAAAAAAAAAAAAA", ".............."]
+}
+
+test "an object that would only have a dark day in one case fills another that is lit" {
+  // A takes the Nook on Monday, but has to leave it to B on Tuesday, when East is free.
+  cases = "Nook,10,0 10 10 10 10 10 10,A;B / Lobby,10,10,A / East,10,10,A"
+  displays = "Z,East,2027-01-04,2027-01-04,0,0 / Z,Lobby,2027-01-05,2027-01-17,0,0"
+  loan = "B,Lyon,2027-01-04,2027-01-04,0,0"
+  expect fortnight(files("A,9000,1 / B,9000,1 / Z,9000,1", cases, displays, loan))
+    == [".BBBBBBBBBBBBB", "Azzzzzzzzzzzzz", "zAAAAAAAAAAAAA"]
+}
+
+test "a spent object runs through a day only if its own case is dark" {
+  cases = "Nook,10,0 10 10 10 10 10 10,A / Lobby,10,10,B / Annex,0,0,"
+  given = files("A,600,1 / B,700,1 / Z,9000,1", cases, "Z,Annex,2027-01-12,2027-01-17,0,0")
+  expect fortnight(given)[..2] == ["AAAAAAAA......", "BBBBBBB......."]
 }

@@ -26,7 +26,7 @@ pub fn choices(draft: Draft, step: Size, case: CaseId, rotation: Days) -> List<O
   first = draft.steps[step].first
   turn = Period { first, last: first + min(rotation - 1, draft.horizon.last - first) }
   staying = stays_on(draft, step, case, rotation)
-  is_open = not draft.is_closed(step)
+  is_open = not draft.is_closed(step, case)
   available = draft.museum.cases[case].suits.filter(object => {
     draft.can_show(step, case, object) and (is_open or might_be_seen(draft, step, case, object))
   })
@@ -48,7 +48,7 @@ fn might_be_seen(draft: Draft, step: Size, case: CaseId, object: ObjectId) -> Bo
   if draft.neighbors(step, case).has(object) { return true }
   for later in step + 1..draft.steps.size {
     if draft.slot(later, case) is not :empty or not draft.can_show(later, case, object) { break }
-    if not draft.is_closed(later) { return true }
+    if not draft.is_closed(later, case) { return true }
   }
 
   false

@@ -80,9 +80,12 @@ fn budgets(museum: Museum, schedule: Schedule) -> Text {
 }
 
 fn gap(museum: Museum, entry: Entry, obstacles: Obstacles) -> Text {
-  var lines: List<Text> = ["Gap in {museum.cases[entry.case].name}, {entry.days}"]
+  case = museum.cases[entry.case]
+  var lines: List<Text> = ["Gap in {case.name}, {entry.days}"]
   if museum.is_closed(entry.days) {
     lines.push("  The museum is closed on these days.")
+  } else if museum.is_closed_for(case, entry.days) {
+    lines.push("  This case is dark on these days.")
   } else if obstacles.is_empty() {
     lines.push("  No object suits this case.")
   }

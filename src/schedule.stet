@@ -14,8 +14,8 @@ pub type Content =
   | on_file(ObjectId)  // The user has already given the case to this object.
   | gap(Obstacles)
 
-// What keeps out each object that suits an empty case, in order of time. A gap that has only closed
-// days has none.
+// What keeps out each object that suits an empty case, in order of time. A gap whose days are all
+// closed for its case has none.
 pub type Obstacles = Map<ObjectId, List<Obstacle>>
 
 // What keeps a suitable object out of an empty case, on some of the gap's days.

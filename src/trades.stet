@@ -25,9 +25,9 @@ pub fn close_gaps(edit draft: Draft) {
     SideTable<ObjectId, List<Size>>.filled_by(draft.showings.items, steps => steps.keys().sorted())
   var search = Search { offers, dead_ends: Map(), without_stand_in: Set() }
   for step in 0..draft.steps.size {
-    if draft.is_closed(step) { continue }  // It isn't empty for lack of light.
     for case: CaseId, details in museum.cases {
       if draft.slot(step, case) is not :empty { continue }
+      if draft.is_closed(step, case) { continue }  // It isn't empty for lack of light.
       for object in neighbors_first(draft, step, case, details.suits) {
         if not search.free_light(edit draft, step, case, object) { continue }
         draft.put(step, case, object)
