@@ -420,6 +420,70 @@ test "the light needed is dated from where its span begins" with scenarios {
   })
 }
 
+test "a gap says which days of a loan its span counts" with scenarios {
+  given = files(
+    "A,26000,1",
+    "Hall,50,8,A",
+    "A,Hall,2026-06-01,2026-06-28,100,8",
+    "A,Lyon,2027-05-25,2027-06-21,50,8",
+  )
+  with_files(given, () => {
+    expect run_command("in --from 2027-01-04 --to 2027-01-10") == CommandResult {
+      stdout: """
+        Rotation schedule for 2027-01-04 to 2027-01-10
+        0 of 7 case-days are filled, with 1 gap.
+
+        CASE  DATES                     DAYS  LUX-HOURS  OBJECT
+        Hall  2027-01-04 to 2027-01-10     7             ** GAP **
+
+        OBJECT  BUDGET  YEARS  PLANNED    PEAK  IN THE SPAN
+        A       26,000      1        0  25,200  2026-06-01 to 2027-05-31
+
+        Gap in Hall, 2027-01-04 to 2027-01-10
+          A
+            2027-01-04 to 2027-01-10: not enough light left
+              It needs 2,800 lux-hours for 2027-01-04 to 2027-01-10, and has only 800.
+              The span 2026-06-01 to 2027-05-31 has 25,200 of a budget of 26,000.
+              - 22,400 on display in Hall, 2026-06-01 to 2026-06-28
+              - 2,800 on loan to Lyon, 2027-05-25 to 2027-06-21 (counting 2027-05-25 to 2027-05-31)
+
+        """,
+    }
+  })
+}
+
+test "a warning says which days of a display its span counts" with scenarios {
+  given = files(
+    "A,24000,1 / B,50000,1",
+    "Hall,50,8,B",
+    "A,Hall,2026-06-01,2026-06-28,50,8",
+    "A,Lyon,2027-05-25,2027-06-21,100,8",
+  )
+  with_files(given, () => {
+    expect run_command("in --from 2027-01-04 --to 2027-01-10") == CommandResult {
+      exit_code: 1,
+      stderr: overrun_message,
+      stdout: """
+        Rotation schedule for 2027-01-04 to 2027-01-10
+        7 of 7 case-days are filled, with 0 gaps.
+
+        WARNING: A is 1,200 lux-hours over budget before anything is planned.
+          The span 2026-06-22 to 2027-06-21 has 25,200 of a budget of 24,000.
+          - 2,800 on display in Hall, 2026-06-01 to 2026-06-28 (counting 2026-06-22 to 2026-06-28)
+          - 22,400 on loan to Lyon, 2027-05-25 to 2027-06-21
+
+        CASE  DATES                     DAYS  LUX-HOURS  OBJECT
+        Hall  2027-01-04 to 2027-01-10     7      2,800  B
+
+        OBJECT  BUDGET  YEARS  PLANNED    PEAK  IN THE SPAN
+        A       24,000      1        0  25,200  2026-06-22 to 2027-06-21
+        B       50,000      1    2,800   2,800  2027-01-04 to 2028-01-03
+
+        """,
+    }
+  })
+}
+
 test "the least amounts of light are accounted for" with scenarios {
   given = files("A,0.02,1", "North,1,0.01,A", loans: "A,Lyon,2027-06-01,2027-06-01,1,0.01")
   with_files(given, () => {
