@@ -42,6 +42,11 @@ fn span_in(line: Str, object: Object) -> Period {
   span
 }
 
+fn last_dates_in(line: Str) -> Period {
+  words = line.trim_suffix(")").words().list()
+  period(words[words.size - 3], words[words.size - 1])
+}
+
 fn full_name(object: Object) -> Text {
   object.name + if object.title == "" { "" } else { " ({object.title})" }
 }
@@ -97,9 +102,14 @@ fn Page.expect_account(
   @expect_line("{indent}The span {dates(span)} has {total} of a budget of {budget}.")
   for record in object.records {
     light = light_of(record.stay.days, record.stay.lighting, span)
-    if light > 0 {
-      @expect_line("{indent}- {figure(light)} {whereabouts(museum, record)}")
-    }
+    if light == 0 { continue }
+    named = last_dates_in(@peek())
+    expect light_of(named, record.stay.lighting) == light
+
+    days = record.stay.days
+    expect named.first == max(days.first, span.first) and named.last == min(days.last, span.last)
+    counting: Text = if named == days { "" } else { " (counting {dates(named)})" }
+    @expect_line("{indent}- {figure(light)} {whereabouts(museum, record)}{counting}")
   }
 
   if planned > 0 {
