@@ -12,6 +12,7 @@
 6. No light on file goes uncounted: a row that can't be understood stops the run, and so does a missing file.
 7. No object is planned into a case only for days that are closed for that case. A day is closed for a case if the museum is closed, or if that case is dark on it but lit on other weekdays. The museum is closed on a day that is dark in every case, though some case is lit on other weekdays.
 8. The light that a gap says an object needs is exactly what that case gives on the dates named beside it. Those are the days of the step that lie in the span on the next line.
+9. The light listed for a display or a loan is exactly what it gives on the last dates named on its line. If only part of it lies in the span, those are in brackets, as `(counting … to …)`, and are all of its days in the span, lit or not.
 
 ## Other rules
 - If the displays and loans on file already exceed a budget, the planner adds no light to such a span, plans everything else, and warns.

@@ -133,7 +133,9 @@ fn span_account(
   for record in object.records {
     light = record.stay.light_in(span)
     if light == 0 { continue }
-    lines.push("{indent}- {amount_text(light)} {describe(museum, record)}")
+    counted = record.stay.days.overlap(span) else panic("the record adds light to the span")
+    counting: Text = if counted == record.stay.days { "" } else { " (counting {counted})" }
+    lines.push("{indent}- {amount_text(light)} {describe(museum, record)}{counting}")
     planned -= light
   }
 
