@@ -551,6 +551,34 @@ test "a name can't send escape codes to the terminal" with scenarios {
   })
 }
 
+test "a line break in a title or a borrower prints as a space" with scenarios {
+  given = Files {
+    ..files("", "Hall,50,8,A", loans: "A,\"Print Room\r\nLyon\",2027-01-11,2027-01-17,50,8"),
+    objects: "object,budget,span_years,title\nA,50000,1,\"Study of hands\n(verso)\"\n",
+  }
+
+  with_files(given, () => {
+    expect run_command("in --from 2027-01-04 --to 2027-01-17") == CommandResult {
+      stdout: """
+        Rotation schedule for 2027-01-04 to 2027-01-17
+        7 of 14 case-days are filled, with 1 gap.
+
+        CASE  DATES                     DAYS  LUX-HOURS  OBJECT
+        Hall  2027-01-04 to 2027-01-10     7      2,800  A (Study of hands (verso))
+        Hall  2027-01-11 to 2027-01-17     7             ** GAP **
+
+        OBJECT  BUDGET  YEARS  PLANNED   PEAK  IN THE SPAN
+        A       50,000      1    2,800  5,600  2027-01-04 to 2028-01-03
+
+        Gap in Hall, 2027-01-11 to 2027-01-17
+          A (Study of hands (verso))
+            2027-01-11 to 2027-01-17: on loan to Print Room Lyon, 2027-01-11 to 2027-01-17
+
+        """,
+    }
+  })
+}
+
 test "--step and --rotate set how often the cases change" with scenarios {
   with_files(files("A,9000,1 / B,9000,1", "North,10,10,A;B"), () => {
     expect run_command(february).stdout.contains("2027-02-01 to 2027-02-28    28")
