@@ -260,3 +260,35 @@ test "every line is true when cases are dark on different days" {
   set_time_limit(120s)
   for seed in 0..300 { check_report(museums.with_dark_cases(u64(seed))) }
 }
+
+// Returns the report for a job once every name and title has a second part, after `separator`.
+fn report_with_names_split_by(job: Job, separator: Str) -> Text {
+  var museum = copy job.museum
+  rest = "{separator}verso"
+  for edit case in museum.cases { case.name += rest }
+  for edit object in museum.objects {
+    object.name += rest
+    object.title = "Study{rest}"
+    for edit record in object.records {
+      if record.place is :loan(_) { record.place = :loan("Lyon{rest}") }
+    }
+  }
+
+  render(museum, planner.plan(museum, job.settings))
+}
+
+test "each line break in any name prints as one space, and other control characters as U+FFFD" {
+  set_time_limit(120s)
+  (saved, printed) = each(
+    ("\n", " "),
+    ("\r", " "),
+    ("\r\n", " "),
+    ("\n\r", "  "),
+    ("\r\r\n\n ", "    "),
+    ("\t\n\u{b}\u{1b}", "\u{fffd} \u{fffd}\u{fffd}"),
+  )
+  for seed in 0..30 {
+    job = museums.of_any_kind(u64(seed))
+    expect report_with_names_split_by(job, saved) == report_with_names_split_by(job, printed)
+  }
+}
