@@ -34,6 +34,7 @@
 - Names of objects, groups, cases and columns match regardless of capitals and surrounding spaces. A name in `suits` that is both an object and a group is refused.
 - Rows that put an object in two places on a day are refused, and so are two displays in one case during the plan. A display during the plan can't name an unknown case, but one outside it can.
 - A cell may have several lines. But ditto marks (a `"` alone in a cell) and other stray quotes are refused where CSV would join their rows into one, even in the header or a column that is ignored. So is a real note that looks the same: it has two or more bare numbers or dates between its commas, and lies on two or more lines that each have a row's worth of commas. Semicolons in place of its commas make it acceptable.
+- In the report, each line break (LF, CR or CRLF) in a title or a name prints as one space, and any other control character as U+FFFD.
 - A file in the folder that is a link to somewhere outside it is refused.
 - A display on file is kept even if its object doesn't suit the case.
 - Budgets and hours have at most two decimal places, `lux` is at most 1,000,000,000 and a span at most 10,000 years, so that light is added up exactly.
