@@ -5,6 +5,8 @@ pub type Day = time.DayNumber
 pub const first_day_ever: Day = -719_528  // 0000-01-01
 pub const last_day_ever: Day = 2_932_896  // 9999-12-31
 
+pub type Days = Int where it >= 1, "must be at least 1"
+
 // The calendar has 10,000 years, so a longer span would mean nothing more.
 pub type Years = Int where 1 <= it <= 10_000, "must be from 1 to 10,000"
 

@@ -1,7 +1,7 @@
 // Writes a museum's files as a person or a spreadsheet might, by none of the program's own code.
 import random
 import time { Date }
-import ./holdings { Case, Museum, Object, Record }
+import ./holdings { Case, Limits, Museum, Object, Record }
 import ./input { Files }
 import ./light { Lighting }
 import ./museums { Job }
@@ -14,6 +14,7 @@ pub fn sheets(job: Job, edit rng: random.Rng) -> List<Sheet> {
   museum = job.museum
   objects = museum.objects.map(object => {
     cells([object.name, object.title, object.group, "{object.budget}", "{object.years}"])
+      + limit_cells(object.limits)
   })
 
   cases = museum.cases.map(case => {
@@ -31,7 +32,11 @@ pub fn sheets(job: Job, edit rng: random.Rng) -> List<Sheet> {
   rng.shuffle(edit displays)
   rng.shuffle(edit loans)
   [
-    sheet("objects.csv", "object title group budget span_years", objects),
+    sheet(
+      "objects.csv",
+      "object title group budget span_years min_days max_days rest_days",
+      objects,
+    ),
     sheet("cases.csv", "case lux hours suits", cases),
     sheet("displays.csv", "object case first_day last_day lux hours", displays),
     sheet("loans.csv", "object borrower first_day last_day lux hours", loans),
@@ -42,6 +47,14 @@ fn cells(texts: [Text]) -> List<Text> { copy texts }
 
 fn sheet(file: Str, header: Str, rows: [List<Text>]) -> Sheet {
   Sheet { file, rows: [header.words().map(word => Text(word))] + rows }
+}
+
+fn limit_cells(limits: Limits) -> List<Text> {
+  [
+    if limits.min_days == 1 { "" } else { "{limits.min_days}" },
+    if limits.max_days is some(days) { "{days}" } else { "" },
+    if limits.rest_days == 0 { "" } else { "{limits.rest_days}" },
+  ]
 }
 
 fn lighting_cells(lighting: Lighting) -> List<Text> {

@@ -1,5 +1,5 @@
 // The objects and cases that a schedule is made for, with the displays and loans that are on file.
-import ./calendar { Period, Years }
+import ./calendar { Days, Period, Years }
 import ./light { Budget, Lighting, Stay }
 
 pub type ObjectId = index of Museum.objects
@@ -14,7 +14,15 @@ pub data Object {
   budget: Budget,  // the most light that any span may have
   years: Years,    // the length of a span
   records: List<Record> = [],
+  limits: Limits = Limits {},
 }
+
+pub type RestDays = Int where it >= 0
+
+// How an object may be handled. The defaults rule nothing out.
+pub data Limits { min_days: Days = 1, max_days: Days? = none, rest_days: RestDays = 0 }
+
+pub fn Object.has_limits(self) -> Bool { @limits != Limits {} }
 
 pub data Case { name: Text, lighting: Lighting, suits: List<ObjectId> }
 

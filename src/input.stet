@@ -18,7 +18,8 @@ type Listing { row: Row, object: ObjectId, record: Record }
 
 // `horizon` is the period to be planned.
 pub fn read(files: Files, horizon: Period) -> Museum {
-  // Each object has the budget that its row gives, and each case has its row's light.
+  // Each object has the budget and the limits that its row gives, and each case has its row's
+  // light.
   claim if succeeds {
     any sheet.rows(_, text, _) returned rows {
       text == files.objects and are_listed(rows, result.objects)
@@ -66,12 +67,13 @@ pub fn read(files: Files, horizon: Period) -> Museum {
   museum
 }
 
-// There is one object for each row, with that row's name, budget and span.
+// There is one object for each row, with that row's name, budget, span and limits.
 spec fn are_listed(rows: [Row], objects: [Object]) -> Bool {
   objects.size == rows.size and every at, object in objects {
     object.name == rows[at].cell("object")
       and LuxHours.read(rows[at].cell("budget")) == object.budget
       and rows[at].cell("span_years").to_int() == object.years
+      and rows[at].has_limits(object.limits)
   }
 }
 
@@ -184,6 +186,7 @@ fn read_objects(rows: [Row]) -> List<Object> {
       group: row.cell("group"),
       budget: row.lux_hours("budget"),
       years: row.years("span_years"),
+      limits: row.limits(),
     })
   }
 

@@ -1,5 +1,6 @@
 import random
 import ./exports
+import ./holdings { Limits }
 import ./light { Hours, Lighting, LuxHours, Stay }
 import ./museums
 import ./samples { every_day, period }
@@ -92,6 +93,27 @@ test "a case holds one object during the plan, but may have held more before" {
   expect problem_with_display("T2,North,2026-11-01,2026-12-31,50,8") == "none"
 }
 
+fn with_limits(cells: Str) -> Files { samples.limited_files("A,1,1,{cells}", "") }
+
+fn limits_of(cells: Str) -> Limits { read(with_limits(cells), horizon).objects[0].limits }
+
+test "a blank or missing limit rules nothing out" {
+  expect read(good, horizon).objects.all(object => not object.has_limits())
+  expect limits_of(", ,") == Limits {} and limits_of("1,,0") == Limits {}
+  expect limits_of("28,56,21") == Limits { min_days: 28, max_days: 56, rest_days: 21 }
+  expect limits_of("28,28,") == Limits { min_days: 28, max_days: 28 }
+  expect limits_of(",1,") == Limits { max_days: 1 }
+}
+
+test "a bad limit is refused, with its line and its columns" {
+  expect problem(with_limits("0,,"))
+    == `objects.csv, line 2: min_days must be a whole number from 1, or blank, but is "0"`
+  expect problem(with_limits(",,-1"))
+    == `objects.csv, line 2: rest_days must be a whole number from 0, or blank, but is "-1"`
+  expect problem(with_limits("29,28,"))
+    == "objects.csv, line 2: min_days (29) is above max_days (28)"
+}
+
 const joined_rows = "a quote joins this line to a later row (close it, or remove it)"
 
 test "a loan doesn't vanish between two stray quotes" {
@@ -135,6 +157,7 @@ test "every row reaches its object, with its own place, dates, lux and hours" {
     for edit case in job.museum.cases { case.lighting = any_lighting(edit rng) }
     for edit object in job.museum.objects {
       object.budget = LuxHours.units(rng.below(10.pow(1 + rng.below(18))))
+      object.limits = museums.random_limits(edit rng, 2000)
       for edit record in object.records { record.stay.lighting = any_lighting(edit rng) }
     }
 
@@ -216,6 +239,8 @@ fn nonsense_for(column: Str) -> List<Text> {
     "suits" => ["Item 9", "Item 0,Item 1", "Group"]
     "budget" => ["", "-1", "50,000", "50 000", "1.005", "50k", "1e-3"]
     "span_years" => ["", "0", "2.5", "10001", "5 years"]
+    "min_days" | "max_days" => ["0", "-7", "7.5", "1,000", "4 weeks", "none"]
+    "rest_days" => ["-1", "7.5", "1,000", "4 weeks", "none"]
     "lux" => ["", "-50", "50.5", "1,000", "50 lux", "50-80", "1000000001"]
     "hours" => ["", "-8", "7,5", "7:30", "24.01", "8 8 8 8 8 8", "8 8 8 8 8 8 8 8", "8 8 8 8 8 8 x"]
     "first_day" | "last_day" => ["", "2027-02-29", "2027-3-1", "01/03/2027", "2027-03-01?", "tbc"]

@@ -4,13 +4,13 @@ import io
 import system
 import time { Date }
 import ./audit
-import ./calendar { Period }
+import ./calendar { Days, Period }
 import ./gap_audit
 import ./input { Files }
 import ./planner { Settings }
 import ./report
 import ./sheet
-import ./steps { Days }
+import ./steps
 import ./usage
 
 // No schedule is reported unless it keeps the rules, and its gaps are truly explained.

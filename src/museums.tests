@@ -1,7 +1,7 @@
 // Random museums for the tests. A seed always gives the same one.
 import random
 import ./calendar { Period }
-import ./holdings { Case, CaseId, Museum, Object, ObjectId, Place, Record }
+import ./holdings { Case, CaseId, Limits, Museum, Object, ObjectId, Place, Record }
 import ./light { Lighting, LuxHours, Stay }
 import ./planner { Settings }
 
@@ -77,6 +77,15 @@ pub fn with_dark_cases(seed: u64) -> Job {
     museum,
     settings: Settings { horizon, step: [1, 1, 2, 7][rng.below(4)], rotation: 1 + rng.below(15) },
   }
+}
+
+// Each limit is set or not, and is up to about `days`.
+pub fn random_limits(edit rng: random.Rng, days: Int) -> Limits {
+  var limits = Limits {}
+  if rng.below(3) > 0 { limits.min_days = 1 + rng.below(days) }
+  if rng.below(2) > 0 { limits.max_days = limits.min_days + rng.below(days) }
+  if rng.below(2) > 0 { limits.rest_days = rng.below(days) }
+  limits
 }
 
 fn random_lighting(edit rng: random.Rng) -> Lighting {

@@ -1,6 +1,6 @@
 // Chooses what goes in each case.
 import ./audit
-import ./calendar { Period }
+import ./calendar { Days, Period }
 import ./draft { Draft }
 import ./gap_audit
 import ./gaps
@@ -8,7 +8,7 @@ import ./holdings { CaseId, Museum, ObjectId }
 import ./matching
 import ./preference
 import ./schedule { Content, Entry, Schedule }
-import ./steps { Days, are_right, cut }
+import ./steps { are_right, cut }
 import ./trades
 
 pub data Settings {

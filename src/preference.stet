@@ -1,8 +1,7 @@
 // Which of the available objects a case would rather have. Nothing here affects what is allowed.
-import ./calendar { Period }
+import ./calendar { Days, Period }
 import ./draft { Draft }
 import ./holdings { CaseId, ObjectId }
-import ./steps { Days }
 
 // Where an object was just before a step, best first for rotating the displays.
 type Whereabouts = resting | in_this_case | out_elsewhere

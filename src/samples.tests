@@ -22,4 +22,12 @@ pub fn files(objects: Str, cases: Str, displays: Str = "", loans: Str = "") -> F
   }
 }
 
+// The same, where each object's row ends with its min_days, max_days and rest_days.
+pub fn limited_files(objects: Str, cases: Str, displays: Str = "", loans: Str = "") -> Files {
+  Files {
+    ..files("", cases, displays, loans),
+    objects: lines("object,budget,span_years,min_days,max_days,rest_days / {objects}"),
+  }
+}
+
 fn lines(rows: Str) -> Text { rows.replace(" / ", "\n") }

@@ -3,6 +3,7 @@ import csv
 import time
 import unicode
 import ./calendar { Day, Period, Years }
+import ./holdings { Limits }
 import ./light { Budget, DailyHours, Hours, Lighting, Lux, LuxHours, Stay }
 
 const cell_ends = ascii_set(",\n")
@@ -115,6 +116,42 @@ pub fn Row.lux_hours(self, column: Str) -> Budget {
 pub fn Row.years(self, column: Str) -> Years {
   if @cell(column).to_int() is some(number) and Years.of(number) is some(years) { return years }
   fail @wrong(column, "a whole number from 1 to 10000")
+}
+
+// Reads the optional columns min_days, max_days and rest_days.
+pub fn Row.limits(self) -> Limits {
+  claim if succeeds { @has_limits(result) }
+
+  min_days = @day_count("min_days", 1) else 1
+  max_days = @day_count("max_days", 1)
+  rest_days = @day_count("rest_days", 0) else 0
+  if max_days is some(most) and min_days > most {
+    fail @problem("min_days ({min_days}) is above max_days ({most})")
+  }
+
+  Limits { min_days, max_days, rest_days }
+}
+
+// Returns none for a blank cell.
+fn Row.day_count(self, column: Str, least: Int) -> Int? {
+  if @cell(column).is_empty() { return none }
+  if @cell(column).to_int() is some(number) and number >= least { return number }
+  fail @wrong(column, "a whole number from {least}, or blank")
+}
+
+// Each limit is the number in its cell, and a blank cell rules nothing out.
+pub spec fn Row.has_limits(self, limits: Limits) -> Bool {
+  @has_number("min_days", limits.min_days, 1)
+    and @has_number("max_days", limits.max_days, none)
+    and @has_number("rest_days", limits.rest_days, 0)
+}
+
+spec fn Row.has_number(self, column: Str, number: Int?, if_blank: Int?) -> Bool {
+  if @cell(column).is_empty() {
+    number == if_blank
+  } else {
+    number is not none and number == @cell(column).to_int()
+  }
 }
 
 // The stay has this row's dates, lux and hours.

@@ -1,8 +1,6 @@
 // Cuts the horizon into steps, in each of which a case holds one object or none.
-import ./calendar { Period }
+import ./calendar { Days, Period }
 import ./holdings { Museum, has_open_day }
-
-pub type Days = Int where it >= 1, "must be at least 1"
 
 // The steps cover the horizon in order, and a new one begins on just the days that it should.
 pub spec fn are_right(steps: [Period], museum: Museum, horizon: Period, step_days: Days) -> Bool {
