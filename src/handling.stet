@@ -1,0 +1,234 @@
+// Judges days in a case against an object's shortest display, longest display and rest.
+import ./calendar { Day, Period, first_day_ever, last_day_ever }
+import ./holdings { CaseId, Limits, Object, Record }
+
+// Days on which an object is out of storage. A loan, or a display elsewhere, has no case.
+pub data Outing { days: Period, case: CaseId?, is_planned: Bool }
+
+// An object's limits, and its outings in any order.
+pub data Itinerary { limits: Limits, outings: List<Outing> }
+
+pub type Breach =
+  | rest_after(Day)   // the last day of the nearest earlier outing
+  | rest_before(Day)  // the first day of the nearest later one
+  | too_long
+  | too_short
+
+// Starts with the displays and loans that are on file.
+pub fn Itinerary.of(object: Object) -> Itinerary {
+  Itinerary { limits: object.limits, outings: object.records.map(record => outing_of(record)) }
+}
+
+pub fn outing_of(record: Record) -> Outing {
+  claim result.days == record.stay.days and not result.is_planned
+  claim every case: CaseId { (result.case == case) == (record.place == :case(case)) }
+
+  case: CaseId? = if record.place is :case(id) { id } else { none }
+  Outing { days: record.stay.days, case, is_planned: false }
+}
+
+pub spec fn is_out(outings: [Outing], day: Int) -> Bool {
+  any outing in outings { outing.days.first <= day <= outing.days.last }
+}
+
+spec fn is_in(outings: [Outing], case: CaseId, day: Int) -> Bool {
+  any outing in outings {
+    outing.case == case and outing.days.first <= day <= outing.days.last
+  }
+}
+
+spec fn is_on_file(outings: [Outing], day: Int) -> Bool {
+  any outing in outings {
+    not outing.is_planned and outing.days.first <= day <= outing.days.last
+  }
+}
+
+// A display is an unbroken run of days in one case. These are the ends of one that has `day`.
+spec fn display_first(outings: [Outing], case: CaseId, day: Int) -> Int {
+  decreases day - first_day_ever
+  claim result <= day
+
+  if is_in(outings, case, day - 1) { display_first(outings, case, day - 1) } else { day }
+}
+
+spec fn display_last(outings: [Outing], case: CaseId, day: Int) -> Int {
+  decreases last_day_ever - day
+  claim result >= day
+
+  if is_in(outings, case, day + 1) { display_last(outings, case, day + 1) } else { day }
+}
+
+// The display that has these planned days keeps the limits. It makes no difference whether they
+// are among the outings already, or are only imagined.
+pub spec fn keeps_limits(limits: Limits, outings: [Outing], case: CaseId, days: Period) -> Bool {
+  is_rested_before(limits, outings, case, days.first)
+    and is_rested_after(limits, outings, case, days.last)
+    and not is_too_long(limits, outings, case, days)
+    and not is_too_short(limits, outings, case, days)
+}
+
+spec fn is_rested_before(limits: Limits, outings: [Outing], case: CaseId, first: Int) -> Bool {
+  is_in(outings, case, first - 1)
+    or every day in first - limits.rest_days..first { not is_out(outings, day) }
+}
+
+spec fn is_rested_after(limits: Limits, outings: [Outing], case: CaseId, last: Int) -> Bool {
+  is_in(outings, case, last + 1)
+    or every day in last + 1..last + 1 + limits.rest_days { not is_out(outings, day) }
+}
+
+spec fn is_too_long(limits: Limits, outings: [Outing], case: CaseId, days: Period) -> Bool {
+  limits.max_days is some(most)
+    and display_last(outings, case, days.last) - display_first(outings, case, days.first) + 1 > most
+}
+
+spec fn is_too_short(limits: Limits, outings: [Outing], case: CaseId, days: Period) -> Bool {
+  first = display_first(outings, case, days.first)
+  last = display_last(outings, case, days.last)
+  last - first + 1 < limits.min_days
+    and every day in first..last + 1 { not is_on_file(outings, day) }
+}
+
+// Planning these days would break this limit, and none that comes before it.
+pub spec fn is_first_breach(
+  limits: Limits,
+  outings: [Outing],
+  case: CaseId,
+  days: Period,
+  breach: Breach,
+) -> Bool {
+  before = is_rested_before(limits, outings, case, days.first)
+  after = is_rested_after(limits, outings, case, days.last)
+  too_long = is_too_long(limits, outings, case, days)
+  match breach {
+    :rest_after(day) => not before and is_last_out_before(outings, days.first, day)
+    :rest_before(day) => before and not after and is_first_out_from(outings, days.last + 1, day)
+    :too_long => before and after and too_long
+    :too_short => before and after and not too_long and is_too_short(limits, outings, case, days)
+  }
+}
+
+spec fn is_last_out_before(outings: [Outing], end: Int, day: Int) -> Bool {
+  day < end and is_out(outings, day) and every later in day + 1..end { not is_out(outings, later) }
+}
+
+spec fn is_first_out_from(outings: [Outing], start: Int, day: Int) -> Bool {
+  day >= start
+    and is_out(outings, day)
+    and every earlier in start..day { not is_out(outings, earlier) }
+}
+
+// Returns the first limit that these days would break, joined to any display that they touch in the
+// same case.
+pub fn Itinerary.breach(self, case: CaseId, days: Period) -> Breach? {
+  claim (result is none) == keeps_limits(@limits, @outings, case, days)
+  claim if result is some(found) { is_first_breach(@limits, @outings, case, days, found) }
+
+  Limits { min_days, max_days, rest_days } = @limits
+  display = Period { first: @joined_first(case, days.first), last: @joined_last(case, days.last) }
+  if display.first == days.first
+      and @last_out_before(days.first) is some(day)
+      and days.first - day - 1 < rest_days {
+    return :rest_after(day)
+  }
+
+  if display.last == days.last
+      and @first_out_from(days.last + 1) is some(day)
+      and day - days.last - 1 < rest_days {
+    return :rest_before(day)
+  }
+
+  if max_days is some(most) and display.day_count() > most { return :too_long }
+  if display.day_count() < min_days and not @has_day_on_file(display) { return :too_short }
+  none
+}
+
+fn Itinerary.joined_first(self, case: CaseId, day: Day) -> Day {
+  claim result == display_first(@outings, case, day)
+  claim (result < day) == is_in(@outings, case, day - 1)
+
+  var first = day
+  while @outings.first_where(outing => outing.is_in(case, first - 1)) is some(earlier) {
+    invariant display_first(@outings, case, first) == display_first(@outings, case, day)
+
+    proof one_display(@outings, case, earlier.days.first, first)
+    first = earlier.days.first
+  }
+
+  first
+}
+
+fn Itinerary.joined_last(self, case: CaseId, day: Day) -> Day {
+  claim result == display_last(@outings, case, day)
+  claim (result > day) == is_in(@outings, case, day + 1)
+
+  var last = day
+  while @outings.first_where(outing => outing.is_in(case, last + 1)) is some(later) {
+    invariant display_last(@outings, case, last) == display_last(@outings, case, day)
+
+    proof one_display(@outings, case, last, later.days.last)
+    last = later.days.last
+  }
+
+  last
+}
+
+proof fn one_display(outings: [Outing], case: CaseId, first: Int, last: Int) {
+  require first <= last
+  decreases last - first
+  claim if (every day in first..last { is_in(outings, case, day) }) {
+    display_first(outings, case, last) == display_first(outings, case, first)
+  }
+
+  claim if (every day in first + 1..last + 1 { is_in(outings, case, day) }) {
+    display_last(outings, case, first) == display_last(outings, case, last)
+  }
+
+  if first < last {
+    one_display(outings, case, first, last - 1)
+    one_display(outings, case, first + 1, last)
+  }
+}
+
+fn Outing.is_in(self, case: CaseId, day: Int) -> Bool { @days.has(day) and @case == case }
+
+fn Itinerary.last_out_before(self, end: Day) -> Day? {
+  claim match result {
+    some(day) => is_last_out_before(@outings, end, day)
+    none => every day: Int { day >= end or not is_out(@outings, day) }
+  }
+
+  var found: Day? = none
+  for outing in @outings {
+    if outing.days.first >= end { continue }
+    day = min(outing.days.last, end - 1)
+    found = max(found else day, day)
+  }
+
+  found
+}
+
+fn Itinerary.first_out_from(self, start: Int) -> Day? {
+  claim match result {
+    some(day) => is_first_out_from(@outings, start, day)
+    none => every day: Int { day < start or not is_out(@outings, day) }
+  }
+
+  var found: Day? = none
+  for outing in @outings {
+    if outing.days.last < start { continue }
+    day = max(outing.days.first, start)
+    found = min(found else day, day)
+  }
+
+  found
+}
+
+fn Itinerary.has_day_on_file(self, days: Period) -> Bool {
+  claim result == any day in days.first..days.last + 1 { is_on_file(@outings, day) }
+
+  found = @outings.first_where(outing => not outing.is_planned and outing.days.overlaps(days))
+    else return false
+  prove is_on_file(@outings, max(found.days.first, days.first))
+  true
+}
