@@ -3,6 +3,7 @@ import ./calendar { Day, Period }
 import ./holdings { CaseId, Museum, ObjectId }
 import ./ledger { Ledger }
 import ./light { Stay }
+import ./steps { days_of }
 
 pub type Slot = empty | planned(ObjectId) | on_file(ObjectId)
 
@@ -76,8 +77,7 @@ pub fn Draft.runs(self, case: CaseId) -> List<Run> {
   for end in 1..=@steps.size {
     slot = @slot(start, case)
     if end < @steps.size and @slot(end, case) == slot { continue }
-    days = Period { first: @steps[start].first, last: @steps[end - 1].last }
-    found.push(Run { start, end, days, slot })
+    found.push(Run { start, end, days: days_of(@steps, start, end), slot })
     start = end
   }
 

@@ -1,6 +1,7 @@
 // Judges days in a case against an object's shortest display, longest display and rest.
 import ./calendar { Day, Period, first_day_ever, last_day_ever }
 import ./holdings { CaseId, Limits, Object, Record }
+import ./steps { are_in_order, days_of }
 
 // Days on which an object is out of storage. A loan, or a display elsewhere, has no case.
 pub data Outing { days: Period, case: CaseId?, is_planned: Bool }
@@ -231,4 +232,139 @@ fn Itinerary.has_day_on_file(self, days: Period) -> Bool {
     else return false
   prove is_on_file(@outings, max(found.days.first, days.first))
   true
+}
+
+// The object is free in the steps `start..end`, and its limits allow it to be added for them.
+pub spec fn fits(
+  limits: Limits,
+  outings: [Outing],
+  case: CaseId,
+  steps: [Period],
+  start: Int,
+  end: Int,
+) -> Bool {
+  0 <= start < end <= steps.size
+    and steps[start].first <= steps[end - 1].last
+    and (every day in steps[start].first..steps[end - 1].last + 1 { not is_out(outings, day) })
+    and keeps_limits(limits, outings, case, Period {
+      first: steps[start].first,
+      last: steps[end - 1].last,
+    })
+}
+
+// Returns the end of the shortest run of steps that begins with `start`, includes `through`, and
+// fits. Light isn't counted. A longer run may fit where a shorter one doesn't, by reaching the
+// shortest display or by joining another.
+pub fn Itinerary.shortest_run(
+  self,
+  case: CaseId,
+  steps: [Period],
+  start: Size,
+  through: Size,
+) -> Size? {
+  require start <= through < steps.size
+  claim if result is some(end) {
+    end > through and fits(@limits, @outings, case, steps, start, end)
+  }
+
+  claim if are_in_order(steps) {
+    every end in through + 1..(result else steps.size + 1) {
+      not fits(@limits, @outings, case, steps, start, end)
+    }
+  }
+
+  first = steps[start].first
+  next = @first_out_from(first)
+  if next is some(day) and day <= steps[through].last { return none }
+  previous = @last_out_before(first)
+  is_apart = previous != first - 1
+  if is_apart and previous is some(day) and first - day - 1 < @limits.rest_days { return none }
+
+  for end in through + 1..steps.size + 1 {
+    invariant if are_in_order(steps) {
+      every done in through + 1..end { not fits(@limits, @outings, case, steps, start, done) }
+    }
+
+    days = days_of(steps, start, end)
+    if next is some(day) and day <= days.last { return none }
+    if @limits.max_days is some(most) and days.day_count() > most { return none }
+
+    // Most runs touch no outing, and are ruled out without another search of them.
+    if next != days.last + 1 {
+      prove not is_out(@outings, days.last + 1)
+      if is_apart and days.day_count() < @limits.min_days {
+        prove not is_out(@outings, first - 1)
+        prove is_too_short(@limits, @outings, case, days) by {
+          prove display_first(@outings, case, first) == first
+          prove display_last(@outings, case, days.last) == days.last
+          prove every day in first..days.last + 1 { not is_out(@outings, day) }
+        }
+
+        continue
+      }
+
+      if next is some(day) and day - days.last - 1 < @limits.rest_days { continue }
+    }
+
+    if @breach(case, days) is none { return end }
+  }
+
+  none
+}
+
+// Some run of the steps includes this one, and fits.
+pub spec fn has_room(
+  limits: Limits,
+  outings: [Outing],
+  case: CaseId,
+  steps: [Period],
+  step: Int,
+) -> Bool {
+  any start in 0..step + 1 {
+    any end in step + 1..steps.size + 1 { fits(limits, outings, case, steps, start, end) }
+  }
+}
+
+// Says whether there's room in each of the steps.
+pub fn Itinerary.room(self, case: CaseId, steps: [Period]) -> List<Bool> {
+  claim result.size == steps.size
+  claim if are_in_order(steps) {
+    every step in 0..steps.size {
+      result[step] == has_room(@limits, @outings, case, steps, step)
+    }
+  }
+
+  var room = List<Bool>(), start = 0
+  for step in 0..steps.size {
+    invariant room.size == step and 0 <= start <= step
+    invariant if are_in_order(steps) {
+      every done in 0..step { room[done] == has_room(@limits, @outings, case, steps, done) }
+    }
+
+    invariant if are_in_order(steps) { @has_no_earlier_run(case, steps, start, step) }
+
+    while start <= step and @shortest_run(case, steps, start, step) is none {
+      invariant 0 <= start <= step + 1
+      invariant if are_in_order(steps) { @has_no_earlier_run(case, steps, start, step) }
+
+      start += 1
+    }
+
+    room.push(start <= step)
+  }
+
+  room
+}
+
+// No run that begins before `start` fits, if it goes as far as `step`.
+spec fn Itinerary.has_no_earlier_run(
+  self,
+  case: CaseId,
+  steps: [Period],
+  start: Int,
+  step: Int,
+) -> Bool {
+  every earlier in 0..start {
+    every end in step + 1..steps.size + 1 { not fits(@limits, @outings, case, steps, earlier, end) }
+  }
 }

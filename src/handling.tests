@@ -60,3 +60,29 @@ test "rest comes before length, and a limit may be any size" {
   expect breach_of(Limits { min_days: most, rest_days: most }, "?l") == :rest_before(1)
   expect breach_of(Limits { min_days: most, max_days: most }, "?") == :too_short
 }
+
+// Each of the days is a step.
+fn daily(letters: Str) -> List<Period> {
+  List.filled_by(letters.size, day => Period { first: day, last: day })
+}
+
+fn shortest_from(start: Size, limits: Limits, letters: Str) -> Size? {
+  itinerary(limits, letters).shortest_run(north, daily(letters), start, start)
+}
+
+test "a run goes on until it's long enough, or joins a display that is too near to rest for" {
+  expect shortest_from(0, Limits {}, "....") == 1
+  expect shortest_from(0, Limits { min_days: 3 }, "...l") == 3
+  expect shortest_from(0, Limits { min_days: 3 }, each("..", "..l.", "l...")) is none
+  expect shortest_from(0, Limits { min_days: 9 }, "..n") == 2
+  expect shortest_from(1, Limits { rest_days: 3 }, "N...N") == 4
+  expect shortest_from(1, Limits { rest_days: 3, max_days: 4 }, "N...N") is none
+  expect shortest_from(1, Limits { rest_days: 3 }, "N...S") is none
+}
+
+test "there's room in just the steps that some run which fits includes" {
+  letters = "...l.....l.......n"
+  room = itinerary(Limits { min_days: 3, max_days: 3, rest_days: 1 }, letters)
+    .room(north, daily(letters))
+  expect room.map(has_room => if has_room { "+" } else { "-" }).join("") == "-----+++---++++++-"
+}

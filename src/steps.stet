@@ -116,3 +116,8 @@ pub fn overlapping(steps: [Period], days: Period) -> [Period] {
   end = steps.partition_point(step => step.first <= days.last)
   steps[start..end]
 }
+
+// Returns the days of the steps `start..end`.
+pub fn days_of(steps: [Period], start: Size, end: Size) -> Period {
+  Period { first: steps[start].first, last: steps[end - 1].last }
+}
