@@ -36,6 +36,11 @@ pub fn Period.overlaps(self, other: Period) -> Bool {
   @first <= other.last and other.first <= @last
 }
 
+// Says whether they overlap, or one begins the day after the other ends.
+pub fn Period.meets(self, other: Period) -> Bool {
+  @first <= other.last + 1 and other.first <= @last + 1
+}
+
 // Returns the days that are in both.
 pub fn Period.overlap(self, other: Period) -> Period? {
   if not @overlaps(other) { return none }

@@ -1,5 +1,6 @@
 // A plan in progress: what each case has in each step, and the light that each object has left.
 import ./calendar { Day, Period }
+import ./handling { Itinerary }
 import ./holdings { CaseId, Museum, ObjectId }
 import ./ledger { Ledger }
 import ./light { Stay }
@@ -12,6 +13,7 @@ pub type Draft {
   pub readonly horizon: Period,
   pub readonly steps: List<Period>,
   pub readonly ledgers: SideTable<ObjectId, Ledger>,
+  pub readonly itineraries: SideTable<ObjectId, Itinerary>,
   // For each object, the case that it's planned for in each step where it has one.
   pub readonly showings: SideTable<ObjectId, Map<Size, CaseId>>,
   slots: SideTable<CaseId, List<Slot>>,
@@ -34,6 +36,10 @@ pub fn Draft.new(museum: Museum, horizon: Period, take steps: List<Period>) -> D
     ledgers: SideTable<ObjectId, Ledger>.filled_by(
       museum.objects,
       object => Ledger.new(object, horizon),
+    ),
+    itineraries: SideTable<ObjectId, Itinerary>.filled_by(
+      museum.objects,
+      object => Itinerary.of(object),
     ),
     showings: SideTable<ObjectId, Map<Size, CaseId>>.filled(museum.objects, Map()),
     slots,
@@ -112,11 +118,50 @@ pub fn Draft.can_show(self, step: Size, case: CaseId, object: ObjectId) -> Bool 
   @is_free(step, object) and @ledgers[object].can_afford(@stay(step, case))
 }
 
+// Says whether the object's limits let it be added for this step alone.
+pub fn Draft.limits_allow(self, step: Size, case: CaseId, object: ObjectId) -> Bool {
+  not @museum.objects[object].has_limits()
+    or @itineraries[object].breach(case, @steps[step]) is none
+}
+
+// Says whether the object would keep its limits if it spent each of these steps in that case, or in
+// none, and not where it is now.
+pub fn Draft.limits_allow_moves(self, object: ObjectId, moves: [(Size, CaseId?)]) -> Bool {
+  if not @museum.objects[object].has_limits() { return true }
+  var itinerary = copy @itineraries[object]
+  for (step, case) in moves { itinerary.plan(@steps[step], case) }
+  moves.all(((step, _)) => itinerary.keeps_limits_at(@steps[step]))
+}
+
+// Returns the end of the shortest run of empty steps that the object can be added for, which begins
+// with `start` and has an open one.
+pub fn Draft.shortest_run(self, start: Size, case: CaseId, object: ObjectId) -> Size? {
+  var open = start
+  while @is_closed(open, case) {
+    open += 1
+    if open == @steps.size { return none }
+  }
+
+  end = try @itineraries[object].shortest_run(case, @steps, start, open)
+  if not @is_empty(start, end, case) or not @can_afford(start, end, case, object) { return none }
+  end
+}
+
+pub fn Draft.is_empty(self, start: Size, end: Size, case: CaseId) -> Bool {
+  @slots[case][start..end].all(slot => slot is :empty)
+}
+
+pub fn Draft.can_afford(self, start: Size, end: Size, case: CaseId, object: ObjectId) -> Bool {
+  stay = Stay { days: days_of(@steps, start, end), lighting: @museum.cases[case].lighting }
+  @ledgers[object].can_afford(stay)
+}
+
 pub fn Draft.put(edit self, step: Size, case: CaseId, object: ObjectId) {
   require @slot(step, case) is :empty and not @showings[object].has(step)
 
   stay = @stay(step, case)
   @ledgers[object].spend(stay)
+  @itineraries[object].plan(stay.days, case)
   @showings[object][step] = case
   @slots[case][step] = :planned(object)
 }
@@ -126,6 +171,7 @@ pub fn Draft.take_out(edit self, step: Size, case: CaseId) -> ObjectId? {
   :planned(object) = @slot(step, case) else return none
   stay = @stay(step, case)
   @ledgers[object].refund(stay)
+  @itineraries[object].plan(stay.days, none)
   _ = @showings[object].swap_remove(step)
   @slots[case][step] = :empty
   object

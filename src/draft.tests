@@ -43,3 +43,20 @@ test "an object can be shown if it's free for the whole step, and has the light"
   expect draft.take_out(0, north) == object
   expect draft.can_show(0, south, object) and draft.can_show(1, north, object)
 }
+
+test "an object is only added, moved or taken out as its limits allow" {
+  given = samples.limited_files("A,1500,1,14,,7", "North,10,10,A / South,0,0,A")
+  museum = input.read(given, horizon)
+  object = ObjectId.at(museum.objects, 0)
+  north = CaseId.at(museum.cases, 0)
+  south = CaseId.at(museum.cases, 1)
+  var draft = Draft.new(museum, horizon, cut(museum, horizon, 7))
+  expect not draft.limits_allow(0, north, object) and draft.shortest_run(0, north, object) == 2
+  expect draft.shortest_run(2, north, object) is none
+
+  for step in 0..2 { draft.put(step, north, object) }
+  expect draft.limits_allow(2, north, object) and draft.shortest_run(2, north, object) is none
+  expect not draft.limits_allow_moves(object, [(0, none)])
+  expect draft.limits_allow_moves(object, [(0, none), (2, north)])
+  expect draft.limits_allow_moves(object, [(0, south), (1, south)])
+}

@@ -28,6 +28,47 @@ pub fn outing_of(record: Record) -> Outing {
   Outing { days: record.stay.days, case, is_planned: false }
 }
 
+// Plans the object for this case on these days, or else for none, in place of what was planned.
+// Planned days that follow each other in a case stay one outing.
+pub fn Itinerary.plan(edit self, days: Period, case: CaseId?) {
+  var joined = days
+  while @outings.find_where(outing => outing.is_changed_by(days, case)) is some(at) {
+    was = @outings.swap_remove(at)
+    if was.case == case {
+      joined = Period {
+        first: min(joined.first, was.days.first),
+        last: max(joined.last, was.days.last),
+      }
+
+      continue
+    }
+
+    if was.days.first < days.first {
+      @outings.push(Outing { ..was, days: Period { ..was.days, last: days.first - 1 } })
+    }
+
+    if was.days.last > days.last {
+      @outings.push(Outing { ..was, days: Period { ..was.days, first: days.last + 1 } })
+    }
+  }
+
+  if case is not none {
+    @outings.push(Outing { days: joined, case, is_planned: true })
+  }
+}
+
+fn Outing.is_changed_by(self, days: Period, case: CaseId?) -> Bool {
+  @is_planned and (@days.overlaps(days) or (@case == case and @days.meets(days)))
+}
+
+// Says whether the planned outings on these days, and just beside them, keep the limits.
+pub fn Itinerary.keeps_limits_at(self, days: Period) -> Bool {
+  @outings.all(outing => {
+    if not outing.is_planned or not outing.days.meets(days) { return true }
+    @breach(outing.case else panic("a planned outing has a case"), outing.days) is none
+  })
+}
+
 pub spec fn is_out(outings: [Outing], day: Int) -> Bool {
   any outing in outings { outing.days.first <= day <= outing.days.last }
 }

@@ -86,3 +86,27 @@ test "there's room in just the steps that some run which fits includes" {
     .room(north, daily(letters))
   expect room.map(has_room => if has_room { "+" } else { "-" }).join("") == "-----+++---++++++-"
 }
+
+fn planned_letters(given: Itinerary, day_count: Size) -> Text {
+  var letters = List.filled(day_count, Text("."))
+  for outing in given.outings.filter(outing => outing.is_planned) {
+    for day in outing.days.first..=outing.days.last {
+      letters[day] = if outing.case == north { "N" } else { "S" }
+    }
+  }
+
+  letters.join("")
+}
+
+test "planning some days joins, splits or replaces the planned outings around them" {
+  (before, case, after, outing_count) = each(
+    ("NN..NN", some(north), "NNNNNN", 1),
+    ("nn..SS", some(north), "..NNSS", 3),
+    ("SSSSSS", some(north), "SSNNSS", 3),
+    ("NNNNNN", none, "NN..NN", 2),
+    (".NNS.l", none, ".N....", 2),
+  )
+  var changed = itinerary(Limits {}, before)
+  changed.plan(Period { first: 2, last: 3 }, case)
+  expect planned_letters(changed, 6) == after and changed.outings.size == outing_count
+}
