@@ -2,6 +2,7 @@
 // bookkeeping, so the planner can be changed freely. Each check is proved to imply its rule.
 import ./calendar { Day, Period }
 import ./exposure { Exposure }
+import ./handling { Outing }
 import ./holdings { CaseId, Museum, Object, ObjectId, has_open_day_for }
 import ./light { Stay, light_over }
 import ./schedule { Entry, Schedule }
@@ -58,6 +59,14 @@ pub spec fn planned_stays(museum: Museum, schedule: Schedule, id: ObjectId) -> [
   schedule.entries
     .filter(entry => entry.content == :planned(id))
     .map(entry => Stay { days: entry.days, lighting: museum.cases[entry.case].lighting })
+}
+
+// The object's displays and loans on file, and the displays that the schedule adds for it.
+pub spec fn outings(object: Object, schedule: Schedule, id: ObjectId) -> [Outing] {
+  object.records.map(record => handling.outing_of(record))
+    + schedule.entries
+      .filter(entry => entry.content == :planned(id))
+      .map(entry => Outing { days: entry.days, case: entry.case, is_planned: true })
 }
 
 // An object is only planned for a case that it suits.

@@ -115,7 +115,9 @@ pub fn Draft.is_free(self, step: Size, object: ObjectId) -> Bool {
 }
 
 pub fn Draft.can_show(self, step: Size, case: CaseId, object: ObjectId) -> Bool {
-  @is_free(step, object) and @ledgers[object].can_afford(@stay(step, case))
+  @is_free(step, object)
+    and @limits_allow(step, case, object)
+    and @ledgers[object].can_afford(@stay(step, case))
 }
 
 // Says whether the object's limits let it be added for this step alone.
@@ -124,9 +126,10 @@ pub fn Draft.limits_allow(self, step: Size, case: CaseId, object: ObjectId) -> B
     or @itineraries[object].breach(case, @steps[step]) is none
 }
 
-// Says whether the object would keep its limits if it spent each of these steps in that case, or in
-// none, and not where it is now.
-pub fn Draft.limits_allow_moves(self, object: ObjectId, moves: [(Size, CaseId?)]) -> Bool {
+// An object is to spend this step in this case, or in none, and not where it is now.
+pub type Move = (Size, CaseId?)
+
+pub fn Draft.limits_allow_moves(self, object: ObjectId, moves: [Move]) -> Bool {
   if not @museum.objects[object].has_limits() { return true }
   var itinerary = copy @itineraries[object]
   for (step, case) in moves { itinerary.plan(@steps[step], case) }

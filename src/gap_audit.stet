@@ -4,7 +4,8 @@
 import ./audit { planned_stays }
 import ./calendar { Day, Period }
 import ./exposure { Exposure }
-import ./holdings { Case, Museum, Object, ObjectId, has_open_day_for }
+import ./handling { Itinerary, Outing, is_first_breach }
+import ./holdings { Case, CaseId, Museum, Object, ObjectId, has_open_day_for }
 import ./ledger { Ledger, Shortfall }
 import ./light { Lighting, Stay, light_over }
 import ./schedule { Entry, Obstacle, Schedule }
@@ -64,8 +65,13 @@ fn check_names(museum: Museum, entry: Entry) -> Bool {
 }
 
 // All that could keep an object out of a case: its records, the displays that are planned for it,
-// and the stays of both kinds, which use its light.
-spec data Commitments { object: Object, displays: List<Entry>, stays: List<Stay> }
+// and the stays and outings of both kinds, which use its light and count for its limits.
+spec data Commitments {
+  object: Object,
+  displays: List<Entry>,
+  stays: List<Stay>,
+  outings: List<Outing>,
+}
 
 spec fn commitments(museum: Museum, schedule: Schedule, id: ObjectId) -> Commitments {
   require audit.is_safe(museum, schedule) and Int(id) < museum.objects.size
@@ -75,14 +81,27 @@ spec fn commitments(museum: Museum, schedule: Schedule, id: ObjectId) -> Commitm
     object,
     displays: schedule.entries.filter(entry => entry.content == :planned(id)),
     stays: object.records.map(record => record.stay) + planned_stays(museum, schedule, id),
+    outings: audit.outings(object, schedule, id),
   }
 }
 
 // The check's own copy of those. Its ledger only suggests spans to look at.
-type Subject { object: read Object, displays: List<Entry>, light: Exposure, ledger: Ledger }
+type Subject {
+  object: read Object,
+  displays: List<Entry>,
+  light: Exposure,
+  itinerary: Itinerary,
+  ledger: Ledger,
+}
+  claim @itinerary.limits == @object.limits
 
 spec fn Subject.commitments(self) -> Commitments {
-  Commitments { object: @object, displays: @displays, stays: @light.stays }
+  Commitments {
+    object: @object,
+    displays: @displays,
+    stays: @light.stays,
+    outings: @itinerary.outings,
+  }
 }
 
 fn Subject.new(museum: Museum, schedule: Schedule, id: ObjectId) -> Subject {
@@ -98,6 +117,7 @@ fn Subject.new(museum: Museum, schedule: Schedule, id: ObjectId) -> Subject {
     object,
     displays: schedule.entries.filter(entry => entry.content == :planned(id)),
     light: Exposure.of(object.stays() + planned),
+    itinerary: schedule.itinerary(object, id),
     ledger,
   }
 }
@@ -110,7 +130,7 @@ spec fn explains_absences(museum: Museum, schedule: Schedule, id: ObjectId) -> B
       case = museum.cases[entry.case]
       open = open_steps(museum, case, schedule.steps)
       follow_on(found, entry.days) and every obstacle in found {
-        is_true(commitments(museum, schedule, id), obstacle, open, case.lighting)
+        is_true(commitments(museum, schedule, id), obstacle, open, entry.case, case.lighting)
       }
     }
   }
@@ -141,7 +161,9 @@ fn check_absences(
     lighting = museum.cases[entry.case].lighting
     open = open_by_case[Int(entry.case)]
     if not check_follow_on(found, entry.days) { return false }
-    if not found.all(obstacle => subject.check_obstacle(obstacle, open, lighting)) { return false }
+    if not found.all(obstacle => subject.check_obstacle(obstacle, open, entry.case, lighting)) {
+      return false
+    }
   }
 
   true
@@ -169,7 +191,13 @@ fn check_follow_on(obstacles: [Obstacle], gap: Period) -> Bool {
 }
 
 // An obstacle covers one or more whole open steps, and its reason holds in each of them.
-spec fn is_true(of: Commitments, obstacle: Obstacle, open: [Period], lighting: Lighting) -> Bool {
+spec fn is_true(
+  of: Commitments,
+  obstacle: Obstacle,
+  open: [Period],
+  case: CaseId,
+  lighting: Lighting,
+) -> Bool {
   opaque
 
   covered = open.filter(step => step.overlaps(obstacle.days))
@@ -181,6 +209,9 @@ spec fn is_true(of: Commitments, obstacle: Obstacle, open: [Period], lighting: L
       }
       :no_light(days, shortfall) => has_true_figures(of, covered[0], lighting, days, shortfall)
         and any first: Day { overspends(of, Stay { days: step, lighting }, first) }
+      :breaks(breach) => is_first_breach(of.object.limits, of.outings, case, step, breach)
+      :no_light_for_shortest =>
+        is_first_breach(of.object.limits, of.outings, case, step, :too_short)
     }
   }
 }
@@ -189,9 +220,15 @@ spec fn lies_in(step: Period, days: Period) -> Bool {
   every day in step.first..step.last + 1 { days.first <= day <= days.last }
 }
 
-fn Subject.check_obstacle(self, obstacle: Obstacle, open: [Period], lighting: Lighting) -> Bool {
+fn Subject.check_obstacle(
+  self,
+  obstacle: Obstacle,
+  open: [Period],
+  case: CaseId,
+  lighting: Lighting,
+) -> Bool {
   proved require are_in_order(open)
-  claim if result { is_true(@commitments(), obstacle, open, lighting) }
+  claim if result { is_true(@commitments(), obstacle, open, case, lighting) }
 
   covered = steps.overlapping(open, obstacle.days)
   if covered.is_empty() or not covered.all(step => obstacle.days.covers(step)) { return false }
@@ -203,6 +240,8 @@ fn Subject.check_obstacle(self, obstacle: Obstacle, open: [Period], lighting: Li
     })
     :no_light(days, shortfall) => @check_figures(covered[0], lighting, days, shortfall)
       and @check_no_light(covered, lighting, shortfall.span.first)
+    :breaks(breach) => covered.all(step => @itinerary.breach(case, step) == breach)
+    :no_light_for_shortest => covered.all(step => @itinerary.breach(case, step) == :too_short)
   }
 }
 

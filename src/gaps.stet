@@ -11,19 +11,28 @@ pub fn explain(draft: Draft, case: CaseId, gap: Run) -> Obstacles {
   if steps.is_empty() { return Map() }
   Map.of(
     draft.museum.cases[case].suits,
-    object => (object, obstacles_for(draft, steps, case, object)),
+    object => (object, obstacles_for(draft, gap, steps, case, object)),
   )
 }
 
 fn obstacles_for(
   draft: Draft,
+  gap: Run,
   steps: [(Size, Period)],
   case: CaseId,
   object: ObjectId,
 ) -> List<Obstacle> {
-  var obstacles = List<Obstacle>()
+  var obstacles = List<Obstacle>(), room = List<Bool>()
   for (step, days) in steps {
-    reason = reason_for(draft, step, case, object) else panic("a gap could have been filled")
+    var reason = reason_for(draft, step, case, object) else panic("a gap could have been filled")
+    if reason is :breaks(:too_short) {
+      if room.is_empty() {
+        room = draft.itineraries[object].room(case, draft.steps[gap.start..gap.end])
+      }
+
+      if room[step - gap.start] { reason = :no_light_for_shortest }
+    }
+
     if edit obstacles.last() is some(latest)
         and is_same_cause(draft.museum.objects[object], latest.reason, reason) {
       latest.days = Period { first: latest.days.first, last: days.last }
@@ -54,7 +63,8 @@ fn reason_for(draft: Draft, step: Size, case: CaseId, object: ObjectId) -> Reaso
   days = draft.steps[step]
   if draft.museum.objects[object].record_during(days) is some(record) { return :away(record) }
   if draft.showings[object].get(step) is some(other) { return :in_case(other) }
-  shortfall = try draft.ledgers[object].shortfall(draft.stay(step, case))
+  shortfall = draft.ledgers[object].shortfall(draft.stay(step, case))
+    else return :breaks(try draft.itineraries[object].breach(case, days))
   in_span = days.overlap(shortfall.span) else panic("the step adds light to the span")
   :no_light(days: in_span, shortfall: shortfall)
 }

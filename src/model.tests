@@ -69,6 +69,7 @@ fn check_obstacle(
       end = min(shortfall.span.last + 1 - origin, diary.light.size)
       expect shortfall.left.units == object.budget.units - diary.light[start..end].sum()
     }
+    :breaks(_) | :no_light_for_shortest => expect object.has_limits()
   }
 }
 

@@ -59,22 +59,36 @@ fn fill_step(edit draft: Draft, step: Size, rotation: Days) {
   match_step(edit draft, step, (emptied, case) => preference.choices(emptied, step, case, rotation))
 }
 
-// Fills as many of the step's empty cases as `choices` allows, and leaves the others filled.
+// Fills as many of the step's empty cases as `choices` allows, and leaves the others filled. An
+// object with limits is added for its shortest run, so the draft keeps the limits throughout.
 fn match_step(edit draft: Draft, step: Size, choices: fn(Draft, CaseId) -> List<ObjectId>) {
   museum = draft.museum
   if not draft.has_empty_case(step) { return }
 
   // The step's objects are taken out meanwhile, so that each is judged for any case by its light in
-  // the other steps alone.
+  // the other steps alone. One whose limits need this step stays where it is.
   var holders = List<ObjectId?>()
-  for case: CaseId, _ in museum.cases { holders.push(draft.take_out(step, case)) }
+  for case: CaseId, _ in museum.cases {
+    can_leave = draft.slot(step, case) is :planned(object)
+      and draft.limits_allow_moves(object, [(step, none)])
+    holders.push(if can_leave { draft.take_out(step, case) } else { none })
+  }
+
+  earlier_holders = copy holders
   matching.fill(edit holders, at => {
     case = CaseId.at(museum.cases, at)
     if draft.slot(step, case) is :empty { choices(draft, case) } else { [] }
   })
 
   for case: CaseId, _ in museum.cases {
-    if holders[Int(case)] is some(object) { draft.put(step, case, object) }
+    object = holders[Int(case)] else continue
+    end = if earlier_holders[Int(case)] != object and museum.objects[object].has_limits() {
+      draft.shortest_run(step, case, object) else panic("it's only a choice if it has a run")
+    } else {
+      step + 1
+    }
+
+    for added in step..end { draft.put(added, case, object) }
   }
 }
 
@@ -86,8 +100,15 @@ fn reuse_unseen_objects(edit draft: Draft, rotation: Days) {
     empty_before = draft.empty_count()
     for step in 0..draft.steps.size {
       match_step(edit draft, step, (emptied, case) => {
-        if emptied.is_closed(step, case) { return [] }
-        preference.choices(emptied, step, case, rotation)
+        if not emptied.is_closed(step, case) {
+          return preference.choices(emptied, step, case, rotation)
+        }
+
+        // A run may need this closed step to be long enough, and always has an open one too.
+        emptied.museum.cases[case].suits.filter(object => {
+          emptied.museum.objects[object].has_limits()
+            and emptied.shortest_run(step, case, object) is not none
+        })
       })
     }
 
@@ -110,14 +131,26 @@ fn drop_unseen_displays(edit draft: Draft) {
 // Runs displays on through the empty closed steps beside them, which cost no light. There may be
 // several in a row, so this repeats until none is gained.
 fn extend_through_closed_steps(edit draft: Draft) {
+  museum = draft.museum
   loop {
     empty_before = draft.empty_count()
     for step in 0..draft.steps.size {
       if not draft.has_empty_closed_case(step) { continue }
       match_step(edit draft, step, (emptied, case) => {
         if not emptied.is_closed(step, case) { return [] }
-        emptied.neighbors(step, case).filter(object => emptied.is_free(step, object))
+        emptied.neighbors(step, case).filter(object => {
+          emptied.is_free(step, object) and not museum.objects[object].has_limits()
+        })
       })
+
+      // Objects with limits stay out of that matching. Moving one would shorten its display, which
+      // could then have grown at its other end to fill an open step.
+      for case: CaseId, _ in museum.cases {
+        if draft.slot(step, case) is not :empty or not draft.is_closed(step, case) { continue }
+        neighbors = draft.neighbors(step, case)
+        object = neighbors.first_where(object => draft.can_show(step, case, object)) else continue
+        draft.put(step, case, object)
+      }
     }
 
     if draft.empty_count() == empty_before { break }

@@ -18,15 +18,19 @@ pub fn stays_on(draft: Draft, step: Size, case: CaseId, rotation: Days) -> Objec
   object
 }
 
-// Returns the suitable objects that the case could show in this step, best first. That's one in the
-// middle of its turn, and then those that are resting. Among equals, it's the one that can stay the
-// longest, and then the one with the largest share of its budget left.
+// Returns the suitable objects that the case could show from this step, best first. That's one in
+// the middle of its turn, and then those that are resting. Among equals, it's the one that can stay
+// the longest, and then the one with the largest share of its budget left.
 pub fn choices(draft: Draft, step: Size, case: CaseId, rotation: Days) -> List<ObjectId> {
   first = draft.steps[step].first
   turn = Period { first, last: first + min(rotation - 1, draft.horizon.last - first) }
   staying = stays_on(draft, step, case, rotation)
   is_open = not draft.is_closed(step, case)
   available = draft.museum.cases[case].suits.filter(object => {
+    if draft.museum.objects[object].has_limits() {
+      return draft.shortest_run(step, case, object) is not none
+    }
+
     draft.can_show(step, case, object) and (is_open or might_be_seen(draft, step, case, object))
   })
 

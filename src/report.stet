@@ -1,7 +1,8 @@
 // Words a schedule for a conservator.
 import unicode
-import ./calendar { Period }
-import ./holdings { CaseId, Museum, Object, ObjectId, Record }
+import ./calendar { Period, date }
+import ./handling { Breach }
+import ./holdings { CaseId, Limits, Museum, Object, ObjectId, Record }
 import ./light { LuxHours, Stay, amount_text }
 import ./schedule { Entry, Obstacle, Obstacles, Schedule }
 import ./usage { SpanLight }
@@ -115,8 +116,26 @@ fn obstacle_lines(museum: Museum, object: Object, obstacle: Obstacle) -> List<Te
       )
       lines
     }
+    :breaks(breach) => ["{lead} {describe_breach(object.limits, breach)}"]
+    :no_light_for_shortest => [
+      "{lead} not enough light for its shortest display of {days_text(object.limits.min_days)}",
+    ]
   }
 }
+
+fn describe_breach(limits: Limits, breach: Breach) -> Text {
+  match breach {
+    :rest_after(day) => "needs {days_text(limits.rest_days)} of rest after {date(day)}"
+    :rest_before(day) => "needs {days_text(limits.rest_days)} of rest before {date(day)}"
+    :too_long => {
+      most = limits.max_days else panic("only a limit can be broken")
+      "would exceed its longest display of {days_text(most)}"
+    }
+    :too_short => "no room for its shortest display of {days_text(limits.min_days)}"
+  }
+}
+
+fn days_text(count: Int) -> Text { count.with_noun("day") }
 
 // Says where the `total` light of one of an object's spans goes.
 fn span_account(

@@ -30,6 +30,10 @@ fn figure(hundredths: Int) -> Text {
   "{whole}.{(hundredths % 100).zero_pad(2).trim_suffix("0")}"
 }
 
+fn day_count(days: Int) -> Text {
+  if days == 1 { "1 day" } else { "{days.with_commas()} days" }
+}
+
 fn dates(days: Period) -> Text {
   "{Date.from_day_number(days.first)} to {Date.from_day_number(days.last)}"
 }
@@ -219,6 +223,9 @@ fn Page.expect_obstacle(
   obstacle: Obstacle,
 ) {
   lead = "    {dates(obstacle.days)}:"
+  limits = museum.objects[id].limits
+  rest = "needs {day_count(limits.rest_days)} of rest"
+  shortest = "its shortest display of {day_count(limits.min_days)}"
   match obstacle.reason {
     :away(record) => @expect_line("{lead} {whereabouts(museum, record)}")
     :in_case(other) => @expect_line("{lead} planned for {museum.cases[other].name}")
@@ -235,6 +242,14 @@ fn Page.expect_obstacle(
       @expect_line("      It needs {figure(needed)} lux-hours for {dates(days)}, and has {has}.")
       @expect_account("      ", museum, object, span, planned)
     }
+    :breaks(:rest_after(day)) => @expect_line("{lead} {rest} after {Date.from_day_number(day)}")
+    :breaks(:rest_before(day)) => @expect_line("{lead} {rest} before {Date.from_day_number(day)}")
+    :breaks(:too_long) => {
+      most = limits.max_days else panic("it has a longest display")
+      @expect_line("{lead} would exceed its longest display of {day_count(most)}")
+    }
+    :breaks(:too_short) => @expect_line("{lead} no room for {shortest}")
+    :no_light_for_shortest => @expect_line("{lead} not enough light for {shortest}")
   }
 }
 

@@ -1,7 +1,7 @@
 // Closes gaps that earlier choices caused. An object may have spent its light in steps where
 // another would have done, so it hands those steps over until it can afford the gap.
 import ./calendar { Period }
-import ./draft { Change, Draft }
+import ./draft { Change, Draft, Move }
 import ./holdings { CaseId, ObjectId }
 import ./light { LuxHours }
 
@@ -53,6 +53,7 @@ fn Search.free_light(
   object: ObjectId,
 ) -> Bool {
   if @offers[object].is_empty() or not draft.is_free(step, object) { return false }
+  if not draft.limits_allow(step, case, object) { return false }
   stay = draft.stay(step, case)
   if @dead_ends.get(object) is some(end)
       and end.span.has(stay.days.first)
@@ -62,7 +63,7 @@ fn Search.free_light(
 
   var undos = List<Change>()
   while draft.ledgers[object].shortfall(stay) is some(shortfall) {
-    change = @find_relief(draft, object, shortfall.span) else {
+    change = @find_relief(draft, object, shortfall.span, (step, case)) else {
       for undo in reverse undos {
         _ = draft.apply(undo)
         @offer(object, undo.step)
@@ -80,17 +81,27 @@ fn Search.free_light(
 }
 
 // Finds a change that gives the object less light in `span`. It tries the latest step first, so
-// that a display is shortened from its end and not broken up.
-fn Search.find_relief(edit self, draft: Draft, object: ObjectId, span: Period) -> Change? {
+// that a display is shortened from its end and not broken up. Its limits have to hold once it has
+// the `wanted` step too.
+fn Search.find_relief(
+  edit self,
+  draft: Draft,
+  object: ObjectId,
+  span: Period,
+  wanted: Move,
+) -> Change? {
   while @offers[object].find_last_where(step => draft.steps[step].overlaps(span)) is some(at) {
     step = @offers[object].remove(at)
     case = draft.showings[object].get(step) else panic("only a step that it has is offered")
     if draft.stay(step, case).light_in(span) == 0 { continue }
-    if @stand_in(draft, step, case) is some(other) {
+    can_leave = draft.limits_allow_moves(object, [wanted, (step, none)])
+    if can_leave and @stand_in(draft, step, case) is some(other) {
       return Change { step, placings: [(case, other)] }
     }
 
-    if @find_exchange(draft, step, case, object) is some(change) { return change }
+    if @find_exchange(draft, step, case, object, wanted, can_leave) is some(change) {
+      return change
+    }
   }
 
   none
@@ -114,14 +125,18 @@ fn Search.find_exchange(
   step: Size,
   case: CaseId,
   object: ObjectId,
+  wanted: Move,
+  can_leave: Bool,
 ) -> Change? {
   museum = draft.museum
   for other in neighbors_first(draft, step, case, museum.cases[case].suits) {
     other_case = draft.showings[other].get(step) else continue
-    if other == object { continue }
-    can_swap =
-      is_dimmer(draft, step, other_case, case) and museum.cases[other_case].suits.has(object)
-    refill = @stand_in(draft, step, other_case) else if can_swap { object } else { continue }
+    if other == object or not draft.limits_allow_moves(other, [(step, case)]) { continue }
+    can_swap = is_dimmer(draft, step, other_case, case)
+      and museum.cases[other_case].suits.has(object)
+      and draft.limits_allow_moves(object, [wanted, (step, other_case)])
+    stand_in = if can_leave { @stand_in(draft, step, other_case) } else { none }
+    refill = stand_in else if can_swap { object } else { continue }
     if draft.ledgers[other].can_afford(
       draft.stay(step, case),
       instead_of: museum.cases[other_case].lighting,
