@@ -1,13 +1,14 @@
 // Holds the schedules of random museums to the rules, by a slow model that works day by day.
 import ./calendar { Period }
 import ./diaries { Diary, diary_on_file, does_harm, is_closed_for, steps_of }
-import ./holdings { Case, CaseId, Museum, Object, ObjectId, Place, Record }
+import ./holdings { Case, CaseId, Limits, Museum, Object, ObjectId, Place, Record }
 import ./light { Lighting, LuxHours, Stay }
+import ./logbooks { Logbook }
 import ./museums { Job, origin }
 import ./planner { Settings }
 import ./report
 import ./samples { period }
-import ./schedule { Entry, Obstacle, Obstacles, Schedule }
+import ./schedule { Entry, Obstacle, Obstacles, Reason, Schedule }
 import ./usage
 
 fn check_object(museum: Museum, schedule: Schedule, id: ObjectId) -> Diary {
@@ -22,6 +23,11 @@ fn check_object(museum: Museum, schedule: Schedule, id: ObjectId) -> Diary {
 
   expect diary.places.all(places => places <= 1)
   expect not does_harm(object, on_file, diary)
+
+  logbook = Logbook.new(museum, schedule, id)
+  for entry in schedule.entries {
+    if entry.content == :planned(id) { expect logbook.faults(entry.days.first) == [] }
+  }
 
   is_over = on_file.peak(object.years, schedule.horizon) > object.budget.units
   expect usage.overruns(object, schedule.horizon).is_empty() != is_over
@@ -69,7 +75,56 @@ fn check_obstacle(
       end = min(shortfall.span.last + 1 - origin, diary.light.size)
       expect shortfall.left.units == object.budget.units - diary.light[start..end].sum()
     }
-    :breaks(_) | :no_light_for_shortest => expect object.has_limits()
+    // The other reasons come first. The limit itself is left to `check_limits`.
+    :breaks(_) | :no_light_for_shortest => {
+      expect diary.places[step.days.first - origin..step.days.last + 1 - origin].all(n => n == 0)
+      expect can_afford(object, diary, step.days, step.lighting)
+    }
+  }
+}
+
+fn can_afford(object: Object, diary: Diary, days: Period, lighting: Lighting) -> Bool {
+  var shown = copy diary
+  shown.add(days, lighting)
+  not does_harm(object, diary, shown)
+}
+
+// Tries every run of a gap's steps. None with an open day could be added, and wherever a limit is
+// the reason, it's the right one.
+fn check_limits(job: Job, schedule: Schedule, id: ObjectId, diary: Diary, gap: Entry) {
+  museum = job.museum
+  case = museum.cases[gap.case]
+  steps = steps_of(museum, job.settings, gap.days)
+  logbook = Logbook.new(museum, schedule, id)
+  var allowed = List<Period>()
+  for start, first in steps {
+    for last in steps[start..] {
+      run = Period { first: first.first, last: last.last }
+      if is_closed_for(museum, case, run) or not logbook.allows(run, gap.case) { continue }
+      expect not can_afford(museum.objects[id], diary, run, case.lighting)
+      allowed.push(run)
+    }
+  }
+
+  :gap(obstacles) = gap.content else panic("it's a gap")
+  found = obstacles.get(id) else return
+  for step in steps.filter(days => not is_closed_for(museum, case, days)) {
+    obstacle = found.first_where(o => o.days.first <= step.first <= o.days.last)
+      else panic("each step has an obstacle")
+    if obstacle.reason is :away(_) | :in_case(_) | :no_light(_, _) { continue }
+    has_room = allowed.any(run => run.first <= step.first and step.last <= run.last)
+    expected: Reason = match logbook.faults_if_added(step, gap.case)[0] {
+      :rest_after(day) => :breaks(:rest_after(day))
+      :rest_before(day) => :breaks(:rest_before(day))
+      :too_long => :breaks(:too_long)
+      :too_short => if has_room { :no_light_for_shortest } else { :breaks(:too_short) }
+    }
+
+    expect obstacle.reason == expected
+  }
+
+  for at in 1..found.size {
+    if found[at].reason is not :no_light(_, _) { expect found[at].reason != found[at - 1].reason }
   }
 }
 
@@ -105,7 +160,8 @@ fn check_gap(
 }
 
 // However steps are joined, no open day is empty if a suitable object is free, and has the light,
-// for as much of that day's regular step as the gap has.
+// for as much of that day's regular step as the gap has. Objects with limits are judged by whole
+// steps, in `check_limits`.
 fn check_nothing_available(job: Job, lives: [Diary], case: Case, gap: Period) {
   Settings { horizon, step, .. } = job.settings
   for first in horizon.first..=gap.last by step {
@@ -113,6 +169,7 @@ fn check_nothing_available(job: Job, lives: [Diary], case: Case, gap: Period) {
     days = Period { first: max(first, gap.first), last: min(first + step - 1, gap.last) }
     if is_closed_for(job.museum, case, days) { continue }
     for id in case.suits {
+      if job.museum.objects[id].limits != Limits {} { continue }
       diary = lives[Int(id)]
       if diary.places[days.first - origin..days.last + 1 - origin].has(1) { continue }
       var shown = copy diary
@@ -122,12 +179,13 @@ fn check_nothing_available(job: Job, lives: [Diary], case: Case, gap: Period) {
   }
 }
 
-// A closed step is only empty if the objects that are planned on either side are elsewhere.
-fn check_neighbors(entries: [Entry], lives: [Diary], closed: Period) {
-  for entry in entries {
+// A closed step is only empty if the objects that are planned on either side are elsewhere, or
+// would break a limit.
+fn check_neighbors(museum: Museum, schedule: Schedule, case: CaseId, closed: Period) {
+  for entry in schedule.entries.filter(entry => entry.case == case) {
     :planned(id) = entry.content else continue
     if entry.days.last + 1 == closed.first or closed.last + 1 == entry.days.first {
-      expect lives[Int(id)].places[closed.first - origin..closed.last + 1 - origin].has(1)
+      expect not Logbook.new(museum, schedule, id).allows(closed, case)
     }
   }
 }
@@ -188,8 +246,12 @@ fn check_job(job: Job) {
     steps = steps_of(museum, settings, entry.days)
     check_gap(museum, schedule, lives, case, steps, obstacles)
     check_nothing_available(job, lives, case, entry.days)
+    for id in case.suits.filter(id => museum.objects[id].limits != Limits {}) {
+      check_limits(job, schedule, id, lives[Int(id)], entry)
+    }
+
     for closed in steps.filter(days => is_closed_for(museum, case, days)) {
-      check_neighbors(schedule.entries.filter(e => e.case == entry.case), lives, closed)
+      check_neighbors(museum, schedule, entry.case, closed)
     }
   }
 
@@ -214,4 +276,9 @@ test "the rules hold when cases are dark on different days" {
 test "the rules hold over spans of 3 to 10 years" {
   set_time_limit(120s)
   for seed in 0..200 { check_job(museums.with_long_spans(u64(seed))) }
+}
+
+test "schedules keep the handling limits, and leave no gap that a run of steps could fill" {
+  set_time_limit(120s)
+  for seed in 0..1500 { check_job(museums.with_limits(u64(seed))) }
 }

@@ -79,6 +79,37 @@ pub fn with_dark_cases(seed: u64) -> Job {
   }
 }
 
+// Most objects have limits of a few steps, and light for a few displays. Cases are dark on the same
+// days, on different ones or on none, and records crowd the plan and the days around it.
+pub fn with_limits(seed: u64) -> Job {
+  var rng = random.new(seed)
+  var museum = random_museum(edit rng, short_spans)
+  step = [1, 1, 2, 3, 7, 7][rng.below(6)]
+  first = origin + 300 + rng.below(400)
+  horizon = Period { first, last: first + rng.below(30 * step) }
+  closed_day = rng.below(14)
+  for edit case in museum.cases {
+    case.lighting.hours = [8; 7]
+    for _ in 0..[0, 0, 1, 3][rng.below(4)] { case.lighting.hours[rng.below(7)] = 0 }
+    if closed_day < 7 { case.lighting.hours[closed_day] = 0 }
+  }
+
+  for edit object in museum.objects {
+    if rng.below(5) > 0 { object.limits = random_limits(edit rng, 6 * step) }
+    if rng.below(3) > 0 {
+      object.records.clear()
+      object.budget = LuxHours(200 * rng.below(40 * step))
+    }
+  }
+
+  if rng.below(3) > 0 {
+    around = Period { first: horizon.first - 2 * step, last: horizon.last + 2 * step }
+    add_short_records(edit museum, around, edit rng)
+  }
+
+  Job { museum, settings: Settings { horizon, step, rotation: 1 + rng.below(10 * step) } }
+}
+
 // Each limit is set or not, and is up to about `days`.
 pub fn random_limits(edit rng: random.Rng, days: Int) -> Limits {
   var limits = Limits {}
