@@ -2,7 +2,7 @@
 // bookkeeping, so the planner can be changed freely. Each check is proved to imply its rule.
 import ./calendar { Day, Period }
 import ./exposure { Exposure }
-import ./handling { Outing }
+import ./handling { Outing, keeps_limits }
 import ./holdings { CaseId, Museum, Object, ObjectId, has_open_day_for }
 import ./light { Stay, light_over }
 import ./schedule { Entry, Schedule }
@@ -24,6 +24,7 @@ pub spec fn is_safe(museum: Museum, schedule: Schedule) -> Bool {
       if Int(id) < museum.objects.size {
         keeps_budget(museum.objects[id], planned_stays(museum, schedule, id))
           and is_in_one_place(museum.objects[id], planned_stays(museum, schedule, id))
+          and is_handled_well(museum.objects[id], schedule, id)
       }
     })
 }
@@ -46,6 +47,7 @@ pub fn check(museum: Museum, schedule: Schedule) -> Bool {
   for id: ObjectId, object in museum.objects {
     planned = schedule.planned_stays(museum, id)
     if not check_budget(object, planned) or not check_one_place(object, planned) { return false }
+    if not check_handling(object, schedule, id) { return false }
   }
 
   true
@@ -168,6 +170,24 @@ fn check_one_place(object: Object, planned: [Stay]) -> Bool {
   }
 
   true
+}
+
+// Each display with a planned day keeps the object's shortest display, longest display and rest.
+spec fn is_handled_well(object: Object, schedule: Schedule, id: ObjectId) -> Bool {
+  every entry in schedule.entries {
+    if entry.content == :planned(id) {
+      keeps_limits(object.limits, outings(object, schedule, id), entry.case, entry.days)
+    }
+  }
+}
+
+fn check_handling(object: Object, schedule: Schedule, id: ObjectId) -> Bool {
+  claim result == is_handled_well(object, schedule, id)
+
+  itinerary = schedule.itinerary(object, id)
+  schedule.entries.all(entry => {
+    entry.content != :planned(id) or itinerary.breach(entry.case, entry.days) is none
+  })
 }
 
 // The budget holds in every span, whatever day it begins.

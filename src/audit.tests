@@ -1,6 +1,6 @@
 import ./holdings { Place, Record }
 import ./input
-import ./samples { every_day, files, period }
+import ./samples { every_day, files, limited_files, period }
 import ./schedule { Content }
 
 // Each day of it gives 100 lux-hours.
@@ -118,10 +118,11 @@ test "each day of each case has one entry" {
 }
 
 // Checks a schedule for the first six days of January. Each case has a letter for each day: its
-// object, in lower case if that's on file, or a dot for a gap.
-fn accepts_days(north: Str, displays: Str, south: Str = "......") -> Bool {
+// object, in lower case if that's on file, or a dot for a gap. The limits are A's.
+fn accepts_days(north: Str, displays: Str, south: Str = "......", limits: Str = ",,") -> Bool {
   horizon = period("2027-01-01", "2027-01-06")
-  museum = input.read(files("A,900,1 / B,900,1", "North,1,1,A;B / South,1,1,", displays), horizon)
+  given = limited_files("A,900,1,{limits} / B,900,1,,,", "North,1,1,A;B / South,1,1,A", displays)
+  museum = input.read(given, horizon)
   var schedule = Schedule { horizon, steps: [horizon], entries: [] }
   for case: CaseId, _ in museum.cases {
     var first: Int = horizon.first
@@ -159,4 +160,28 @@ test "a display on file isn't shown in another case" {
   expect accepts_days("......", "B,South,2027-01-01,2027-01-03,1,1", south: "bbb...")
   expect not accepts_days("bbb...", "B,South,2027-01-01,2027-01-03,1,1", south: "bbb...")
   expect not accepts_days("bbb...", "B,,2027-01-01,2027-01-03,1,1")
+}
+
+test "a wholly planned display is long enough, even at the end of the plan" {
+  expect accepts_days(each("AAA...", "B..AAA"), "", limits: "3,,")
+  expect not accepts_days(each("AA....", "BBBBAA", "AAA.AA"), "", limits: "3,,")
+  expect not accepts_days("AA....", "", south: "..AAA.", limits: "3,,")
+  expect accepts_days(".....A", "A,North,2027-01-07,2027-01-07,1,1", limits: "3,,")
+}
+
+test "a display with a planned day isn't too long, counting its days outside the plan" {
+  before = "A,North,2026-12-29,2026-12-30,1,1 / A,North,2026-12-31,2027-01-01,1,1"
+  expect accepts_days("aA.AAA", before, limits: ",5,")
+  expect not accepts_days("aAA...", before, limits: ",5,")
+  expect accepts_days("a.A...", before, limits: ",1,")
+}
+
+test "an object rests beside each planned end of a display" {
+  expect accepts_days("A..A..", "", limits: ",,2")
+  expect not accepts_days("A.A...", "", limits: ",,2")
+  expect not accepts_days("AA....", "", south: "..AA..", limits: ",,1")
+
+  later = "A,,2027-01-08,2027-01-09,0,0"
+  expect accepts_days("AAAAA.", later, limits: ",,2")
+  expect not accepts_days("AAAAAA", later, limits: ",,2")
 }

@@ -88,14 +88,16 @@ spec fn is_on_file(outings: [Outing], day: Int) -> Bool {
 // A display is an unbroken run of days in one case. These are the ends of one that has `day`.
 spec fn display_first(outings: [Outing], case: CaseId, day: Int) -> Int {
   decreases day - first_day_ever
-  claim result <= day
+  claim result <= day and not is_in(outings, case, result - 1)
+  claim every earlier in result..day { is_in(outings, case, earlier) }
 
   if is_in(outings, case, day - 1) { display_first(outings, case, day - 1) } else { day }
 }
 
 spec fn display_last(outings: [Outing], case: CaseId, day: Int) -> Int {
   decreases last_day_ever - day
-  claim result >= day
+  claim result >= day and not is_in(outings, case, result + 1)
+  claim every later in day + 1..result + 1 { is_in(outings, case, later) }
 
   if is_in(outings, case, day + 1) { display_last(outings, case, day + 1) } else { day }
 }
