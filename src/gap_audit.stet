@@ -1,15 +1,15 @@
 // The check that every gap passes before it is printed: each object that suits the case has a true
-// reason to stay out, in each step that is open for the case. The check is proved to imply that
-// rule.
+// reason to stay out, in each step that is open for the case, and no run of steps could be added
+// either. The check is proved to imply that rule.
 import ./audit { planned_stays }
 import ./calendar { Day, Period }
 import ./exposure { Exposure }
-import ./handling { Itinerary, Outing, is_first_breach }
+import ./handling { Itinerary, Outing, fits, has_room, is_first_breach }
 import ./holdings { Case, CaseId, Museum, Object, ObjectId, has_open_day_for }
 import ./ledger { Ledger, Shortfall }
 import ./light { Lighting, Stay, light_over }
 import ./schedule { Entry, Obstacle, Schedule }
-import ./steps { are_in_order }
+import ./steps { are_in_order, days_of }
 
 pub spec fn explains_gaps(museum: Museum, schedule: Schedule) -> Bool {
   require audit.is_safe(museum, schedule)
@@ -129,9 +129,14 @@ spec fn explains_absences(museum: Museum, schedule: Schedule, id: ObjectId) -> B
     if entry.content is :gap(obstacles) and obstacles.get(id) is some(found) {
       case = museum.cases[entry.case]
       open = open_steps(museum, case, schedule.steps)
-      follow_on(found, entry.days) and every obstacle in found {
-        is_true(commitments(museum, schedule, id), obstacle, open, entry.case, case.lighting)
-      }
+      of = commitments(museum, schedule, id)
+      gap_steps = schedule.steps.filter(step => step.overlaps(entry.days))
+      follow_on(found, entry.days)
+        and (every obstacle in found { is_true(of, obstacle, open, entry.case, case.lighting) })
+        and if found.any(obstacle => obstacle.reason.is_limit()) {
+          no_run_can_be_added(museum, of, entry.case, gap_steps)
+            and says_why_too_short(museum, of, entry.case, gap_steps, found)
+        }
     }
   }
 }
@@ -143,7 +148,7 @@ fn check_absences(
   id: ObjectId,
 ) -> Bool {
   proved require audit.is_safe(museum, schedule) and Int(id) < museum.objects.size
-  proved require open_by_case.size == museum.cases.size
+  proved require are_in_order(schedule.steps) and open_by_case.size == museum.cases.size
   proved require every at, open in open_by_case {
     open == open_steps(museum, museum.cases[at], schedule.steps) and are_in_order(open)
   }
@@ -164,6 +169,12 @@ fn check_absences(
     if not found.all(obstacle => subject.check_obstacle(obstacle, open, entry.case, lighting)) {
       return false
     }
+
+    // Any other reason rules out every run that has its step. A limit needn't.
+    if not found.any(obstacle => obstacle.reason.is_limit()) { continue }
+    gap_steps = steps.overlapping(schedule.steps, entry.days)
+    if not subject.check_runs(museum, entry.case, gap_steps) { return false }
+    if not subject.check_too_short(museum, entry.case, gap_steps, found) { return false }
   }
 
   true
@@ -300,14 +311,19 @@ fn Subject.check_no_light(self, covered: [Period], lighting: Lighting, suggested
 
   var start = suggested
   for step in covered {
-    stay = Stay { days: step, lighting }
-    if @check_overspends(stay, start) { continue }
-    shortfall = @ledger.shortfall(stay) else return false
-    start = shortfall.span.first
-    if not @check_overspends(stay, start) { return false }
+    start = @find_overspent(Stay { days: step, lighting }, start) else return false
   }
 
   true
+}
+
+// Returns the first day of a span that the stay would overspend, which is `suggested` if it can be.
+fn Subject.find_overspent(self, stay: Stay, suggested: Day) -> Day? {
+  claim if result is some(first) { overspends(@commitments(), stay, first) }
+
+  if @check_overspends(stay, suggested) { return suggested }
+  first = (try @ledger.shortfall(stay)).span.first
+  if @check_overspends(stay, first) { first } else { none }
 }
 
 fn Subject.check_overspends(self, stay: Stay, first: Day) -> Bool {
@@ -316,4 +332,127 @@ fn Subject.check_overspends(self, stay: Stay, first: Day) -> Bool {
   span = calendar.span_from(first, @object.years)
   needed = stay.light_in(span)
   needed > 0 and needed > @object.budget - @light.light_in(span)
+}
+
+// Each run of the gap's steps that has an open one, and that the object is free for and its limits
+// allow, would take it over budget.
+spec fn no_run_can_be_added(museum: Museum, of: Commitments, case: CaseId, gap: [Period]) -> Bool {
+  opaque
+
+  require Int(case) < museum.cases.size
+
+  every start in 0..gap.size { rules_out_runs_from(museum, of, case, gap, start) }
+}
+
+spec fn rules_out_runs_from(
+  museum: Museum,
+  of: Commitments,
+  case: CaseId,
+  gap: [Period],
+  start: Int,
+) -> Bool {
+  require Int(case) < museum.cases.size and 0 <= start
+
+  every end in start + 1..gap.size + 1 {
+    if fits(of.object.limits, of.outings, case, gap, start, end)
+        and (any step in start..end { has_open_day_for(museum, museum.cases[case], gap[step]) }) {
+      days = Period { first: gap[start].first, last: gap[end - 1].last }
+      any first: Day {
+        overspends(of, Stay { days, lighting: museum.cases[case].lighting }, first)
+      }
+    }
+  }
+}
+
+// From each step, this only tries the shortest run that reaches an open one, since a longer run
+// needs at least as much light.
+fn Subject.check_runs(self, museum: Museum, case: CaseId, gap: [Period]) -> Bool {
+  proved require Int(case) < museum.cases.size and are_in_order(gap)
+  claim if result { no_run_can_be_added(museum, @commitments(), case, gap) }
+
+  lighting = museum.cases[case].lighting
+  var next_open: Size? = none, span_start: Day = 0
+  for start in reverse 0..gap.size {
+    invariant every later in start..gap.size {
+      rules_out_runs_from(museum, @commitments(), case, gap, later)
+    }
+
+    invariant if next_open is some(open) { start <= open < gap.size }
+    invariant every step in start..(next_open else gap.size) {
+      not has_open_day_for(museum, museum.cases[case], gap[step])
+    }
+
+    if not museum.is_closed_for(museum.cases[case], gap[start]) { next_open = start }
+    open = next_open else continue
+    end = @itinerary.shortest_run(case, gap, start, open) else continue
+    stay = Stay { days: days_of(gap, start, end), lighting }
+    span_start = @find_overspent(stay, span_start) else return false
+    prove every longer in end..gap.size + 1 {
+      overspends(
+        @commitments(),
+        Stay { days: Period { first: gap[start].first, last: gap[longer - 1].last }, lighting },
+        span_start,
+      )
+    } by {
+      light.longer_stay_has_more(
+        stay,
+        Stay { days: Period { first: gap[start].first, last: gap[longer - 1].last }, lighting },
+        span_start,
+        calendar.span_from(span_start, @object.years).last,
+      )
+    }
+  }
+
+  true
+}
+
+// Where the step alone is too short, light is blamed just when some run that includes it has room.
+spec fn says_why_too_short(
+  museum: Museum,
+  of: Commitments,
+  case: CaseId,
+  gap: [Period],
+  obstacles: [Obstacle],
+) -> Bool {
+  opaque
+
+  require Int(case) < museum.cases.size
+
+  every obstacle in obstacles {
+    every at, step in gap {
+      if obstacle.reason is :no_light_for_shortest | :breaks(:too_short)
+          and step.overlaps(obstacle.days)
+          and has_open_day_for(museum, museum.cases[case], step) {
+        (obstacle.reason is :no_light_for_shortest)
+          == has_room(of.object.limits, of.outings, case, gap, at)
+      }
+    }
+  }
+}
+
+fn Subject.check_too_short(
+  self,
+  museum: Museum,
+  case: CaseId,
+  gap: [Period],
+  obstacles: [Obstacle],
+) -> Bool {
+  proved require Int(case) < museum.cases.size and are_in_order(gap)
+  claim if result {
+    says_why_too_short(museum, @commitments(), case, gap, obstacles)
+  }
+
+  room = @itinerary.room(case, gap)
+  for obstacle in obstacles {
+    if obstacle.reason is not :no_light_for_shortest | :breaks(:too_short) { continue }
+    for at, step in gap {
+      if step.overlaps(obstacle.days)
+          and room[at] != (obstacle.reason is :no_light_for_shortest)
+          and not museum.is_closed_for(museum.cases[case], step) {
+        return false
+      }
+    }
+  }
+
+  true
 }

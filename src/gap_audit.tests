@@ -2,7 +2,7 @@ import ./holdings { CaseId }
 import ./input
 import ./light { LuxHours }
 import ./planner { Settings }
-import ./samples { files, period }
+import ./samples { day, files, limited_files, period }
 import ./schedule { Obstacles, Reason }
 
 const february = period("2027-02-01", "2027-02-28")
@@ -106,4 +106,41 @@ test "the span is a whole one, and has just the light left that is said, which i
   expect not accepts_figures(first_week, 700, "2026-06-01", "2027-05-31", 499.99)
   expect accepts_figures(first_week, 700, "2026-06-02", "2027-06-01", 600)
   expect not accepts_figures(first_week, 700, "2026-06-03", "2027-06-02", 700)
+}
+
+// Says whether the check accepts this reason for a gap in the first three weeks of February, after
+// which North has a display on file. `cells` are A's budget, span and limits.
+fn accepts_limit(cells: Str, reason: Reason, loans: Str = "") -> Bool {
+  display = "Z,North,2027-02-22,2027-02-28,0,0"
+  museum =
+    input.read(limited_files("A,{cells} / Z,0,1,,,", "North,10,10,A", display, loans), february)
+  var schedule = planner.plan(museum, Settings { horizon: february, step: 7, rotation: 90 })
+  days = period("2027-02-01", "2027-02-21")
+  obstacles = Map.of(museum.cases[0].suits, id => (id, List.filled(1, Obstacle { days, reason })))
+  on_file = schedule.entries[schedule.entries.size - 1]
+  schedule.entries = [Entry { ..on_file, days, content: :gap(obstacles) }, on_file]
+  check(museum, schedule)
+}
+
+test "a limit is only blamed if it's the first that each step would break" {
+  loans = "A,Oslo,2026-12-01,2026-12-01,0,0 / A,Lyon,2027-01-31,2027-01-31,0,0"
+  rest_after: Reason = :breaks(:rest_after(day("2027-01-31")))
+  expect accepts_limit("9000,1,,6,15", rest_after, loans)
+  expect not accepts_limit("9000,1,,6,14", rest_after, loans)
+  expect not accepts_limit("9000,1,,6,99", :breaks(:rest_after(day("2026-12-01"))), loans)
+  expect not accepts_limit("9000,1,,6,15", :breaks(:too_long), loans)
+  expect accepts_limit("9000,1,,6,0", :breaks(:too_long), loans)
+  expect not accepts_limit("9000,1,,7,0", :breaks(:too_long), loans)
+}
+
+test "a gap is refused if a run of its steps could be added, though no step could alone" {
+  expect accepts_limit("2099,1,21,,", :no_light_for_shortest)
+  expect not accepts_limit("2100,1,21,,", :no_light_for_shortest)
+  expect not accepts_limit("2100,1,21,,", :breaks(:too_short))
+}
+
+test "a shortest display lacks light just when some run has room for it" {
+  expect not accepts_limit("2099,1,21,,", :breaks(:too_short))
+  expect accepts_limit("2099,1,22,,", :breaks(:too_short))
+  expect not accepts_limit("2099,1,22,,", :no_light_for_shortest)
 }

@@ -102,6 +102,14 @@ pub proof fn earlier_span_has_less(stays: [Stay], first: Int, last: Int, start: 
   claim light_over(stays, first, last) <= light_over(stays, start, end)
 }
 
+pub proof fn longer_stay_has_more(stay: Stay, longer: Stay, first: Int, last: Int) {
+  require longer.lighting == stay.lighting and longer.days.covers(stay.days)
+  decreases last + 1 - first
+  claim light_over([stay], first, last) <= light_over([longer], first, last)
+
+  if first <= last { longer_stay_has_more(stay, longer, first, last - 1) }
+}
+
 proof fn lit_on_some_day(stay: Stay, last: Int) {
   require last <= stay.days.last
   decreases last + 1 - stay.days.first

@@ -32,6 +32,8 @@ pub type Reason =
   // The step alone would be too short, and the longer runs that have room lack the light.
   | no_light_for_shortest
 
+pub fn Reason.is_limit(self) -> Bool { self is :breaks(_) | :no_light_for_shortest }
+
 // Returns the displays that the schedule adds for this object, each lit as its case is.
 pub fn Schedule.planned_stays(self, museum: Museum, object: ObjectId) -> List<Stay> {
   @entries
