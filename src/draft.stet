@@ -66,6 +66,15 @@ pub fn Draft.is_closed(self, step: Size, case: CaseId) -> Bool {
   @museum.is_closed_for(@museum.cases[case], @steps[step])
 }
 
+// Returns the first step from `start` on that is open for the case.
+pub fn Draft.next_open_step(self, start: Size, case: CaseId) -> Size? {
+  for step in start..@steps.size {
+    if not @is_closed(step, case) { return step }
+  }
+
+  none
+}
+
 pub fn Draft.slot(self, step: Size, case: CaseId) -> Slot { @slots[case][step] }
 
 // Returns the objects that are planned for the case just before and just after the step.
@@ -120,7 +129,7 @@ pub fn Draft.can_show(self, step: Size, case: CaseId, object: ObjectId) -> Bool 
     and @ledgers[object].can_afford(@stay(step, case))
 }
 
-// Says whether the object's limits let it be added for this step alone.
+// Says whether the object's limits let it have this step, joined to any display that it touches.
 pub fn Draft.limits_allow(self, step: Size, case: CaseId, object: ObjectId) -> Bool {
   not @museum.objects[object].has_limits()
     or @itineraries[object].breach(case, @steps[step]) is none
@@ -139,12 +148,7 @@ pub fn Draft.limits_allow_moves(self, object: ObjectId, moves: [Move]) -> Bool {
 // Returns the end of the shortest run of empty steps that the object can be added for, which begins
 // with `start` and has an open one.
 pub fn Draft.shortest_run(self, start: Size, case: CaseId, object: ObjectId) -> Size? {
-  var open = start
-  while @is_closed(open, case) {
-    open += 1
-    if open == @steps.size { return none }
-  }
-
+  open = try @next_open_step(start, case)
   end = try @itineraries[object].shortest_run(case, @steps, start, open)
   if not @is_empty(start, end, case) or not @can_afford(start, end, case, object) { return none }
   end

@@ -702,6 +702,31 @@ test "a shortest display may lack light, or lack room" with scenarios {
   })
 }
 
+test "a display ends sooner, so that the next can last long enough" with scenarios {
+  given = limited_files(
+    "A,16800,1,28,, / B,100000,1,28,,0",
+    "Hall,50,8,A;B",
+    loans: "B,Lyon,2027-01-04,2027-01-31,50,8",
+  )
+  with_files(given, () => {
+    expect run_command("in --from 2027-01-04 --to 2027-02-28") == CommandResult {
+      stdout: """
+        Rotation schedule for 2027-01-04 to 2027-02-28
+        56 of 56 case-days are filled, with 0 gaps.
+
+        CASE  DATES                     DAYS  LUX-HOURS  OBJECT
+        Hall  2027-01-04 to 2027-01-31    28     11,200  A
+        Hall  2027-02-01 to 2027-02-28    28     11,200  B
+
+        OBJECT   BUDGET  YEARS  PLANNED    PEAK  IN THE SPAN
+        A        16,800      1   11,200  11,200  2027-01-04 to 2028-01-03
+        B       100,000      1   11,200  22,400  2027-01-04 to 2028-01-03
+
+        """,
+    }
+  })
+}
+
 test "a display doesn't run through a dark day that would make it too long" with scenarios {
   given = limited_files("A,100000,1,,6, / B,100000,1,,,", "Nook,50,0 8 8 8 8 8 6,A / Lobby,50,8,B")
   with_files(given, () => {

@@ -190,6 +190,30 @@ fn check_neighbors(museum: Museum, schedule: Schedule, case: CaseId, closed: Per
   }
 }
 
+// No object could fill an open step of the gap by beginning sooner, with the planned display before
+// the gap cut short but still within its limits.
+fn check_changeover(job: Job, schedule: Schedule, lives: [Diary], earlier: Entry, gap: Entry) {
+  :planned(holder) = earlier.content else return
+  museum = job.museum
+  case = museum.cases[gap.case]
+  ends = steps_of(museum, job.settings, gap.days)
+    .map(step => step.last)
+    .filter(last => not is_closed_for(museum, case, Period { ..gap.days, last }))
+  logbooks = case.suits.map(id => Logbook.new(museum, schedule, id))
+  for step in steps_of(museum, job.settings, earlier.days) {
+    var shortened = Logbook.new(museum, schedule, holder)
+    shortened.mark(Period { ..earlier.days, first: step.first }, :stored)
+    if step.first > earlier.days.first and shortened.faults(earlier.days.first) != [] { continue }
+    for at, id in case.suits {
+      for last in ends {
+        run = Period { first: step.first, last }
+        expect not logbooks[at].allows(run, gap.case)
+          or not can_afford(museum.objects[id], lives[Int(id)], run, case.lighting)
+      }
+    }
+  }
+}
+
 // Reads the first "DATE to DATE" in a line.
 fn printed_period(line: Str) -> Period {
   (before, some(after)) = line.cut_text(" to ") else panic("the line has no dates")
@@ -239,15 +263,17 @@ fn check_job(job: Job) {
     }
   }
 
-  for entry in schedule.entries {
+  for at, entry in schedule.entries {
     case = museum.cases[entry.case]
     if entry.content is :planned(_) { expect not is_closed_for(museum, case, entry.days) }
     :gap(obstacles) = entry.content else continue
     steps = steps_of(museum, settings, entry.days)
     check_gap(museum, schedule, lives, case, steps, obstacles)
     check_nothing_available(job, lives, case, entry.days)
-    for id in case.suits.filter(id => museum.objects[id].limits != Limits {}) {
-      check_limits(job, schedule, id, lives[Int(id)], entry)
+    limited = case.suits.filter(id => museum.objects[id].limits != Limits {})
+    for id in limited { check_limits(job, schedule, id, lives[Int(id)], entry) }
+    if not limited.is_empty() and entry.days.first > horizon.first {
+      check_changeover(job, schedule, lives, schedule.entries[at - 1], entry)
     }
 
     for closed in steps.filter(days => is_closed_for(museum, case, days)) {

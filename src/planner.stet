@@ -1,6 +1,7 @@
 // Chooses what goes in each case.
 import ./audit
 import ./calendar { Days, Period }
+import ./changeovers
 import ./draft { Draft }
 import ./gap_audit
 import ./gaps
@@ -39,6 +40,7 @@ fn propose(museum: Museum, settings: Settings, steps: [Period]) -> List<Entry> {
     empty_before = draft.empty_count()
     for step in 0..draft.steps.size { fill_step(edit draft, step, settings.rotation) }
     trades.close_gaps(edit draft)
+    changeovers.close_gaps(edit draft)
     if draft.empty_count() == empty_before { break }
   }
 
@@ -112,6 +114,7 @@ fn reuse_unseen_objects(edit draft: Draft, rotation: Days) {
       })
     }
 
+    changeovers.close_gaps(edit draft)
     if draft.empty_count() == empty_before { break }
   }
 }

@@ -1,6 +1,6 @@
 import ./calendar
 import ./input { Files }
-import ./samples { files, period }
+import ./samples { files, limited_files, period }
 
 // Plans by the week, with turns of two. Each case's row has a letter for each day that `is_shown`:
 // its object, in lower case if that's on file, or a dot for a gap.
@@ -95,6 +95,41 @@ test "a trade that frees too little light is undone" {
 test "a museum may have no objects, or no cases" {
   expect weeks(files("", "North,10,10,")) == ["........"]
   expect weeks(files("A,1,1", "")).is_empty()
+}
+
+test "limits outrank turns" {
+  expect weeks(limited_files("A,9000,1,21,, / B,9000,1,,7,", "North,10,10,A;B")) == ["AAABAAAB"]
+  expect weeks(limited_files("A,9000,1,,,28 / B,9000,1,,,28", "North,10,10,A;B")) == ["AABBBBAA"]
+}
+
+test "an object isn't moved to another case in the middle of its shortest display" {
+  cases = "North,10,10,A;B / South,10,10,A"
+  display = "Z,South,2027-01-04,2027-01-10,0,0"
+  expect weeks(limited_files("A,9000,1,21,, / B,9000,1,,, / Z,0,1,,,", cases, display))
+    == ["AAABBBBB", "z..AAAAA"]
+}
+
+test "an object hands over its steps for light only as its limits allow" {
+  loan = "B,Lyon,2027-02-22,2027-02-28,0,0"
+  expect weeks(limited_files("A,1400,1,,,7 / B,9000,1,,,", "North,10,10,A;B", loans: loan))
+    == ["ABBBBBBA"]
+  expect weeks(limited_files("A,1400,1,,,49 / B,9000,1,,,", "North,10,10,A;B", loans: loan))
+    == ["AABBBBB."]
+}
+
+test "a changeover moves back, and so do earlier ones if a display would be too short" {
+  // Each object is on loan until the one before it could have lasted long enough.
+  loans = "B,Lyon,2027-01-04,2027-01-17,0,0 / C,Lyon,2027-01-04,2027-02-07,0,0"
+  objects = "A,2800,1,14,, / B,2100,1,21,, / C,9000,1,21,,"
+  away = "B,Oslo,2027-02-22,2027-02-28,0,0"
+  expect weeks(limited_files(objects, "North,10,10,A;B;C", loans: "{loans} / {away}"))
+    == ["AABBBCCC"]
+}
+
+test "a changeover stays if the earlier display can't be any shorter" {
+  loan = "B,Lyon,2027-01-04,2027-01-31,0,0"
+  expect weeks(limited_files("A,4200,1,35,, / B,9000,1,28,,", "North,10,10,A;B", loans: loan))
+    == ["AAAAAA.."]
 }
 
 // In the rest, displays of Z cut closed days off from their weeks.

@@ -1,0 +1,86 @@
+// Closes gaps that only come from where a changeover falls. An object that has no room for its
+// shortest display in a gap may have enough if the display before the gap ends sooner.
+import ./draft { Draft }
+import ./holdings { CaseId, ObjectId }
+
+// A slot of the case, and the object that it had before it was changed.
+type Undo { step: Size, object: ObjectId? }
+
+// Every slot that was filled stays filled, and a change is only kept if it fills an open step.
+pub fn close_gaps(edit draft: Draft) {
+  museum = draft.museum
+  for case: CaseId, _ in museum.cases {
+    for step in 1..draft.steps.size {
+      if draft.slot(step, case) is :empty and draft.slot(step - 1, case) is :planned(_) {
+        close_gap(edit draft, step, case)
+      }
+    }
+  }
+}
+
+// Moves the changeover at `gap_start` back by as few steps as will let an object in.
+fn close_gap(edit draft: Draft, gap_start: Size, case: CaseId) {
+  museum = draft.museum
+  open = draft.next_open_step(gap_start, case) else return
+
+  // An object without limits could have had the open step alone, if it could have had any run.
+  var candidates = museum.cases[case].suits.filter(object => {
+    museum.objects[object].has_limits() and draft.is_free(open, object)
+  })
+
+  for start in reverse 0..gap_start {
+    if candidates.is_empty() or draft.slot(start, case) is not :planned(_) { return }
+    candidates.retain(object => {
+      draft.is_free(start, object) and draft.can_afford(start, open + 1, case, object)
+    })
+
+    for object in candidates {
+      end = draft.itineraries[object].shortest_run(case, draft.steps, start, open) else continue
+      if not draft.is_empty(gap_start, end, case) { continue }
+      if not draft.can_afford(start, end, case, object) { continue }
+      if take_over(edit draft, start, end, case, object) { return }
+      break  // The earlier displays can't end here, whatever comes next.
+    }
+  }
+}
+
+// Gives the steps `start..end` to the object, or else changes nothing.
+fn take_over(edit draft: Draft, start: Size, end: Size, case: CaseId, object: ObjectId) -> Bool {
+  var undos = List<Undo>()
+  for step in start..end { undos.push(give(edit draft, step, case, object)) }
+  if lengthen_earlier(edit draft, start, case, edit undos) { return true }
+
+  for undo in reverse undos { _ = give(edit draft, undo.step, case, undo.object) }
+  false
+}
+
+// A display that is now too short, since it ends at `changeover`, has to begin sooner too. That may
+// do the same to the one before it. Returns false if one of them can't.
+fn lengthen_earlier(
+  edit draft: Draft,
+  changeover: Size,
+  case: CaseId,
+  edit undos: List<Undo>,
+) -> Bool {
+  var start = changeover
+  while start > 0
+      and draft.slot(start - 1, case) is :planned(object)
+      and not draft.limits_allow(start - 1, case, object) {
+    while start > 0 and draft.slot(start - 1, case) == :planned(object) { start -= 1 }
+    while draft.itineraries[object].breach(case, draft.steps[start]) is some(breach) {
+      if breach is not :too_short or start == 0 { return false }
+      start -= 1
+      if draft.slot(start, case) is :on_file(_) or not draft.is_free(start, object) { return false }
+      if not draft.can_afford(start, start + 1, case, object) { return false }
+      undos.push(give(edit draft, start, case, object))
+    }
+  }
+
+  true
+}
+
+fn give(edit draft: Draft, step: Size, case: CaseId, object: ObjectId?) -> Undo {
+  undo = Undo { step, object: draft.take_out(step, case) }
+  if object is some(id) { draft.put(step, case, id) }
+  undo
+}
