@@ -22,6 +22,7 @@ pub fn close_gaps(edit draft: Draft) {
 fn close_gap(edit draft: Draft, gap_start: Size, case: CaseId) {
   museum = draft.museum
   open = draft.next_open_step(gap_start, case) else return
+  if not draft.is_empty(gap_start, open + 1, case) { return }
 
   // An object without limits could have had the open step alone, if it could have had any run.
   var candidates = museum.cases[case].suits.filter(object => {

@@ -52,7 +52,31 @@ fn Ledger.first_span_with(self, day: Day) -> Size {
 fn Ledger.span(self, at: Size) -> Period { calendar.span_from(@first_start + at, @years) }
 
 pub fn Ledger.can_afford(self, stay: Stay, instead_of: Lighting = dark) -> Bool {
-  @shortfall(stay, instead_of) is none
+  // A long stay lies partly in many spans, which are slow to add up. So this stops at the first
+  // span that is short, and begins with those that include all of the stay.
+  reach = @reach(stay.days)
+  whole = stay.light()
+  if reach.whole_from < reach.whole_to {
+    at = @left.lowest(reach.whole_from, reach.whole_to)
+    if whole > @left.values[at] and @shortfall_at(at, stay, instead_of) is not none { return false }
+  }
+
+  for (from, to) in [(reach.whole_to, reach.to), (reach.from, reach.whole_from)] {
+    for at in from..to {
+      if whole > @left.values[at] and @shortfall_at(at, stay, instead_of) is not none {
+        return false
+      }
+    }
+  }
+
+  true
+}
+
+fn Ledger.shortfall_at(self, at: Size, stay: Stay, instead_of: Lighting) -> Shortfall? {
+  span = @span(at)
+  left = @left.values[at]
+  needed = stay.light_in(span) - Stay { days: stay.days, lighting: instead_of }.light_in(span)
+  if needed > max(left, 0) { Shortfall { span, left, needed } } else { none }
 }
 
 // Returns the span that the stay would put furthest over budget, or the latest of those that tie.
@@ -63,13 +87,11 @@ pub fn Ledger.shortfall(self, stay: Stay, instead_of: Lighting = dark) -> Shortf
   whole = stay.light()
   var worst: Shortfall? = none, worst_excess: LuxHours = 0
   reach.each_candidate(@left, at => {
-    left = @left.values[at]
-    if whole - left <= worst_excess { return }
-    span = @span(at)
-    needed = stay.light_in(span) - Stay { days: stay.days, lighting: instead_of }.light_in(span)
-    if needed > 0 and needed - left > worst_excess {
-      worst = Shortfall { span, left, needed }
-      worst_excess = needed - left
+    if whole - @left.values[at] <= worst_excess { return }
+    if @shortfall_at(at, stay, instead_of) is some(found)
+        and found.needed - found.left > worst_excess {
+      worst = found
+      worst_excess = found.needed - found.left
     }
   })
 

@@ -2,30 +2,13 @@
 # Plans ten years for 500 objects and 40 cases with the built program, $PROGRAM: once with light to
 # spare, and once with too little, which makes the planner search hardest.
 set -eu
+. "$(dirname "$0")/large_museum.sh"
 
-# Writes a museum whose budgets are from $1 to twice that, over ten years.
-write_museum() {
-  awk -v budget="$1" 'BEGIN {
-    print "object,group,budget,span_years" > "objects.csv"
-    print "case,lux,hours,suits" > "cases.csv"
-    print "object,case,first_day,last_day,lux,hours" > "displays.csv"
-    print "object,borrower,first_day,last_day,lux,hours" > "loans.csv"
-    for (i = 0; i < 500; i++) {
-      printf "O%d,g%d,%d,10\n", i, i % 10, budget + budget * (i * 37 % 100) / 100 > "objects.csv"
-      printf "O%d,,%d-03-01,%d-04-15,50,8\n", i, 1990 + i % 37, 1990 + i % 37 > "displays.csv"
-      printf "O%d,Lyon,%d-06-01,%d-07-15,50,8\n", i, 2027 + i % 13, 2027 + i % 13 > "loans.csv"
-    }
-    for (i = 0; i < 40; i++) {
-      printf "C%d,%d,0 8 8 8 8 10 6,g%d;g%d\n", i, 30 + i * 7 % 50, i % 10, i / 4 > "cases.csv"
-    }
-  }'
-}
-
-write_museum 150000
+write_museum 150000 ,,
 "$PROGRAM" . --from 2027-01-04 --to 2036-12-28 > out
 grep -q '^145,880 of 145,880 case-days are filled, with 0 gaps' out
 
-write_museum 60000
+write_museum 60000 ,,
 "$PROGRAM" . --from 2027-01-04 --to 2036-12-28 > out
 grep -q '^Gap in ' out
 grep -q 'not enough light left' out

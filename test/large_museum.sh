@@ -1,0 +1,19 @@
+# Writes a museum whose budgets are from $1 to twice that, over ten years. $2 is every object's
+# min_days, max_days and rest_days.
+write_museum() {
+  awk -v budget="$1" -v limits="$2" 'BEGIN {
+    print "object,group,budget,span_years,min_days,max_days,rest_days" > "objects.csv"
+    print "case,lux,hours,suits" > "cases.csv"
+    print "object,case,first_day,last_day,lux,hours" > "displays.csv"
+    print "object,borrower,first_day,last_day,lux,hours" > "loans.csv"
+    for (i = 0; i < 500; i++) {
+      printf "O%d,g%d,%d,10,%s\n", i, i % 10, budget + budget * (i * 37 % 100) / 100, limits \
+        > "objects.csv"
+      printf "O%d,,%d-03-01,%d-04-15,50,8\n", i, 1990 + i % 37, 1990 + i % 37 > "displays.csv"
+      printf "O%d,Lyon,%d-06-01,%d-07-15,50,8\n", i, 2027 + i % 13, 2027 + i % 13 > "loans.csv"
+    }
+    for (i = 0; i < 40; i++) {
+      printf "C%d,%d,0 8 8 8 8 10 6,g%d;g%d\n", i, 30 + i * 7 % 50, i % 10, i / 4 > "cases.csv"
+    }
+  }'
+}
