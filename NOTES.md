@@ -33,7 +33,7 @@ None.
 - Where a step has only days that are closed for a case, a planned display beside it in that case runs through it, if its object is free and its limits allow. If there's one on each side, either may.
 - Otherwise those days are empty, count as unfilled, and form one gap with any gap beside them. Each object's reason for the gap's next open step covers them, or else its reason for the step before. A gap whose days are all closed for its case says just that the museum is closed, if it is on all of them, or else that the case is dark.
 - An object needn't leave its case on a dark day to fill another case.
-- Where an object could last long enough to fill some of a gap if it began earlier, the planned display before the gap ends sooner to let it.
+- Where an object could last long enough to fill some of a gap if it began earlier, the planned display before the gap ends sooner to let it. Failing that, that display begins later, if another object can have its first steps and it can then reach the gap.
 - A limit is only given as a reason if the object is free, and has the light, for that step. It's the first that adding the step alone would break: rest on the earlier side, rest on the later side, the longest display, the shortest. Neighboring steps with the same words share a line.
 - The shortest display lacks light if some run of the gap's steps that includes this one would break only the budget. Otherwise it lacks room.
 - A turn is `--rotate` rounded up to whole steps.

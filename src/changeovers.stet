@@ -1,5 +1,6 @@
 // Closes gaps that only come from where a changeover falls. An object that has no room for its
-// shortest display in a gap may have enough if the display before the gap ends sooner.
+// shortest display in a gap may have enough if the display before the gap ends sooner. And a
+// display that can't last any longer may reach the gap if it begins later.
 import ./draft { Draft }
 import ./holdings { CaseId, ObjectId }
 
@@ -18,11 +19,16 @@ pub fn close_gaps(edit draft: Draft) {
   }
 }
 
-// Moves the changeover at `gap_start` back by as few steps as will let an object in.
 fn close_gap(edit draft: Draft, gap_start: Size, case: CaseId) {
-  museum = draft.museum
   open = draft.next_open_step(gap_start, case) else return
   if not draft.is_empty(gap_start, open + 1, case) { return }
+  if not end_sooner(edit draft, gap_start, open, case) { begin_later(edit draft, gap_start, case) }
+}
+
+// Moves the changeover at `gap_start` back by as few steps as will let an object in for the gap's
+// first `open` step. Returns false if it can't.
+fn end_sooner(edit draft: Draft, gap_start: Size, open: Size, case: CaseId) -> Bool {
+  museum = draft.museum
 
   // An object without limits could have had the open step alone, if it could have had any run.
   var candidates = museum.cases[case].suits.filter(object => {
@@ -30,7 +36,7 @@ fn close_gap(edit draft: Draft, gap_start: Size, case: CaseId) {
   })
 
   for start in reverse 0..gap_start {
-    if candidates.is_empty() or draft.slot(start, case) is not :planned(_) { return }
+    if candidates.is_empty() or draft.slot(start, case) is not :planned(_) { break }
     candidates.retain(object => {
       draft.is_free(start, object) and draft.can_afford(start, open + 1, case, object)
     })
@@ -39,10 +45,12 @@ fn close_gap(edit draft: Draft, gap_start: Size, case: CaseId) {
       end = draft.itineraries[object].shortest_run(case, draft.steps, start, open) else continue
       if not draft.is_empty(gap_start, end, case) { continue }
       if not draft.can_afford(start, end, case, object) { continue }
-      if take_over(edit draft, start, end, case, object) { return }
+      if take_over(edit draft, start, end, case, object) { return true }
       break  // The earlier displays can't end here, whatever comes next.
     }
   }
+
+  false
 }
 
 // Gives the steps `start..end` to the object, or else changes nothing.
@@ -51,7 +59,7 @@ fn take_over(edit draft: Draft, start: Size, end: Size, case: CaseId, object: Ob
   for step in start..end { undos.push(give(edit draft, step, case, object)) }
   if lengthen_earlier(edit draft, start, case, edit undos) { return true }
 
-  for undo in reverse undos { _ = give(edit draft, undo.step, case, undo.object) }
+  undo_all(edit draft, case, undos)
   false
 }
 
@@ -67,7 +75,7 @@ fn lengthen_earlier(
   while start > 0
       and draft.slot(start - 1, case) is :planned(object)
       and not draft.limits_allow(start - 1, case, object) {
-    while start > 0 and draft.slot(start - 1, case) == :planned(object) { start -= 1 }
+    start = draft.run_start(start - 1, case)
     while draft.itineraries[object].breach(case, draft.steps[start]) is some(breach) {
       if breach is not :too_short or start == 0 { return false }
       start -= 1
@@ -80,8 +88,47 @@ fn lengthen_earlier(
   true
 }
 
+// Gives the first steps of the display before the gap to a stand-in, as few as will let that
+// display go on into the gap. Without limits on either object, that's left to the trades.
+fn begin_later(edit draft: Draft, gap_start: Size, case: CaseId) {
+  museum = draft.museum
+  :planned(object) = draft.slot(gap_start - 1, case) else panic("the gap follows a display")
+  first = draft.run_start(gap_start - 1, case)
+  suited = museum.cases[case].suits.filter(other => {
+    other != object and (museum.objects[object].has_limits() or museum.objects[other].has_limits())
+  })
+
+  stand_ins =
+    draft.neighbors_first(first, case, suited).filter(other => draft.is_free(first, other))
+  if stand_ins.is_empty() { return }
+
+  var undos = List<Undo>()
+  for start in first + 1..=gap_start {
+    undos.push(give(edit draft, start - 1, case, none))
+    if draft.itineraries[object].breach(case, draft.steps[start]) is some(:rest_after(_)) {
+      continue
+    }
+
+    end = draft.shortest_run(gap_start, case, object) else continue
+    stand_in = stand_ins.first_where(other => {
+      draft.itineraries[other].shortest_run(case, draft.steps, first, start - 1) == start
+        and draft.can_afford(first, start, case, other)
+    }) else continue
+
+    for step in first..start { draft.put(step, case, stand_in) }
+    for step in gap_start..end { draft.put(step, case, object) }
+    return
+  }
+
+  undo_all(edit draft, case, undos)
+}
+
 fn give(edit draft: Draft, step: Size, case: CaseId, object: ObjectId?) -> Undo {
   undo = Undo { step, object: draft.take_out(step, case) }
   if object is some(id) { draft.put(step, case, id) }
   undo
+}
+
+fn undo_all(edit draft: Draft, case: CaseId, undos: [Undo]) {
+  for undo in reverse undos { _ = give(edit draft, undo.step, case, undo.object) }
 }

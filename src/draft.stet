@@ -84,6 +84,22 @@ pub fn Draft.neighbors(self, step: Size, case: CaseId) -> List<ObjectId> {
   })
 }
 
+// Puts first the objects that the case has just before or after the step, which save a changeover.
+pub fn Draft.neighbors_first(
+  self,
+  step: Size,
+  case: CaseId,
+  objects: [ObjectId],
+) -> List<ObjectId> {
+  neighbors = @neighbors(step, case)
+  objects.sorted_by(object => not neighbors.has(object))
+}
+
+// Returns the first step of the run that has this one.
+pub fn Draft.run_start(self, step: Size, case: CaseId) -> Size {
+  (@slots[case][..step].find_last_where(slot => slot != @slot(step, case)) else -1) + 1
+}
+
 // The steps `start..end`, in which a case doesn't change.
 pub data Run { start: Size, end: Size, days: Period, slot: Slot }
 

@@ -132,6 +132,17 @@ test "a changeover stays if the earlier display can't be any shorter" {
     == ["AAAAAA.."]
 }
 
+test "a display that can't last longer begins later, if another can have its first steps" {
+  loan = "B,Lyon,2027-02-08,2027-02-28,0,0"
+  expect weeks(limited_files("B,9000,1,,, / A,9000,1,21,21,", "North,10,10,B;A", loans: loan))
+    == ["BBBBBAAA"]
+
+  // A runs out of light, and B only has room before its loan.
+  early = "B,Lyon,2027-01-25,2027-02-28,0,0"
+  expect weeks(limited_files("A,4200,1,,, / B,9000,1,21,,", "North,10,10,A;B", loans: early))
+    == ["BBBAAAAA"]
+}
+
 // In the rest, displays of Z cut closed days off from their weeks.
 
 test "a display runs through several closed steps, as far as its object is free" {

@@ -28,7 +28,7 @@ pub fn close_gaps(edit draft: Draft) {
     for case: CaseId, details in museum.cases {
       if draft.slot(step, case) is not :empty { continue }
       if draft.is_closed(step, case) { continue }  // It isn't empty for lack of light.
-      for object in neighbors_first(draft, step, case, details.suits) {
+      for object in draft.neighbors_first(step, case, details.suits) {
         if not search.free_light(edit draft, step, case, object) { continue }
         draft.put(step, case, object)
         search.offer(object, step)
@@ -109,7 +109,7 @@ fn Search.find_relief(
 
 fn Search.stand_in(edit self, draft: Draft, step: Size, case: CaseId) -> ObjectId? {
   if @without_stand_in.has((step, case)) { return none }
-  for other in neighbors_first(draft, step, case, draft.museum.cases[case].suits) {
+  for other in draft.neighbors_first(step, case, draft.museum.cases[case].suits) {
     if draft.can_show(step, case, other) { return other }
   }
 
@@ -129,7 +129,7 @@ fn Search.find_exchange(
   can_leave: Bool,
 ) -> Change? {
   museum = draft.museum
-  for other in neighbors_first(draft, step, case, museum.cases[case].suits) {
+  for other in draft.neighbors_first(step, case, museum.cases[case].suits) {
     other_case = draft.showings[other].get(step) else continue
     if other == object or not draft.limits_allow_moves(other, [(step, case)]) { continue }
     can_swap = is_dimmer(draft, step, other_case, case)
@@ -158,10 +158,4 @@ fn is_dimmer(draft: Draft, step: Size, case: CaseId, than: CaseId) -> Bool {
   }
 
   dim.light() < bright.light()
-}
-
-// Puts first the objects that the case has just before or after the step, which save a changeover.
-fn neighbors_first(draft: Draft, step: Size, case: CaseId, objects: [ObjectId]) -> List<ObjectId> {
-  neighbors = draft.neighbors(step, case)
-  objects.sorted_by(object => not neighbors.has(object))
 }
