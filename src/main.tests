@@ -873,6 +873,17 @@ test "a plan may touch either end of the calendar" with scenarios {
   })
 }
 
+test "limits of any size hold at either end of the calendar" with scenarios {
+  dates = each("--from 0000-01-01 --to 0000-01-09", "--from 9999-12-23 --to 9999-12-31")
+  most = Int.max_value()
+  objects = "A,700,10000,7,{most},{most} / B,700,1,{most},,"
+  with_files(limited_files(objects, "North,10,10,A;B"), () => {
+    result = run_command("in {dates}")
+    expect result.exit_code == 0 and result.stdout.contains("7 of 9 case-days are filled")
+    expect result.stdout.contains("no room for its shortest display of {most.with_commas()} days")
+  })
+}
+
 // Changes one byte, or cuts the text there.
 fn damage(text: Str, position: u16, new_byte: u8?) -> Text {
   var bytes = copy text.bytes
