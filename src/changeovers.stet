@@ -7,6 +7,9 @@ import ./holdings { CaseId, ObjectId }
 // A slot of the case, and the object that it had before it was changed.
 type Undo { step: Size, object: ObjectId? }
 
+// If the earlier displays can't make way, this has the fewest steps that one of them was cut to.
+type Attempt = done | stuck(Size)
+
 // Every slot that was filled stays filled, and a change is only kept if it fills an open step.
 pub fn close_gaps(edit draft: Draft) {
   museum = draft.museum
@@ -35,8 +38,10 @@ fn end_sooner(edit draft: Draft, gap_start: Size, open: Size, case: CaseId) -> B
     museum.objects[object].has_limits() and draft.is_free(open, object)
   })
 
+  var next_try = gap_start
   for start in reverse 0..gap_start {
     if candidates.is_empty() or draft.slot(start, case) is not :planned(_) { break }
+    if start > next_try { continue }
     candidates.retain(object => {
       draft.is_free(start, object) and draft.can_afford(start, open + 1, case, object)
     })
@@ -45,8 +50,11 @@ fn end_sooner(edit draft: Draft, gap_start: Size, open: Size, case: CaseId) -> B
       end = draft.itineraries[object].shortest_run(case, draft.steps, start, open) else continue
       if not draft.is_empty(gap_start, end, case) { continue }
       if not draft.can_afford(start, end, case, object) { continue }
-      if take_over(edit draft, start, end, case, object) { return true }
-      break  // The earlier displays can't end here, whatever comes next.
+      :stuck(steps_left) = take_over(edit draft, start, end, case, object) else return true
+
+      // Whatever comes next, ending sooner asks more of the same displays, until one is left out.
+      next_try = start - steps_left
+      break
     }
   }
 
@@ -54,38 +62,41 @@ fn end_sooner(edit draft: Draft, gap_start: Size, open: Size, case: CaseId) -> B
 }
 
 // Gives the steps `start..end` to the object, or else changes nothing.
-fn take_over(edit draft: Draft, start: Size, end: Size, case: CaseId, object: ObjectId) -> Bool {
+fn take_over(edit draft: Draft, start: Size, end: Size, case: CaseId, object: ObjectId) -> Attempt {
   var undos = List<Undo>()
   for step in start..end { undos.push(give(edit draft, step, case, object)) }
-  if lengthen_earlier(edit draft, start, case, edit undos) { return true }
-
-  undo_all(edit draft, case, undos)
-  false
+  attempt = lengthen_earlier(edit draft, start, case, edit undos)
+  if attempt is not :done { undo_all(edit draft, case, undos) }
+  attempt
 }
 
 // A display that is now too short, since it ends at `changeover`, has to begin sooner too. That may
-// do the same to the one before it. Returns false if one of them can't.
+// do the same to the one before it.
 fn lengthen_earlier(
   edit draft: Draft,
   changeover: Size,
   case: CaseId,
   edit undos: List<Undo>,
-) -> Bool {
-  var start = changeover
+) -> Attempt {
+  var start = changeover, fewest_left = changeover
   while start > 0
       and draft.slot(start - 1, case) is :planned(object)
       and not draft.limits_allow(start - 1, case, object) {
-    start = draft.run_start(start - 1, case)
+    first = draft.run_start(start - 1, case)
+    fewest_left = min(fewest_left, start - first)
+    start = first
     while draft.itineraries[object].breach(case, draft.steps[start]) is some(breach) {
-      if breach is not :too_short or start == 0 { return false }
+      if breach is not :too_short or start == 0 { return :stuck(fewest_left) }
       start -= 1
-      if draft.slot(start, case) is :on_file(_) or not draft.is_free(start, object) { return false }
-      if not draft.can_afford(start, start + 1, case, object) { return false }
+      can_take = draft.slot(start, case) is not :on_file(_)
+        and draft.is_free(start, object)
+        and draft.can_afford(start, start + 1, case, object)
+      if not can_take { return :stuck(fewest_left) }
       undos.push(give(edit draft, start, case, object))
     }
   }
 
-  true
+  :done
 }
 
 // Gives the first steps of the display before the gap to a stand-in, as few as will let that

@@ -126,6 +126,13 @@ test "a changeover moves back, and so do earlier ones if a display would be too 
     == ["AABBBCCC"]
 }
 
+test "a changeover moves back far enough to leave out a display that can't be cut short" {
+  objects = "A,1400,1,14,, / B,2800,1,28,, / C,2800,1,28,,"
+  loan = "C,Lyon,2027-01-04,2027-01-31,0,0"
+  expect weeks(limited_files(objects, "North,10,10,A;B", loans: loan)) == ["AABBBB.."]
+  expect weeks(limited_files(objects, "North,10,10,A;B;C", loans: loan)) == ["BBBBCCCC"]
+}
+
 test "a changeover stays if the earlier display can't be any shorter" {
   loan = "B,Lyon,2027-01-04,2027-01-31,0,0"
   expect weeks(limited_files("A,4200,1,35,, / B,9000,1,28,,", "North,10,10,A;B", loans: loan))

@@ -12,3 +12,9 @@ awk '/^C[0-9]/ && ($5 < 28 || $5 > 84) { print "breaks a limit: " $0; exit 1 }' 
 write_museum 60000 180,,30
 "$PROGRAM" . --from 2027-01-04 --to 2036-12-28 > out
 grep -q 'not enough light for its shortest display of 180 days' out
+
+# Displays of a year leave gaps that send each changeover back through the whole plan.
+write_museum 150000 365,,
+timeout 60 "$PROGRAM" . --from 2027-01-04 --to 2036-12-28 > out
+grep -q 'no room for its shortest display of 365 days' out
+awk '/^C[0-9]/ && !/GAP/ && $5 < 365 { print "breaks a limit: " $0; exit 1 }' out
