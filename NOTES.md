@@ -45,4 +45,5 @@ None.
 - In the report, each line break (LF, CR or CRLF) in a title or a name prints as one space, and any other control character as U+FFFD.
 - A file in the folder that is a link to somewhere outside it is refused.
 - A display on file is kept even if its object doesn't suit the case. A display or a loan on file that breaks a limit is kept too, with no warning.
+- A limit of 2^63 days or more is refused, as any number that large is.
 - Budgets and hours have at most two decimal places, `lux` is at most 1,000,000,000 and a span at most 10,000 years, so that light is added up exactly.
