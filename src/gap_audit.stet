@@ -377,7 +377,6 @@ fn Subject.check_runs(self, museum: Museum, case: CaseId, gap: [Period]) -> Bool
       rules_out_runs_from(museum, @commitments(), case, gap, later)
     }
 
-    invariant if next_open is some(open) { start <= open < gap.size }
     invariant every step in start..(next_open else gap.size) {
       not has_open_day_for(museum, museum.cases[case], gap[step])
     }

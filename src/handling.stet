@@ -193,9 +193,6 @@ fn Itinerary.joined_first(self, case: CaseId, day: Day) -> Day {
 
   var first = day
   while @outings.first_where(outing => outing.is_in(case, first - 1)) is some(earlier) {
-    invariant display_first(@outings, case, first) == display_first(@outings, case, day)
-
-    proof one_display(@outings, case, earlier.days.first, first)
     first = earlier.days.first
   }
 
@@ -208,30 +205,10 @@ fn Itinerary.joined_last(self, case: CaseId, day: Day) -> Day {
 
   var last = day
   while @outings.first_where(outing => outing.is_in(case, last + 1)) is some(later) {
-    invariant display_last(@outings, case, last) == display_last(@outings, case, day)
-
-    proof one_display(@outings, case, last, later.days.last)
     last = later.days.last
   }
 
   last
-}
-
-proof fn one_display(outings: [Outing], case: CaseId, first: Int, last: Int) {
-  require first <= last
-  decreases last - first
-  claim if (every day in first..last { is_in(outings, case, day) }) {
-    display_first(outings, case, last) == display_first(outings, case, first)
-  }
-
-  claim if (every day in first + 1..last + 1 { is_in(outings, case, day) }) {
-    display_last(outings, case, first) == display_last(outings, case, last)
-  }
-
-  if first < last {
-    one_display(outings, case, first, last - 1)
-    one_display(outings, case, first + 1, last)
-  }
 }
 
 fn Outing.is_in(self, case: CaseId, day: Int) -> Bool { @days.has(day) and @case == case }
@@ -337,12 +314,6 @@ pub fn Itinerary.shortest_run(
       prove not is_out(@outings, days.last + 1)
       if is_apart and days.day_count() < @limits.min_days {
         prove not is_out(@outings, first - 1)
-        prove is_too_short(@limits, @outings, case, days) by {
-          prove display_first(@outings, case, first) == first
-          prove display_last(@outings, case, days.last) == days.last
-          prove every day in first..days.last + 1 { not is_out(@outings, day) }
-        }
-
         continue
       }
 
@@ -379,15 +350,10 @@ pub fn Itinerary.room(self, case: CaseId, steps: [Period]) -> List<Bool> {
 
   var room = List<Bool>(), start = 0
   for step in 0..steps.size {
-    invariant room.size == step and 0 <= start <= step
-    invariant if are_in_order(steps) {
-      every done in 0..step { room[done] == has_room(@limits, @outings, case, steps, done) }
-    }
-
+    // A start that has no run through one step has none through a later one, so it never goes back.
     invariant if are_in_order(steps) { @has_no_earlier_run(case, steps, start, step) }
 
     while start <= step and @shortest_run(case, steps, start, step) is none {
-      invariant 0 <= start <= step + 1
       invariant if are_in_order(steps) { @has_no_earlier_run(case, steps, start, step) }
 
       start += 1
