@@ -1,7 +1,8 @@
 # Notes
 
 ## Open questions about the spec
-None.
+1. What should happen when a highlight can't have its case for the whole plan, because of its budget, a loan or a display elsewhere, or its limits? The ticket names only displays on file in its case. For now rules 1, 2, 7 and 10 come first, with no warning. The highlight goes in as early as it can and stays as long as it can, and other objects have the case meanwhile.
+2. May a highlight fill another case while its light or its limits keep it out of its own, say a dimmer one? For now it may, if that costs it no day in its own, since rule 5 allows no gap that it could fill.
 
 ## Rules that must always hold
 1. The schedule never takes an object over its budget in any span, counting past displays, planned ones and loans. So it never spends light that is promised to a later loan.
@@ -17,6 +18,8 @@ None.
     - A wholly planned display lasts at least `min_days`, even at the end of the plan.
     - A display with any planned day lasts at most `max_days`.
     - Where a display begins or ends with a planned day, at least `rest_days` lie between that day and the object's nearest display or loan on that side, wherever that is, lit or not.
+11. A highlight never leaves its case just to give another object a turn, or to fill another case. It's only out of a step there if a display on file has the case, or if rule 1, 2, 7 or 10 keeps it out. Its days in other cases never cost it one in its own.
+12. A museum without highlights is planned just as if there were no such column.
 
 ## Other rules
 - If the displays and loans on file already exceed a budget, the planner adds no light to such a span, plans everything else, and warns.
@@ -34,12 +37,13 @@ None.
 - Otherwise those days are empty, count as unfilled, and form one gap with any gap beside them. Each object's reason for the gap's next open step covers them, or else its reason for the step before. A gap whose days are all closed for its case says just that the museum is closed, if it is on all of them, or else that the case is dark.
 - An object needn't leave its case on a dark day to fill another case.
 - Where an object could last long enough to fill some of a gap if it began earlier, the planned display before the gap ends sooner to let it. Failing that, that display begins later, if another object can have its first steps and it can then reach the gap.
+- A highlight's days in its own case are never cut short or put off, even to close a gap in that case.
 - A limit is only given as a reason if the object is free, and has the light, for that step. It's the first that adding the step alone would break: rest on the earlier side, rest on the later side, the longest display, the shortest. Neighboring steps with the same words share a line.
 - The shortest display lacks light if some run of the gap's steps that includes this one would break only the budget. Otherwise it lacks room.
 - A turn is `--rotate` rounded up to whole steps.
 - When cases compete for an object, earlier rows of cases.csv choose first, unless another choice fills more cases.
 - An object may go straight from one case, or from a loan, into another case, unless it has `rest_days`.
-- Names of objects, groups, cases and columns match regardless of capitals and surrounding spaces. A name in `suits` that is both an object and a group is refused.
+- Names of objects, groups, cases and columns match regardless of capitals and surrounding spaces. A name in `suits` that is both an object and a group is refused. In `highlight`, it means the object.
 - Rows that put an object in two places on a day are refused, and so are two displays in one case during the plan. A display during the plan can't name an unknown case, but one outside it can.
 - A cell may have several lines. But ditto marks (a `"` alone in a cell) and other stray quotes are refused where CSV would join their rows into one, even in the header or a column that is ignored. So is a real note that looks the same: it has two or more bare numbers or dates between its commas, and lies on two or more lines that each have a row's worth of commas. Semicolons in place of its commas make it acceptable.
 - In the report, each line break (LF, CR or CRLF) in a title or a name prints as one space, and any other control character as U+FFFD.
