@@ -18,7 +18,15 @@ pub fn sheets(job: Job, edit rng: random.Rng) -> List<Sheet> {
   })
 
   cases = museum.cases.map(case => {
-    cells([case.name]) + lighting_cells(case.lighting) + [suits_cell(museum, case, edit rng)]
+    highlight: Text = if case.highlight is some(id) {
+      retyped(museum.objects[id].name, edit rng)
+    } else {
+      ""
+    }
+
+    cells([case.name])
+      + lighting_cells(case.lighting)
+      + [suits_cell(museum, case, edit rng), highlight]
   })
 
   var displays = List<List<Text>>(), loans = List<List<Text>>()
@@ -37,7 +45,7 @@ pub fn sheets(job: Job, edit rng: random.Rng) -> List<Sheet> {
       "object title group budget span_years min_days max_days rest_days",
       objects,
     ),
-    sheet("cases.csv", "case lux hours suits", cases),
+    sheet("cases.csv", "case lux hours suits highlight", cases),
     sheet("displays.csv", "object case first_day last_day lux hours", displays),
     sheet("loans.csv", "object borrower first_day last_day lux hours", loans),
   ]

@@ -24,7 +24,12 @@ pub data Limits { min_days: Days = 1, max_days: Days? = none, rest_days: RestDay
 
 pub fn Object.has_limits(self) -> Bool { @limits != Limits {} }
 
-pub data Case { name: Text, lighting: Lighting, suits: List<ObjectId> }
+pub data Case {
+  name: Text,
+  lighting: Lighting,
+  suits: List<ObjectId>,
+  highlight: ObjectId? = none,  // It suits this case, and is no other's highlight.
+}
 
 // A display or a loan that is on file. It may be over, under way or promised, and the planner never
 // changes it.

@@ -32,6 +32,13 @@ pub fn read(files: Files, horizon: Period) -> Museum {
     }
   }
 
+  // Each case has the highlight that its row names.
+  claim if succeeds {
+    any sheet.rows(_, text, _) returned rows {
+      text == files.cases and are_highlighted_as_listed(rows, result.cases, result.objects)
+    }
+  }
+
   // No row of displays or loans is dropped, misread or given to another object.
   claim if succeeds {
     any record_rows(_, text, _) returned rows {
@@ -54,9 +61,11 @@ pub fn read(files: Files, horizon: Period) -> Museum {
   groups = members_by_group(museum)
   for at, row in case_rows {
     invariant are_lit_as_listed(case_rows[..at], museum.cases)
+    invariant are_highlighted_as_listed(case_rows[..at], museum.cases, museum.objects)
 
     suits = read_suits(row, museum, object_positions, groups)
-    museum.cases.push(Case { name: row.name("case"), lighting: row.lighting(), suits })
+    highlight = read_highlight(row, suits, museum, object_positions)
+    museum.cases.push(Case { name: row.name("case"), lighting: row.lighting(), suits, highlight })
   }
 
   displays = record_rows(displays_file, files.displays, "case")
@@ -81,6 +90,19 @@ spec fn are_listed(rows: [Row], objects: [Object]) -> Bool {
 spec fn are_lit_as_listed(rows: [Row], cases: [Case]) -> Bool {
   cases.size == rows.size and every at, case in cases {
     case.name == rows[at].cell("case") and rows[at].has_lighting(case.lighting)
+  }
+}
+
+spec fn are_highlighted_as_listed(rows: [Row], cases: [Case], objects: [Object]) -> Bool {
+  cases.size == rows.size
+    and every at, case in cases { names_highlight(rows[at], case.highlight, objects) }
+}
+
+spec fn names_highlight(row: Row, highlight: ObjectId?, objects: [Object]) -> Bool {
+  match highlight {
+    some(id) => Int(id) < objects.size
+      and unicode.name_key(row.cell("highlight")) == unicode.name_key(objects[Int(id)].name)
+    none => row.cell("highlight").is_empty()
   }
 }
 
@@ -225,6 +247,32 @@ fn read_suits(
   }
 
   suits.keys()
+}
+
+// `museum` has the cases of the earlier rows.
+fn read_highlight(
+  row: Row,
+  suits: [ObjectId],
+  museum: Museum,
+  positions: Map<Text, Size>,
+) -> ObjectId? {
+  proved require finds_by_name(positions, museum.objects)
+  claim if succeeds { names_highlight(row, result, museum.objects) }
+
+  name = row.cell("highlight")
+  if name.is_empty() { return none }
+  at = positions.get(unicode.name_key(name))
+    else fail row.problem("highlight \"{name}\" isn't an object in {objects_file}")
+  object = ObjectId.at(museum.objects, at)
+  if not suits.has(object) {
+    fail row.problem("highlight \"{name}\" doesn't suit this case")
+  }
+
+  if museum.cases.first_where(case => case.highlight == object) is some(earlier) {
+    fail row.problem("highlight \"{name}\" is already the highlight of \"{earlier.name}\"")
+  }
+
+  object
 }
 
 fn record_rows(file: Str, text: Str, place_column: Str) -> List<Row> {

@@ -114,6 +114,33 @@ test "a bad limit is refused, with its line and its columns" {
     == "objects.csv, line 2: min_days (29) is above max_days (28)"
 }
 
+fn with_cases(cases: Str) -> Files { samples.with_highlights(good, cases) }
+
+fn highlights(files: Files) -> List<Text> {
+  museum = read(files, horizon)
+  museum.cases.map(case => case.highlight.map(id => museum.objects[id].name) else "")
+}
+
+test "a highlight names an object, in any case, and a blank or missing one names none" {
+  expect highlights(good) == ["", ""]
+  expect highlights(with_cases("North,1,1,textile, t2 / South,1,1,T2, / East,1,1,D1,D1"))
+    == ["T2", "", "D1"]
+}
+
+test "a highlight that is both an object and a group is the object" {
+  given = with_cases("North,1,1,textile,T1")
+  expect highlights(Files { ..given, objects: good.objects + "\nD2,,T1,1,1" }) == ["T1"]
+}
+
+test "a bad highlight is refused, with its line and its column" {
+  expect problem(with_cases("North,1,1,textile,textile"))
+    == `cases.csv, line 2: highlight "textile" isn't an object in objects.csv`
+  expect problem(with_cases("North,1,1,textile,D1"))
+    == `cases.csv, line 2: highlight "D1" doesn't suit this case`
+  expect problem(with_cases("North,1,1,textile,T1 / South,1,1,D1, / East,1,1,T1,t1"))
+    == `cases.csv, line 4: highlight "t1" is already the highlight of "North"`
+}
+
 const joined_rows = "a quote joins this line to a later row (close it, or remove it)"
 
 test "a loan doesn't vanish between two stray quotes" {
@@ -161,6 +188,7 @@ test "every row reaches its object, with its own place, dates, lux and hours" {
       for edit record in object.records { record.stay.lighting = any_lighting(edit rng) }
     }
 
+    museums.add_highlights(edit job.museum, edit rng)
     var museum = read(exports.files(exports.sheets(job, edit rng), edit rng), job.settings.horizon)
     for edit case in museum.cases { case.suits.sort_by(id => Int(id)) }
     expect museum == job.museum
@@ -237,6 +265,7 @@ fn nonsense_for(column: Str) -> List<Text> {
     "object" => ["", " "]
     "borrower" => [""]
     "suits" => ["Item 9", "Item 0,Item 1", "Group"]
+    "highlight" => ["Item 9", "Item 0;Item 1", "Group 0", "yes"]
     "budget" => ["", "-1", "50,000", "50 000", "1.005", "50k", "1e-3"]
     "span_years" => ["", "0", "2.5", "10001", "5 years"]
     "min_days" | "max_days" => ["0", "-7", "7.5", "1,000", "4 weeks", "none"]

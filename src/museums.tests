@@ -110,6 +110,18 @@ pub fn with_limits(seed: u64) -> Job {
   Job { museum, settings: Settings { horizon, step, rotation: 1 + rng.below(10 * step) } }
 }
 
+// Gives most cases a highlight, if a suitable object is left.
+pub fn add_highlights(edit museum: Museum, edit rng: random.Rng) {
+  var taken = List<ObjectId>()
+  for edit case in museum.cases {
+    left = case.suits.filter(id => not taken.has(id))
+    if left.is_empty() or rng.below(3) == 0 { continue }
+    highlight = left[rng.below(left.size)]
+    case.highlight = highlight
+    taken.push(highlight)
+  }
+}
+
 // Each limit is set or not, and is up to about `days`.
 pub fn random_limits(edit rng: random.Rng, days: Int) -> Limits {
   var limits = Limits {}

@@ -30,4 +30,9 @@ pub fn limited_files(objects: Str, cases: Str, displays: Str = "", loans: Str = 
   }
 }
 
+// The same as `given`, with these cases. Each row ends with its highlight.
+pub fn with_highlights(given: Files, cases: Str) -> Files {
+  Files { ..given, cases: lines("case,lux,hours,suits,highlight / {cases}") }
+}
+
 fn lines(rows: Str) -> Text { rows.replace(" / ", "\n") }
