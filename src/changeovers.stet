@@ -88,7 +88,7 @@ fn lengthen_earlier(
     while draft.itineraries[object].breach(case, draft.steps[start]) is some(breach) {
       if breach is not :too_short or start == 0 { return :stuck(fewest_left) }
       start -= 1
-      can_take = draft.slot(start, case) is not :on_file(_)
+      can_take = draft.slot(start, case) is :empty | :planned(_)
         and draft.is_free(start, object)
         and draft.can_afford(start, start + 1, case, object)
       if not can_take { return :stuck(fewest_left) }

@@ -6,7 +6,11 @@ import ./ledger { Ledger }
 import ./light { Stay }
 import ./steps { days_of }
 
-pub type Slot = empty | planned(ObjectId) | on_file(ObjectId)
+pub type Slot =
+  | empty
+  | planned(ObjectId)
+  | pinned(ObjectId)  // The case's highlight is planned for it, and can't be taken out.
+  | on_file(ObjectId)
 
 pub type Draft {
   pub readonly museum: read Museum,
@@ -189,7 +193,12 @@ pub fn Draft.put(edit self, step: Size, case: CaseId, object: ObjectId) {
   @slots[case][step] = :planned(object)
 }
 
-// Empties a slot and returns its object, if one is planned for it.
+pub fn Draft.pin(edit self, step: Size, case: CaseId, object: ObjectId) {
+  @put(step, case, object)
+  @slots[case][step] = :pinned(object)
+}
+
+// Empties a slot and returns its object, if one is planned for it and isn't pinned.
 pub fn Draft.take_out(edit self, step: Size, case: CaseId) -> ObjectId? {
   :planned(object) = @slot(step, case) else return none
   stay = @stay(step, case)

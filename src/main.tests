@@ -810,6 +810,152 @@ test "a shortest display above the longest is bad input" with scenarios {
   })
 }
 
+// Two textiles with light to spare, and these cases, whose rows end with their highlights.
+fn textiles(cases: Str, displays: Str = "") -> Files {
+  Files {
+    ..samples.with_highlights(files("", "", displays), cases),
+    objects: "object,group,budget,span_years\nA,textile,200000,1\nB,textile,200000,1\n",
+  }
+}
+
+test "a highlight stays for the whole plan" with scenarios {
+  given = textiles("Hall,50,8,textile,B")
+  with_files(given, () => {
+    expect run_command("in --from 2027-01-04 --to 2027-07-04") == CommandResult {
+      stdout: """
+        Rotation schedule for 2027-01-04 to 2027-07-04
+        182 of 182 case-days are filled, with 0 gaps.
+
+        CASE  DATES                     DAYS  LUX-HOURS  OBJECT
+        Hall  2027-01-04 to 2027-07-04   182     72,800  B
+
+        OBJECT   BUDGET  YEARS  PLANNED    PEAK  IN THE SPAN
+        A       200,000      1        0       0
+        B       200,000      1   72,800  72,800  2027-01-04 to 2028-01-03
+
+        """,
+    }
+  })
+}
+
+test "an earlier case doesn't get a later one's highlight" with scenarios {
+  given = textiles("Hall,50,8,textile, / Alcove,30,0 8 8 8 8 8 6,textile, a ")
+  with_files(given, () => {
+    expect run_command("in --from 2027-01-04 --to 2027-02-28 --rotate 14") == CommandResult {
+      stdout: """
+        Rotation schedule for 2027-01-04 to 2027-02-28
+        112 of 112 case-days are filled, with 0 gaps.
+
+        CASE    DATES                     DAYS  LUX-HOURS  OBJECT
+        Hall    2027-01-04 to 2027-02-28    56     22,400  B
+
+        Alcove  2027-01-04 to 2027-02-28    56     11,040  A
+
+        OBJECT   BUDGET  YEARS  PLANNED    PEAK  IN THE SPAN
+        A       200,000      1   11,040  11,040  2027-01-04 to 2028-01-03
+        B       200,000      1   22,400  22,400  2027-01-04 to 2028-01-03
+
+        """,
+    }
+  })
+}
+
+test "a highlight isn't moved out to fill another case" with scenarios {
+  given = textiles("Hall,50,8,textile,A / Alcove,30,8,A,")
+  with_files(given, () => {
+    expect run_command("in --from 2027-01-04 --to 2027-01-31") == CommandResult {
+      stdout: """
+        Rotation schedule for 2027-01-04 to 2027-01-31
+        28 of 56 case-days are filled, with 1 gap.
+
+        CASE    DATES                     DAYS  LUX-HOURS  OBJECT
+        Hall    2027-01-04 to 2027-01-31    28     11,200  A
+
+        Alcove  2027-01-04 to 2027-01-31    28             ** GAP **
+
+        OBJECT   BUDGET  YEARS  PLANNED    PEAK  IN THE SPAN
+        A       200,000      1   11,200  11,200  2027-01-04 to 2028-01-03
+        B       200,000      1        0       0
+
+        Gap in Alcove, 2027-01-04 to 2027-01-31
+          A
+            2027-01-04 to 2027-01-31: planned for Hall
+
+        """,
+    }
+  })
+}
+
+test "a highlight fills another case while a display on file has its own" with scenarios {
+  given = textiles("Hall,50,8,textile,A / Alcove,30,8,A,", "B,Hall,2027-01-18,2027-01-31,50,8")
+  with_files(given, () => {
+    expect run_command("in --from 2027-01-04 --to 2027-02-14") == CommandResult {
+      stdout: """
+        Rotation schedule for 2027-01-04 to 2027-02-14
+        56 of 84 case-days are filled, with 2 gaps.
+
+        CASE    DATES                     DAYS  LUX-HOURS  OBJECT
+        Hall    2027-01-04 to 2027-01-17    14      5,600  A
+        Hall    2027-01-18 to 2027-01-31    14    on file  B
+        Hall    2027-02-01 to 2027-02-14    14      5,600  A
+
+        Alcove  2027-01-04 to 2027-01-17    14             ** GAP **
+        Alcove  2027-01-18 to 2027-01-31    14      3,360  A
+        Alcove  2027-02-01 to 2027-02-14    14             ** GAP **
+
+        OBJECT   BUDGET  YEARS  PLANNED    PEAK  IN THE SPAN
+        A       200,000      1   14,560  14,560  2027-01-04 to 2028-01-03
+        B       200,000      1        0   5,600  2027-01-18 to 2028-01-17
+
+        Gap in Alcove, 2027-01-04 to 2027-01-17
+          A
+            2027-01-04 to 2027-01-17: planned for Hall
+
+        Gap in Alcove, 2027-02-01 to 2027-02-14
+          A
+            2027-02-01 to 2027-02-14: planned for Hall
+
+        """,
+    }
+  })
+}
+
+test "a blank highlight leaves a case to rotate" with scenarios {
+  given = textiles("Hall,50,8,textile,")
+  with_files(given, () => {
+    expect run_command("in --from 2027-01-04 --to 2027-02-28 --rotate 28") == CommandResult {
+      stdout: """
+        Rotation schedule for 2027-01-04 to 2027-02-28
+        56 of 56 case-days are filled, with 0 gaps.
+
+        CASE  DATES                     DAYS  LUX-HOURS  OBJECT
+        Hall  2027-01-04 to 2027-01-31    28     11,200  A
+        Hall  2027-02-01 to 2027-02-28    28     11,200  B
+
+        OBJECT   BUDGET  YEARS  PLANNED    PEAK  IN THE SPAN
+        A       200,000      1   11,200  11,200  2027-01-04 to 2028-01-03
+        B       200,000      1   11,200  11,200  2027-02-01 to 2028-01-31
+
+        """,
+    }
+  })
+}
+
+test "a highlight that is a group, unsuited or already taken is bad input" with scenarios {
+  (cases, problem) = each(
+    ("Hall,50,8,textile,textile", `line 2: highlight "textile" isn't an object in objects.csv`),
+    ("Hall,50,8,A,B", `line 2: highlight "B" doesn't suit this case`),
+    (
+      "Hall,50,8,textile,A / Alcove,30,8,textile,a",
+      `line 3: highlight "a" is already the highlight of "Hall"`,
+    ),
+  )
+  with_files(textiles(cases), () => {
+    expect run_command("in --from 2027-01-04 --to 2027-01-31")
+      == CommandResult { exit_code: 2, stderr: "lightplan: cases.csv, {problem}\n" }
+  })
+}
+
 test "--step and --rotate set how often the cases change" with scenarios {
   with_files(files("A,9000,1 / B,9000,1", "North,10,10,A;B"), () => {
     expect run_command(february).stdout.contains("2027-02-01 to 2027-02-28    28")

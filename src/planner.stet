@@ -5,6 +5,7 @@ import ./changeovers
 import ./draft { Draft }
 import ./gap_audit
 import ./gaps
+import ./highlights
 import ./holdings { CaseId, Museum, ObjectId }
 import ./matching
 import ./preference
@@ -33,6 +34,7 @@ pub fn plan(museum: Museum, settings: Settings) -> Schedule {
 
 fn propose(museum: Museum, settings: Settings, steps: [Period]) -> List<Entry> {
   var draft = Draft.new(museum, settings.horizon, steps)
+  highlights.pin(edit draft)
 
   // Any change can free light for a step that was already passed. So this goes on until a whole
   // round fills nothing, which leaves no gap that an object could fill.
@@ -165,7 +167,7 @@ fn entries(draft: Draft) -> List<Entry> {
   for case: CaseId, _ in draft.museum.cases {
     for run in draft.runs(case) {
       content: Content = match run.slot {
-        :planned(object) => :planned(object)
+        :planned(object) | :pinned(object) => :planned(object)
         :on_file(object) => :on_file(object)
         :empty => :gap(gaps.explain(draft, case, run))
       }

@@ -1,6 +1,6 @@
 import ./calendar
 import ./input { Files }
-import ./samples { files, limited_files, period }
+import ./samples { files, limited_files, period, with_highlights }
 
 // Plans by the week, with turns of two. Each case's row has a letter for each day that `is_shown`:
 // its object, in lower case if that's on file, or a dot for a gap.
@@ -150,6 +150,61 @@ test "a display that can't last longer begins later, if another can have its fir
     == ["BBBAAAAA"]
 }
 
+// The same as `weeks`, where objects have limits, and each case's row ends with its highlight.
+fn highlighted_weeks(objects: Str, cases: Str, displays: Str = "", loans: Str = "") -> List<Text> {
+  weeks(with_highlights(limited_files(objects, "", displays, loans), cases))
+}
+
+test "a highlight gives way to its budget, a loan and its limits, and is back as soon as it can be" {
+  north = "North,10,10,A;B,A"
+  expect highlighted_weeks("A,2100,1,,, / B,9000,1,,,", north) == ["AAABBBBB"]
+  expect highlighted_weeks("A,9000,1,,21, / B,9000,1,,,", north) == ["AAABAAAB"]
+  expect highlighted_weeks("A,9000,1,,21,14 / B,9000,1,,,", north) == ["AAABBAAA"]
+
+  loan = "A,Lyon,2027-01-20,2027-01-21,0,0"
+  expect highlighted_weeks("A,9000,1,,, / B,9000,1,,,", north, loans: loan) == ["AABAAAAA"]
+  expect highlighted_weeks("A,9000,1,21,, / B,9000,1,,,", north, loans: loan) == ["BBBAAAAA"]
+}
+
+test "a highlight's return doesn't wait for another object's shortest display" {
+  loan = "A,Lyon,2027-01-18,2027-01-24,0,0"
+  expect highlighted_weeks("A,9000,1,,, / B,9000,1,14,,", "North,10,10,A;B,A", loans: loan)
+    == ["AA.AAAAA"]
+}
+
+test "a highlight isn't traded away for light" {
+  loan = "B,Lyon,2027-02-15,2027-02-28,0,0"
+  expect highlighted_weeks("A,1400,1,,, / B,9000,1,,,", "North,10,10,A;B,A", loans: loan)
+    == ["AABBBB.."]
+  expect highlighted_weeks("A,5600,1,,, / B,90000,1,,,", "Bright,40,10,A;B,A / Dim,10,10,A;B,")
+    == ["AABBBBBB", "BB......"]
+  expect highlighted_weeks(
+    "A,1400,1,,, / B,9000,1,,, / C,9000,1,,,",
+    "North,10,10,A;B, / South,10,10,B;C,B",
+    loans: loan,
+  ) == ["AA......", "BBBBBBCC"]
+}
+
+test "a highlight's display isn't cut short to move a changeover" {
+  expect highlighted_weeks("A,4200,1,,, / B,9000,1,21,,", "North,10,10,A;B,A") == ["AAAAAA.."]
+  objects = "A,2100,1,,, / B,2100,1,21,, / C,2100,1,21,,"
+  expect highlighted_weeks(objects, "North,10,10,A;B;C,A") == ["AAABBB.."]
+}
+
+test "a highlight only fills another case with the light and the rest that its own can spare" {
+  cases = "South,10,10,A, / North,10,10,A,A"
+  display = "Z,North,2027-01-11,2027-01-31,0,0"
+  expect highlighted_weeks("A,9000,1,,, / Z,0,1,,,", cases, display) == [".AAA....", "AzzzAAAA"]
+  expect highlighted_weeks("A,4200,1,,, / Z,0,1,,,", cases, display) == [".A......", "AzzzAAAA"]
+  expect highlighted_weeks("A,3500,1,,, / Z,0,1,,,", cases, display) == ["........", "AzzzAAAA"]
+  expect highlighted_weeks("A,9000,1,,,7 / Z,0,1,,,", cases, display) == ["..A.....", "AzzzAAAA"]
+}
+
+test "a highlight that lacks the light for its own case fills a dimmer one" {
+  expect highlighted_weeks("A,7000,1,,,", "Dim,10,10,A, / Bright,40,10,A,A")
+    == ["..AA....", "AA......"]
+}
+
 // In the rest, displays of Z cut closed days off from their weeks.
 
 test "a display runs through several closed steps, as far as its object is free" {
@@ -191,4 +246,13 @@ test "a spent object runs through a day only if its own case is dark" {
   cases = "Nook,10,0 10 10 10 10 10 10,A / Lobby,10,10,B / Annex,0,0,"
   given = files("A,600,1 / B,700,1 / Z,9000,1", cases, "Z,Annex,2027-01-12,2027-01-17,0,0")
   expect fortnight(given)[..2] == ["AAAAAAAA......", "BBBBBBB......."]
+}
+
+test "a highlight keeps its case on a dark day, but isn't mounted just for one" {
+  cases = "Lobby,10,10,A, / Nook,10,0 10 10 10 10 10 10,A,A / Annex,0,0,,"
+  beside = files("A,9000,1 / Z,9000,1", "", "Z,Nook,2027-01-12,2027-01-17,0,0")
+  expect fortnight(with_highlights(beside, cases))[..2] == ["........AAAAAA", "AAAAAAAAzzzzzz"]
+
+  alone = files("A,9000,1 / Z,9000,1", "", "Z,Nook,2027-01-05,2027-01-10,0,0")
+  expect fortnight(with_highlights(alone, cases))[..2] == ["AAAAAAA.......", ".zzzzzzAAAAAAA"]
 }

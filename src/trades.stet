@@ -93,6 +93,7 @@ fn Search.find_relief(
   while @offers[object].find_last_where(step => draft.steps[step].overlaps(span)) is some(at) {
     step = @offers[object].remove(at)
     case = draft.showings[object].get(step) else panic("only a step that it has is offered")
+    if draft.slot(step, case) is :pinned(_) { continue }
     if draft.stay(step, case).light_in(span) == 0 { continue }
     can_leave = draft.limits_allow_moves(object, [wanted, (step, none)])
     if can_leave and @stand_in(draft, step, case) is some(other) {
@@ -131,6 +132,7 @@ fn Search.find_exchange(
   museum = draft.museum
   for other in draft.neighbors_first(step, case, museum.cases[case].suits) {
     other_case = draft.showings[other].get(step) else continue
+    if draft.slot(step, other_case) is :pinned(_) { continue }
     if other == object or not draft.limits_allow_moves(other, [(step, case)]) { continue }
     can_swap = is_dimmer(draft, step, other_case, case)
       and museum.cases[other_case].suits.has(object)
