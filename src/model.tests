@@ -191,11 +191,12 @@ fn check_neighbors(museum: Museum, schedule: Schedule, case: CaseId, closed: Per
 }
 
 // No object could fill an open step of the gap by beginning sooner, with the planned display before
-// the gap cut short but still within its limits.
+// the gap cut short but still within its limits. The case's highlight is never cut short.
 fn check_changeover(job: Job, schedule: Schedule, lives: [Diary], earlier: Entry, gap: Entry) {
   :planned(holder) = earlier.content else return
   museum = job.museum
   case = museum.cases[gap.case]
+  if case.highlight == holder { return }
   ends = steps_of(museum, job.settings, gap.days)
     .map(step => step.last)
     .filter(last => not is_closed_for(museum, case, Period { ..gap.days, last }))
@@ -210,6 +211,31 @@ fn check_changeover(job: Job, schedule: Schedule, lives: [Diary], earlier: Entry
         expect not logbooks[at].allows(run, gap.case)
           or not can_afford(museum.objects[id], lives[Int(id)], run, case.lighting)
       }
+    }
+  }
+}
+
+// Even with its planned days in other cases given back, a highlight couldn't have any more of its
+// own: no run of steps with an open day, and no closed step beside one of its displays.
+fn check_highlight(job: Job, schedule: Schedule, case: CaseId, id: ObjectId) {
+  museum = job.museum
+  details = museum.cases[case]
+  own = schedule.entries.filter(entry => entry.case == case and entry.content == :planned(id))
+  logbook = Logbook.new(museum, Schedule { ..schedule, entries: own }, id)
+  var diary = diary_on_file(museum.objects[id], schedule.horizon)
+  for entry in own { diary.add(entry.days, details.lighting) }
+
+  steps = steps_of(museum, job.settings, schedule.horizon)
+  for start, first in steps {
+    for last in steps[start..] {
+      run = Period { first: first.first, last: last.last }
+      if booked_for(museum, case, last.first) is not none { break }
+      if not logbook.is_free(run) { break }
+      is_beside =
+        own.any(entry => entry.days.last + 1 == run.first or run.last + 1 == entry.days.first)
+      if is_closed_for(museum, details, run) and not is_beside { continue }
+      if not can_afford(museum.objects[id], diary, run, details.lighting) { break }
+      expect not logbook.allows(run, case)
     }
   }
 }
@@ -254,7 +280,8 @@ fn check_job(job: Job) {
   var lives = List<Diary>()
   for id: ObjectId, _ in museum.objects { lives.push(check_object(museum, schedule, id)) }
 
-  for case: CaseId, _ in museum.cases {
+  for case: CaseId, details in museum.cases {
+    if details.highlight is some(id) { check_highlight(job, schedule, case, id) }
     for day in horizon.first..=horizon.last {
       found = schedule.entries.filter(e => e.case == case and e.days.first <= day <= e.days.last)
       expect found.size == 1
@@ -307,4 +334,30 @@ test "the rules hold over spans of 3 to 10 years" {
 test "schedules keep the handling limits, and leave no gap that a run of steps could fill" {
   set_time_limit(120s)
   for seed in 0..1500 { check_job(museums.with_limits(u64(seed))) }
+}
+
+test "the rules hold with highlights, which are only out of their cases when they have to be" {
+  set_time_limit(120s)
+  for seed in 0..2000 { check_job(museums.with_highlights(u64(seed))) }
+}
+
+fn days_in(job: Job, case: CaseId, id: ObjectId) -> List<Period> {
+  planner.plan(job.museum, job.settings).entries
+    .filter(entry => entry.case == case and entry.content == :planned(id))
+    .map(entry => entry.days)
+}
+
+test "a highlight has the same days as if no other object or case wanted any, whatever --rotate is" {
+  set_time_limit(120s)
+  for seed in 0..1000 {
+    job = museums.with_highlights(u64(seed))
+    for case: CaseId, details in job.museum.cases {
+      id = details.highlight else continue
+      var alone = copy job
+      for edit other in alone.museum.cases { other = Case { ..other, suits: [], highlight: none } }
+      alone.museum.cases[case] = Case { ..details, suits: [id] }
+      alone.settings.rotation = Int.max_value()
+      expect days_in(job, case, id) == days_in(alone, case, id)
+    }
+  }
 }

@@ -110,6 +110,24 @@ pub fn with_limits(seed: u64) -> Job {
   Job { museum, settings: Settings { horizon, step, rotation: 1 + rng.below(10 * step) } }
 }
 
+// Takes the other kinds in turn, with limits in half of them, and adds highlights. Many of those
+// have light to spare.
+pub fn with_highlights(seed: u64) -> Job {
+  var rng = random.new(seed)
+  var job = match seed % 4 {
+    0 => of_any_kind(seed)
+    1 => with_dark_cases(seed)
+    else => with_limits(seed)
+  }
+
+  add_highlights(edit job.museum, edit rng)
+  for id in job.museum.cases.filter_map(case => case.highlight) {
+    if rng.below(3) == 0 { job.museum.objects[id].budget = 10_000_000 }
+  }
+
+  job
+}
+
 // Gives most cases a highlight, if a suitable object is left.
 pub fn add_highlights(edit museum: Museum, edit rng: random.Rng) {
   var taken = List<ObjectId>()

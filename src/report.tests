@@ -281,6 +281,11 @@ test "every line is true when objects have limits" {
   for seed in 0..300 { check_report(museums.with_limits(u64(seed))) }
 }
 
+test "every line is true when cases have highlights" {
+  set_time_limit(120s)
+  for seed in 0..300 { check_report(museums.with_highlights(u64(seed))) }
+}
+
 // Returns the report for a job once every name and title has a second part, after `separator`.
 fn report_with_names_split_by(job: Job, separator: Str) -> Text {
   var museum = copy job.museum
