@@ -21,6 +21,8 @@ pub type Draft {
   // For each object, the case that it's planned for in each step where it has one.
   pub readonly showings: SideTable<ObjectId, Map<Size, CaseId>>,
   slots: SideTable<CaseId, List<Slot>>,
+  // For each highlight, the steps in which it's pinned, in order.
+  pins: Map<ObjectId, List<Size>> = Map(),
 }
 
 // Starts with only the displays that are on file. `steps` are the horizon's, from `steps.cut`.
@@ -193,9 +195,17 @@ pub fn Draft.put(edit self, step: Size, case: CaseId, object: ObjectId) {
   @slots[case][step] = :planned(object)
 }
 
+// A highlight's steps have to be pinned in order.
 pub fn Draft.pin(edit self, step: Size, case: CaseId, object: ObjectId) {
   @put(step, case, object)
   @slots[case][step] = :pinned(object)
+  @pins.get_or_insert(object, []).push(step)
+}
+
+// Returns the day when a highlight is next due in its own case, from this step on.
+pub fn Draft.due_back(self, step: Size, object: ObjectId) -> Day? {
+  pinned = try @pins.get(object)
+  @steps[try pinned.get(pinned.partition_point(at => at < step))].first
 }
 
 // Empties a slot and returns its object, if one is planned for it and isn't pinned.

@@ -205,6 +205,14 @@ test "a highlight that lacks the light for its own case fills a dimmer one" {
     == ["..AA....", "AA......"]
 }
 
+test "an object that can last a whole turn goes before a highlight that is due back" {
+  cases = "South,10,10,A;B, / North,10,10,A,A"
+  display = "Z,North,2027-01-04,2027-01-10,0,0"
+  past = "B,,2026-12-01,2026-12-28,10,10"
+  expect highlighted_weeks("A,90000,1,,, / B,9000,1,,, / Z,0,1,,,", cases, "{display} / {past}")
+    == ["BBBBBBBB", "zAAAAAAA"]
+}
+
 // In the rest, displays of Z cut closed days off from their weeks.
 
 test "a display runs through several closed steps, as far as its object is free" {

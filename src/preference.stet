@@ -38,7 +38,7 @@ pub fn choices(draft: Draft, step: Size, case: CaseId, rotation: Days) -> List<O
     left = F64(draft.ledgers[object].least_left(turn))
     budget = F64(draft.museum.objects[object].budget)
     share_left = if budget > 0 { left / budget } else { 0.0 }
-    days = likely_days(draft, case, object, turn, left)
+    days = likely_days(draft, step, case, object, turn, left)
     (staying != object, Int(whereabouts(draft, step, case, object)), -days, -share_left, object)
   })
 
@@ -69,13 +69,22 @@ fn whereabouts(draft: Draft, step: Size, case: CaseId, object: ObjectId) -> Wher
 }
 
 // Estimates how much of a turn the object would last, before it has to leave or runs out of light.
-fn likely_days(draft: Draft, case: CaseId, object: ObjectId, turn: Period, left: F64) -> F64 {
+fn likely_days(
+  draft: Draft,
+  step: Size,
+  case: CaseId,
+  object: ObjectId,
+  turn: Period,
+  left: F64,
+) -> F64 {
   next_record = draft.museum.objects[object].record_during(turn)
-  free_days = if next_record is some(record) {
+  var free_days = if next_record is some(record) {
     record.stay.days.first - turn.first
   } else {
     turn.day_count()
   }
+
+  if draft.due_back(step, object) is some(day) { free_days = min(free_days, day - turn.first) }
 
   weekly_light = F64(draft.museum.cases[case].lighting.weekly())
   if weekly_light == 0 { F64(free_days) } else { min(F64(free_days), left / weekly_light * 7) }
