@@ -66,15 +66,16 @@ fn check_names(museum: Museum, entry: Entry) -> Bool {
 
 // All that could keep an object out of a case: its records, the displays that are planned for it,
 // and the stays and outings of both kinds, which use its light and count for its limits.
-spec data Commitments {
+pub spec data Commitments {
   object: Object,
   displays: List<Entry>,
   stays: List<Stay>,
   outings: List<Outing>,
 }
 
-spec fn commitments(museum: Museum, schedule: Schedule, id: ObjectId) -> Commitments {
-  require audit.is_safe(museum, schedule) and Int(id) < museum.objects.size
+pub spec fn commitments(museum: Museum, schedule: Schedule, id: ObjectId) -> Commitments {
+  require every entry in schedule.entries { Int(entry.case) < museum.cases.size }
+  require Int(id) < museum.objects.size
 
   object = museum.objects[id]
   Commitments {
@@ -86,7 +87,7 @@ spec fn commitments(museum: Museum, schedule: Schedule, id: ObjectId) -> Commitm
 }
 
 // The check's own copy of those. Its ledger only suggests spans to look at.
-type Subject {
+pub type Subject {
   object: read Object,
   displays: List<Entry>,
   light: Exposure,
@@ -95,7 +96,7 @@ type Subject {
 }
   claim @itinerary.limits == @object.limits
 
-spec fn Subject.commitments(self) -> Commitments {
+pub spec fn Subject.commitments(self) -> Commitments {
   Commitments {
     object: @object,
     displays: @displays,
@@ -104,8 +105,9 @@ spec fn Subject.commitments(self) -> Commitments {
   }
 }
 
-fn Subject.new(museum: Museum, schedule: Schedule, id: ObjectId) -> Subject {
-  proved require audit.is_safe(museum, schedule) and Int(id) < museum.objects.size
+pub fn Subject.new(museum: Museum, schedule: Schedule, id: ObjectId) -> Subject {
+  proved require every entry in schedule.entries { Int(entry.case) < museum.cases.size }
+  proved require Int(id) < museum.objects.size
   claim identical(result.commitments(), commitments(museum, schedule, id))
 
   object = museum.objects[id]
@@ -336,7 +338,12 @@ fn Subject.check_overspends(self, stay: Stay, first: Day) -> Bool {
 
 // Each run of the gap's steps that has an open one, and that the object is free for and its limits
 // allow, would take it over budget.
-spec fn no_run_can_be_added(museum: Museum, of: Commitments, case: CaseId, gap: [Period]) -> Bool {
+pub spec fn no_run_can_be_added(
+  museum: Museum,
+  of: Commitments,
+  case: CaseId,
+  gap: [Period],
+) -> Bool {
   opaque
 
   require Int(case) < museum.cases.size
@@ -366,7 +373,7 @@ spec fn rules_out_runs_from(
 
 // From each step, this only tries the shortest run that reaches an open one, since a longer run
 // needs at least as much light.
-fn Subject.check_runs(self, museum: Museum, case: CaseId, gap: [Period]) -> Bool {
+pub fn Subject.check_runs(self, museum: Museum, case: CaseId, gap: [Period]) -> Bool {
   proved require Int(case) < museum.cases.size and are_in_order(gap)
   claim if result { no_run_can_be_added(museum, @commitments(), case, gap) }
 

@@ -6,6 +6,7 @@ import time { Date }
 import ./audit
 import ./calendar { Days, Period }
 import ./gap_audit
+import ./highlight_audit
 import ./input { Files }
 import ./planner { Settings }
 import ./report
@@ -17,6 +18,9 @@ import ./usage
 claim before report.render(museum, schedule) {
   audit.is_safe(museum, schedule) and gap_audit.explains_gaps(museum, schedule)
 }
+
+// Each highlight has as much of its case as it can.
+claim before report.render(museum, schedule) { highlight_audit.keeps_highlights(museum, schedule) }
 
 // It's for the days and the step that were asked for.
 claim before report.render(museum, schedule) {

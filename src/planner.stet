@@ -5,6 +5,7 @@ import ./changeovers
 import ./draft { Draft }
 import ./gap_audit
 import ./gaps
+import ./highlight_audit
 import ./highlights
 import ./holdings { CaseId, Museum, ObjectId }
 import ./matching
@@ -22,6 +23,7 @@ pub data Settings {
 pub fn plan(museum: Museum, settings: Settings) -> Schedule {
   claim audit.is_safe(museum, result) and result.horizon == settings.horizon
   claim gap_audit.explains_gaps(museum, result)
+  claim highlight_audit.keeps_highlights(museum, result)
   claim are_right(result.steps, museum, settings.horizon, settings.step)
 
   horizon = settings.horizon
@@ -29,6 +31,7 @@ pub fn plan(museum: Museum, settings: Settings) -> Schedule {
   schedule = Schedule { horizon, steps, entries: propose(museum, settings, steps) }
   if not audit.check(museum, schedule) { panic("the planner made an unsafe schedule") }
   if not gap_audit.check(museum, schedule) { panic("the planner left a gap without a true reason") }
+  if not highlight_audit.check(museum, schedule) { panic("the planner left out a highlight") }
   schedule
 }
 
