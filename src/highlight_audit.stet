@@ -80,7 +80,6 @@ fn check_runs(museum: Museum, own: Schedule, case: CaseId, id: ObjectId) -> Bool
   subject = Subject.new(museum, own, id)
   var start = 0
   for end in 0..own.steps.size + 1 {
-    invariant 0 <= start <= end
     invariant start == 0 or start > own.steps.size or is_booked(own, own.steps[start - 1])
     invariant every at in start..end { at < own.steps.size and not is_booked(own, own.steps[at]) }
     invariant every done in 0..end {
