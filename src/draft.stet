@@ -170,8 +170,18 @@ pub fn Draft.limits_allow_moves(self, object: ObjectId, moves: [Move]) -> Bool {
 // Returns the end of the shortest run of empty steps that the object can be added for, which begins
 // with `start` and has an open one.
 pub fn Draft.shortest_run(self, start: Size, case: CaseId, object: ObjectId) -> Size? {
-  open = try @next_open_step(start, case)
-  end = try @itineraries[object].shortest_run(case, @steps, start, open)
+  @shortest_run_through(start, try @next_open_step(start, case), case, object)
+}
+
+// The same, for a run that has the step `through`, whether or not any is open.
+pub fn Draft.shortest_run_through(
+  self,
+  start: Size,
+  through: Size,
+  case: CaseId,
+  object: ObjectId,
+) -> Size? {
+  end = try @itineraries[object].shortest_run(case, @steps, start, through)
   if not @is_empty(start, end, case) or not @can_afford(start, end, case, object) { return none }
   end
 }

@@ -17,9 +17,9 @@ pub fn pin(edit draft: Draft) {
 }
 
 // Returns the end of the shortest run from this step that the highlight can be added for. One that
-// is already on show may go on for a closed step alone.
+// is already on show may go on for closed steps alone.
 fn next_run(draft: Draft, step: Size, case: CaseId, object: ObjectId) -> Size? {
   is_on_show = step > 0 and draft.slot(step - 1, case) is :pinned(_)
-  if is_on_show and draft.can_show(step, case, object) { return step + 1 }
+  if is_on_show { return draft.shortest_run_through(step, step, case, object) }
   draft.shortest_run(step, case, object)
 }

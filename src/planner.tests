@@ -264,3 +264,10 @@ test "a highlight keeps its case on a dark day, but isn't mounted just for one" 
   alone = files("A,9000,1 / Z,9000,1", "", "Z,Nook,2027-01-05,2027-01-10,0,0")
   expect fortnight(with_highlights(alone, cases))[..2] == ["AAAAAAA.......", ".zzzzzzAAAAAAA"]
 }
+
+test "a highlight stays through closed steps to join its display on file, and so needs no rest" {
+  displays = "Z,Annex,2027-01-12,2027-01-12,0,0 / A,North,2027-01-13,2027-01-17,0,0"
+  given = limited_files("A,9000,1,,,2 / Z,9000,1,,,", "", displays)
+  cases = "North,10,0 0 10 10 10 10 10,A,A / Annex,0,0,,"
+  expect fortnight(with_highlights(given, cases))[0] == "AAAAAAAAAaaaaa"
+}
