@@ -3,6 +3,7 @@
 ## Open questions about the spec
 1. What should happen when a highlight can't have its case for the whole plan, because of its budget, a loan or a display elsewhere, or its limits? The ticket names only displays on file in its case. For now rules 1, 2, 7 and 10 come first, with no warning. The highlight goes in as early as it can and stays as long as it can, and other objects have the case meanwhile.
 2. May a highlight fill another case while its light or its limits keep it out of its own, say a dimmer one? For now it may, if that costs it no day in its own, since rule 5 allows no gap that it could fill.
+3. May a rare missed changeover be mended, though that changes some plans without highlights (rule 12)? Displays are run through leftover closed days last of all. If one then touches a short display before a gap, it might take that display's steps and reach the gap, but isn't tried. For now that gap stays, with true reasons.
 
 ## Rules that must always hold
 1. The schedule never takes an object over its budget in any span, counting past displays, planned ones and loans. So it never spends light that is promised to a later loan.
