@@ -55,3 +55,52 @@ These follow README.md and NOTES.md, but could hurt a user. The plans begin on 2
 9. **Stray quotes still hide a row that lacks figures,** such as a loan whose dates and hours are `June,July` and `tbc`, which would otherwise stop the run. Refusing cells of several lines would end this and bug 1.
 
 The missed changeover (question 3 in NOTES.md) is real: `museums.with_highlights(186027)` leaves one day empty that could be filled. It harms no object.
+
+## 2027-01-07, second review, at cb16955
+Three more bugs. The code hasn't changed since the review above, so its bugs are still open. Again, no schedule broke a budget or a limit for the rows that were read.
+
+### What was tried
+- 207,000 small random museums through the built tool, crowded with dark days, short steps, limits and short records. None crashed.
+- In 62,000 of them, a separate checker judged what the first review didn't: the warnings (the worst span, and every loan named), the light listed under each span, running through closed steps, and the length of a turn. Only turns were ever wrong (bug 3).
+- 4,000 plans copied into displays.csv and planned again. Each kept its exit code.
+- About 40 large plans, with spans of 1 to 10,000 years, records from 1900, a plan of 50 years, long steps, short turns and up to 50,000 objects. The last took 12 s and 1.5 GB for one year and 20 cases.
+- Folders with odd names, one inside another or behind a link, a pipe or a folder in place of a file, swapped files, and the report written over or onto an input file.
+
+### Bugs
+**1. With spans of 3 or 5 years, a plan that is short of light takes minutes, at the default options.** It needs no limits, highlights, displays or loans. In an empty folder, after sourcing test/large_museum.sh:
+
+    write_museum 20000 ,,
+    sed -i 's/,g[0-9],\([0-9]*\),10,/,all,\1,3,/' objects.csv    # one group, and spans of 3 years
+    sed -i 's/,g.*/,all/' cases.csv                              # every case suits that group
+    sed -i '2,$d' displays.csv loans.csv
+    lightplan . --from 2027-01-04 --to 2036-12-28
+
+- Right answer: 10 to 35 s, which README.md gives for just this: ten years, 500 objects and 40 cases, where "light is short and each case suits hundreds of objects". With budgets from 60,000 over 10 years, it does take 23 s.
+- What it did: it took 318 s, and printed nothing meanwhile. With budgets from 30,000 over 5 years it took 224 s. With the displays and loans left in, those two took 698 s and 443 s. Even at `--step 91`, the first took 130 s.
+- Museums of this size were slow in other ways too, though these were timed on a busy machine. With 10-year spans, one took 85 s with `max_days` 14, and 50 s with `--rotate 7`. With 100-year spans, budgets from 100,000 and five past displays each, one took 199 s.
+
+**2. Stray quotes hide a complete row if a lone CR ends the line before it.** This needs a file with mixed line ends, so it will be rare. Unlike bug 1 above, both rows have all of their cells. With the first review's objects, cases and dates:
+
+    printf '%s\n%s\r%s\n' object,borrower,first_day,last_day,lux,hours,notes \
+      'B,Oslo,2027-06-01,2027-06-30,50,8,"Spring show' \
+      'A,Lyon,2027-06-01,2027-06-30,50,8,crate 24"' > loans.csv
+
+- Right answer: exit code 2, by rule 6 of NOTES.md. The file is refused with LF in place of the CR, and also without the quotes. README.md only warns of rows that lack cells or figures.
+- What it did: it planned A for 11,200 lux-hours, with no warning and exit code 0. With the loan, A gets 23,200 of a budget of 12,000.
+
+**3. An object stays for many turns if `--rotate` is shorter than its case's run of dark days.** This harms no budget, and wasn't seen in 34,000 museums with a `--rotate` of 7 or more. With no displays or loans, and `--from 2027-01-04 --to 2027-03-28 --step 1 --rotate 3`:
+
+    object,budget,span_years        case,lux,hours,suits
+    A,100000,1                      Hall,50,0 0 0 0 0 8 8,A;B
+    B,100000,1                      Lobby,50,8,C
+    C,100000,1
+
+- Right answer: A and B change places in the Hall at least once a weekend. NOTES.md says that a turn is `--rotate` rounded up to whole steps. README.md lets an object stay longer only to keep a case filled or for its limits.
+- What it did: A stayed for 21 days, from 01-10 to 01-30, which is three weekends' light. B was free all that time, with nearly all of its budget. Then B stayed for 21 days.
+
+### For the owner to decide
+These follow the documents, but could hurt a user.
+1. **Some objects never get a turn, while others fade.** Take twelve objects that are alike, with 50,000 a year, and one case of 50 lux for 8 hours. In ten years the first row is shown eight times, for 291,200 lux-hours, and the last six rows never. A case that is never lit swaps its first two objects for ever, however many suit it. Should the one that has waited longest go first?
+2. **An object can't be in two groups, and nothing says so.** One whose `group` is `textile; silk`, written as `suits` is, doesn't suit a case for `textile`. The case stayed empty, and its gap didn't mention that object. Should a semicolon in a group be refused?
+3. **A display during the plan isn't compared with its case's light.** One booked in the 50-lux Hall for 84 days, with `5` typed for its lux, counts as 3,360 of a budget of 12,000. It would really get 33,600, and there's no warning.
+4. **Two ways of writing numbers are read as something else.** `7.30` for seven and a half hours counts as 7.3, which is too little light. A budget of `50.000` counts as 50.
