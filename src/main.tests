@@ -987,6 +987,28 @@ test "a bad row is named" with scenarios {
   })
 }
 
+const broken_row = "a quote is still open where this line ends (close or remove the quote, or put the text on one line)"
+
+const january = "in --from 2027-01-04 --to 2027-01-31"
+
+// A has the light for January or for a loan in June, but not for both.
+fn with_loans(loans: Str) -> Files {
+  Files { ..files("A,12000,1 / B,12000,1", "Hall,50,8,A"), loans }
+}
+
+test "stray quotes don't hide a loan after a short row or a lone CR" with scenarios {
+  (contact_heading, line_end, contact) = each((",contact", "\n", ",Ann"), ("", "\r", ""))
+  loans = """
+    object,borrower,first_day,last_day,lux,hours,notes{contact_heading}
+    B,Oslo,2027-06-01,2027-06-30,50,8,"Spring show{line_end}A,Lyon,2027-06-01,2027-06-30,50,8,crate 24"{contact}
+
+    """
+  with_files(with_loans(loans), () => {
+    expect run_command(january)
+      == CommandResult { exit_code: 2, stderr: "lightplan: loans.csv, line 2: {broken_row}\n" }
+  })
+}
+
 test "a missing file isn't taken for an empty one" with scenarios {
   missing = each("objects", "cases", "displays", "loans")
   with_files(small, () => {
