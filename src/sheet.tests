@@ -1,3 +1,4 @@
+import random
 import ./samples { every_day, period }
 
 fn only_row(text: Str) -> Row { rows("a.csv", text, [])[0] }
@@ -74,4 +75,31 @@ test "a note that reads as a row of figures is refused, unless it's on the row's
 
 test "a missing column is reported on the header's own line" {
   expect rows("a.csv", "\n\nname\n", ["id"]) fails Problem { line: 3, .. }
+}
+
+// Returns from one to four cells, which needn't be valid CSV. One of them is `id`.
+fn scrawled_line(id: Str, id_column: Size, edit rng: random.Rng) -> Text {
+  scraps: List<Text> = ["", " ", "a", "50", `"`, `""`, `"a`, `24"`, `"a, b"`, `"a""b"`]
+  var cells = List.filled_by(id_column + 1 + rng.below(2), _ => scraps[rng.below(scraps.size)])
+  cells[id_column] = id
+  cells.join(",")
+}
+
+test "whatever its quotes, cells and line ends, each line is a row of its own or the file is refused" {
+  var rng = random.new(1), accepted = 0
+  for _ in 0..50_000 {
+    id_column = rng.below(3)
+    var text = scrawled_line("id", id_column, edit rng), written = List<(Int, Text)>()
+    for line in 2..3 + rng.below(3) {
+      text.add(["\n", "\n", "\r\n", "\r"][rng.below(4)])
+      text.add(scrawled_line("T{line}", id_column, edit rng))
+      written.push((line, "T{line}"))
+    }
+
+    found = rows("a.csv", text, ["id"]) catch Problem(_) { continue }
+    expect found.map(row => (row.line, Text(row.cell("id")))) == written
+    accepted += 1
+  }
+
+  expect accepted > 500
 }
