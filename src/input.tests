@@ -30,8 +30,8 @@ const good = Files {
 
 const horizon = period("2027-01-01", "2027-12-31")
 
-fn problem(files: Files) -> Text {
-  _ = read(files, horizon) catch e { return "{e}" }
+fn problem(files: Files, planned: Period = horizon) -> Text {
+  _ = read(files, planned) catch e { return "{e}" }
   "none"
 }
 
@@ -141,7 +141,7 @@ test "a bad highlight is refused, with its line and its column" {
     == `cases.csv, line 4: highlight "t1" is already the highlight of "North"`
 }
 
-const joined_rows = "a quote joins this line to a later row (close it, or remove it)"
+const open_quote = "a quote is still open where this line ends (close or remove the quote, or put the text on one line)"
 
 test "a loan doesn't vanish between two stray quotes" {
   (first, second) = each(
@@ -155,7 +155,7 @@ test "a loan doesn't vanish between two stray quotes" {
     T2,Lyon,2027-03-01,2027-03-01,50,8,{first}
     T2,Oslo,2027-06-01,2027-06-28,50,8,{second}
     """
-  expect problem(Files { ..good, loans }) == "loans.csv, line 2: {joined_rows}"
+  expect problem(Files { ..good, loans }) == "loans.csv, line 2: {open_quote}"
 }
 
 test "a loan doesn't vanish into the header" {
@@ -164,7 +164,7 @@ test "a loan doesn't vanish into the header" {
     object,borrower,first_day,last_day,lux,hours,"notes
     {row}
     """
-  expect problem(Files { ..good, loans }) == "loans.csv, line 1: {joined_rows}"
+  expect problem(Files { ..good, loans }) == "loans.csv, line 1: {open_quote}"
 }
 
 // Any that the files allow, and often the same on every day.
@@ -238,7 +238,7 @@ test "wherever stray quotes fall, either the run stops or no row is lost" {
   }
 }
 
-test "a note of several lines is accepted, in any column of any file" {
+test "a note of several lines is refused in any column of any file, and accepted on one line" {
   set_time_limit(120s)
   note = each(
     "torn, faded, foxed\nsee file",
@@ -250,12 +250,18 @@ test "a note of several lines is accepted, in any column of any file" {
     var rng = random.new(u64(seed))
     job = museums.with_short_spans(u64(seed))
     var sheets = exports.sheets(job, edit rng).map(given => exports.with_notes(given, edit rng))
-    for edit given in sheets {
-      column = given.rows[0].find("note 0") else panic("there is a column of notes")
-      for row in 1..given.rows.size { given.rows[row][column] = note }
+    columns = sheets.map(given => given.rows[0].find("note 0") else panic("it has notes"))
+    for at, edit given in sheets {
+      for row in 1..given.rows.size { given.rows[row][columns[at]] = note.replace("\n", " ") }
     }
 
     expect has_every_row(read(exports.typed_files(sheets), job.settings.horizon), job.museum)
+
+    spoiled = seed % 4
+    row = rng.below(sheets[spoiled].rows.size)
+    sheets[spoiled].rows[row][columns[spoiled]] = note
+    expect problem(exports.typed_files(sheets), job.settings.horizon)
+      == "{sheets[spoiled].file}, line {row + 1}: {open_quote}"
   }
 }
 

@@ -551,34 +551,6 @@ test "a name can't send escape codes to the terminal" with scenarios {
   })
 }
 
-test "a line break in a title or a borrower prints as a space" with scenarios {
-  given = Files {
-    ..files("", "Hall,50,8,A", loans: "A,\"Print Room\r\nLyon\",2027-01-11,2027-01-17,50,8"),
-    objects: "object,budget,span_years,title\nA,50000,1,\"Study of hands\n(verso)\"\n",
-  }
-
-  with_files(given, () => {
-    expect run_command("in --from 2027-01-04 --to 2027-01-17") == CommandResult {
-      stdout: """
-        Rotation schedule for 2027-01-04 to 2027-01-17
-        7 of 14 case-days are filled, with 1 gap.
-
-        CASE  DATES                     DAYS  LUX-HOURS  OBJECT
-        Hall  2027-01-04 to 2027-01-10     7      2,800  A (Study of hands (verso))
-        Hall  2027-01-11 to 2027-01-17     7             ** GAP **
-
-        OBJECT  BUDGET  YEARS  PLANNED   PEAK  IN THE SPAN
-        A       50,000      1    2,800  5,600  2027-01-04 to 2028-01-03
-
-        Gap in Hall, 2027-01-11 to 2027-01-17
-          A (Study of hands (verso))
-            2027-01-11 to 2027-01-17: on loan to Print Room Lyon, 2027-01-11 to 2027-01-17
-
-        """,
-    }
-  })
-}
-
 test "an object leaves after its longest display, and rests before the next" with scenarios {
   given = limited_files("A,100000,1,,28,21", "Hall,50,8,A")
   with_files(given, () => {
@@ -987,7 +959,7 @@ test "a bad row is named" with scenarios {
   })
 }
 
-const broken_row = "a quote is still open where this line ends (close or remove the quote, or put the text on one line)"
+const open_quote = "a quote is still open where this line ends (close or remove the quote, or put the text on one line)"
 
 const january = "in --from 2027-01-04 --to 2027-01-31"
 
@@ -1005,7 +977,18 @@ test "stray quotes don't hide a loan after a short row or a lone CR" with scenar
     """
   with_files(with_loans(loans), () => {
     expect run_command(january)
-      == CommandResult { exit_code: 2, stderr: "lightplan: loans.csv, line 2: {broken_row}\n" }
+      == CommandResult { exit_code: 2, stderr: "lightplan: loans.csv, line 2: {open_quote}\n" }
+  })
+}
+
+test "a line break in a title or a borrower is bad input" with scenarios {
+  lent =
+    files("A,50000,1", "Hall,50,8,A", loans: "A,\"Print Room\r\nLyon\",2027-01-11,2027-01-17,50,8")
+  objects = "object,budget,span_years,title\nA,50000,1,\"Study of hands\n(verso)\"\n"
+  (given, file) = each((Files { ..lent, objects }, "objects.csv"), (lent, "loans.csv"))
+  with_files(given, () => {
+    expect run_command("in --from 2027-01-04 --to 2027-01-17")
+      == CommandResult { exit_code: 2, stderr: "lightplan: {file}, line 2: {open_quote}\n" }
   })
 }
 

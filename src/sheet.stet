@@ -6,8 +6,7 @@ import ./calendar { Day, Period, Years }
 import ./holdings { Limits }
 import ./light { Budget, DailyHours, Hours, Lighting, Lux, LuxHours, Stay }
 
-const cell_ends = ascii_set(",\n")
-const joined_rows = "a quote joins this line to a later row (close it, or remove it)"
+const open_quote = "a quote is still open where this line ends (close or remove the quote, or put the text on one line)"
 
 pub data Problem { file: Text, line: Int, message: Text }
 
@@ -19,79 +18,58 @@ pub type Row { pub readonly file: Text, pub readonly line: Int, cells: Map<Text,
 
 // The header has to name each of `columns`, in any order or case, and may name others too.
 pub fn rows(file: Str, text: Str, columns: [Str]) -> List<Row> {
-  read_rows(file, text, columns) catch csv.ParseError(e) {
-    fail Problem { file, line: e.line, message: "{e.kind.message()}" }
-  }
-}
-
-fn read_rows(file: Str, text: Str, columns: [Str]) -> List<Row> {
-  var reader = csv.named_reader(text, ',')
-  header = reader.names.join(",")
-  header_line = reader.line
-  refuse_joined_rows(file, header_line, reader.names)
-  reader.rename_columns(name => unicode.name_key(name))
-  if columns.first_where(column => not reader.names.has(column)) is some(missing) {
-    fail Problem { file, line: header_line, message: "the header has no column called {missing}" }
-  }
+  // CSV would let two stray quotes make one cell of the rows between them. So the lines are split
+  // first, and each is read alone.
+  lines = text.lines()
+  header_at = lines.find_where(line => not line.is_empty()) else 0
+  names = column_names(file, header_at + 1, lines.get(header_at) else "", columns)
 
   var found = List<Row>()
-  while reader.next() {
-    // Spreadsheets save an empty row as a line of commas.
-    if reader.row.all(cell => cell.is_blank()) { continue }
-    refuse_joined_rows(file, reader.line, reader.row)
-
-    var cells = Map<Text, Text>()
-    for at, name in reader.names { cells[name] = unicode.trim(reader.row[at]) }
-    found.push(Row { file, line: reader.line, cells })
-  }
-
-  // A header may have any number of cells, so one that runs to the end needn't line up with a row.
-  if found.is_empty() and header.cut('\n') is (_, some(rest)) and has_figures(rest) {
-    fail Problem { file, line: header_line, message: joined_rows }
+  for at in header_at + 1..lines.size {
+    if read_row(file, at + 1, lines[at], names) is some(row) { found.push(row) }
   }
 
   found
 }
 
-// Two stray quotes on different lines are valid CSV for one long cell, which hides the rows between
-// them. These checks tell such a cell from a note of several lines.
-fn refuse_joined_rows(file: Str, line: Int, cells: [Text]) {
-  for at, cell in cells {
-    if not cell.has('\n') { continue }
-    if follows_ditto_mark(cell, cells.size) {
-      message = "a lone quote joins this row to a later one (write the value, not a ditto mark)"
-      fail Problem { file, line, message }
-    }
-
-    if full_line_count(cells, at) >= 2 and has_figures(cell) {
-      fail Problem { file, line, message: joined_rows }
-    }
+fn column_names(file: Str, line: Int, text: Str, required: [Str]) -> List<Text> {
+  names = split_cells(file, line, text).map(heading => unicode.name_key(heading))
+  named = names.filter(name => not name.is_empty())
+  if Set.of(named).size < named.size { fail csv_problem(file, line, :duplicate_column) }
+  if required.first_where(column => not names.has(column)) is some(missing) {
+    fail Problem { file, line, message: "the header has no column called {missing}" }
   }
+
+  names
 }
 
-// The cell has a whole row's commas, and begins just where a ditto mark's cell would have ended.
-fn follows_ditto_mark(cell: Str, column_count: Int) -> Bool {
-  cell.count(",") >= column_count - 1 and cell.trim_chars(" ").get(0) is some(',' | '\r' | '\n')
+// Returns none for an empty row, which a spreadsheet saves as a line of commas.
+fn read_row(file: Str, line: Int, text: Str, names: [Text]) -> Row? {
+  if text.is_empty() { return none }
+  given = split_cells(file, line, text)
+  if given.size != names.size { fail csv_problem(file, line, :wrong_cell_count) }
+  if given.all(cell => cell.is_blank()) { return none }
+
+  var cells = Map<Text, Text>()
+  for at, name in names { cells[name] = unicode.trim(given[at]) }
+  Row { file, line, cells }
 }
 
-// Counts the lines of the file that the cell at `at` lies on, and that have commas enough for a
-// row.
-fn full_line_count(cells: [Text], at: Size) -> Int {
-  var commas = cells[at].split('\n').map(line => Int(line.count(",")))
-  commas[0] += cells[..at].sum(cell => cell.count(",") + 1)
-  commas[commas.size - 1] += cells[at + 1..].sum(cell => cell.count(",") + 1)
-  commas.count(count => count >= cells.size - 1)
+fn split_cells(file: Str, line: Int, text: Str) -> List<Text> {
+  // A lone CR ends the line too, so no quote can hide it.
+  (before_cr, after_cr) = text.cut('\r')
+  var reader = csv.reader_with_blank_lines(before_cr, ',')
+  _ = reader.next() catch csv.ParseError(e) { fail csv_problem(file, line, e.kind) }
+  if after_cr is not none { fail csv_problem(file, line, :bare_cr) }
+  reader.row
 }
 
-// A row of any file has at least two figures, each alone between commas or line breaks.
-fn has_figures(text: Str) -> Bool {
-  text.split_in(cell_ends).filter(part => is_figure(unicode.trim(part))).size >= 2
-}
-
-fn is_figure(text: Str) -> Bool {
-  LuxHours.read(text) is not none
-    or time.Date.parse(text) is not none
-    or parse_week(text) is not none
+fn csv_problem(file: Str, line: Int, kind: csv.ErrorKind) -> Problem {
+  Problem {
+    file,
+    line,
+    message: if kind is :unclosed_quote { open_quote } else { "{kind.message()}" },
+  }
 }
 
 pub fn Row.problem(self, message: Str) -> Problem { Problem { file: @file, line: @line, message } }

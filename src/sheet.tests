@@ -59,18 +59,29 @@ test "ditto marks are refused, and don't swallow the rows between them" {
   expect rows("a.csv", "id,lux,notes\nZ,9,z\n{body}", ["id"]) fails Problem { line: 3, .. }
 }
 
-test "a note may have several lines, and commas" {
-  note = each("torn, faded, foxed\nsee file", "\nsee file\n", ", , ,")
+test "a note may have commas and figures" {
+  note = each("torn, faded, foxed", ", , ,", "Shown 1990, 1995, 2001")
   expect rows("a.csv", "id,lux,notes\nA,1,\"{note}\"\nB,2,b", ["id"]).size == 2
 }
 
-test "a note that reads as a row of figures is refused, unless it's on the row's own line" {
-  expect rows("a.csv", "id,lux,notes\nA,1,\"Shown:\n1990, 1995, 2001\"", []) fails Problem {
+test "a line break in a cell or a heading is refused, on the line where its row begins" {
+  cell =
+    each("\"a", "\"", "\"1990, 1995") + each("\n", "\r", "\r\n") + each("b\"", "\"", "b\"c", "b")
+  (text, line) = each(
+    ("id,notes\n\nA,{cell}\nB,b", 3),
+    ("id,notes\r\nA,a\r\n,{cell}", 3),
+    ("id,notes\n{cell},a,b,c", 2),
+    ("\nid,{cell}\nA,a", 2),
+  )
+  expect rows("a.csv", text, ["id"]) fails Problem { line, message: open_quote, .. }
+}
+
+test "a lone CR outside quotes is refused" {
+  expect rows("a.csv", "id,notes\nA,a\rB,b", ["id"]) fails Problem {
     line: 2,
+    message: "a CR isn't followed by an LF",
     ..,
   }
-
-  expect rows("a.csv", "id,lux,notes\nA,1,\"Shown 1990, 1995, 2001\nsee file\"", []).size == 1
 }
 
 test "a missing column is reported on the header's own line" {
@@ -89,15 +100,15 @@ test "whatever its quotes, cells and line ends, each line is a row of its own or
   var rng = random.new(1), accepted = 0
   for _ in 0..50_000 {
     id_column = rng.below(3)
-    var text = scrawled_line("id", id_column, edit rng), written = List<(Int, Text)>()
+    var text = scrawled_line("id", id_column, edit rng), written = List<Int>()
     for line in 2..3 + rng.below(3) {
       text.add(["\n", "\n", "\r\n", "\r"][rng.below(4)])
       text.add(scrawled_line("T{line}", id_column, edit rng))
-      written.push((line, "T{line}"))
+      written.push(line)
     }
 
     found = rows("a.csv", text, ["id"]) catch Problem(_) { continue }
-    expect found.map(row => (row.line, Text(row.cell("id")))) == written
+    expect found.map(row => row.line) == written
     accepted += 1
   }
 
