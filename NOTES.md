@@ -46,7 +46,7 @@
 - An object may go straight from one case, or from a loan, into another case, unless it has `rest_days`.
 - Names of objects, groups, cases and columns match regardless of capitals and surrounding spaces. A name in `suits` that is both an object and a group is refused. In `highlight`, it means the object.
 - Rows that put an object in two places on a day are refused, and so are two displays in one case during the plan. A display during the plan can't name an unknown case, but one outside it can.
-- In the report, each line break (LF, CR or CRLF) in a title or a name prints as one space, and any other control character as U+FFFD.
+- In the report, a control character in a title or a name prints as U+FFFD.
 - A file in the folder that is a link to somewhere outside it is refused.
 - A display on file is kept even if its object doesn't suit the case. A display or a loan on file that breaks a limit is kept too, with no warning.
 - A limit of 2^63 days or more is refused, as any number that large is.

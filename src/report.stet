@@ -45,7 +45,7 @@ fn rotation(museum: Museum, schedule: Schedule) -> Text {
     for entry in schedule.entries_of(case) { rows.push(rotation_row(museum, entry)) }
   }
 
-  lay_out(rows, [:left, :left, :right, :right, :left])
+  unicode.format_table(rows, [:left, :left, :right, :right, :left])
 }
 
 fn rotation_row(museum: Museum, entry: Entry) -> List<Text> {
@@ -77,7 +77,7 @@ fn budgets(museum: Museum, schedule: Schedule) -> Text {
     ])
   }
 
-  lay_out(rows, [:left, :right, :right, :right, :right, :left])
+  unicode.format_table(rows, [:left, :right, :right, :right, :right, :left])
 }
 
 fn gap(museum: Museum, entry: Entry, obstacles: Obstacles) -> Text {
@@ -173,20 +173,9 @@ fn describe(museum: Museum, record: Record) -> Text {
   }
 }
 
-// Names come from the user's files. Each line break in one becomes a space, and the table makes
-// other control characters harmless, such as a terminal's escape codes.
-fn lay_out(take rows: List<List<Text>>, alignments: [unicode.Align]) -> Text {
-  for edit row in rows {
-    for edit cell in row {
-      cell = cell.replace("\r\n", " ").replace("\r", " ").replace("\n", " ")
-    }
-  }
-
-  unicode.format_table(rows, alignments)
-}
-
-// It's a table of one column, so that its names print as they do in the other tables.
-fn paragraph(lines: [Text]) -> Text { lay_out(lines.map(line => [line]), []) }
+// Names come from the user's files, and a table makes their control characters harmless, such as a
+// terminal's escape codes. So this is a table of one column.
+fn paragraph(lines: [Text]) -> Text { unicode.format_table(lines.map(line => [line]), []) }
 
 fn label(object: Object) -> Text {
   if object.title.is_empty() { object.name } else { "{object.name} ({object.title})" }
