@@ -992,6 +992,39 @@ test "a line break in a title or a borrower is bad input" with scenarios {
   })
 }
 
+test "a loan on the header's line isn't taken for more headings" with scenarios {
+  loans =
+    "object,borrower,first_day,last_day,lux,hours,notesA,Lyon,2027-06-01,2027-06-30,50,8,crate\n"
+  problem = `the heading "2027-06-01" looks like part of a row (put each row on its own line, or rename the column)`
+  with_files(with_loans(loans), () => {
+    expect run_command(january)
+      == CommandResult { exit_code: 2, stderr: "lightplan: loans.csv, line 1: {problem}\n" }
+  })
+}
+
+test "a header needs no final line break, and a heading may have a number in it" with scenarios {
+  given = Files {
+    ..with_loans("object,borrower,first_day,last_day,lux,hours,notes"),
+    objects: "#,object,budget,span_years,title,2026 survey\r\n1,A,50000,1,\"Panel, 24\"\" wide\",good\r\n",
+  }
+
+  with_files(given, () => {
+    expect run_command(january) == CommandResult {
+      stdout: """
+        Rotation schedule for 2027-01-04 to 2027-01-31
+        28 of 28 case-days are filled, with 0 gaps.
+
+        CASE  DATES                     DAYS  LUX-HOURS  OBJECT
+        Hall  2027-01-04 to 2027-01-31    28     11,200  A (Panel, 24" wide)
+
+        OBJECT  BUDGET  YEARS  PLANNED    PEAK  IN THE SPAN
+        A       50,000      1   11,200  11,200  2027-01-04 to 2028-01-03
+
+        """,
+    }
+  })
+}
+
 test "a missing file isn't taken for an empty one" with scenarios {
   missing = each("objects", "cases", "displays", "loans")
   with_files(small, () => {
