@@ -238,6 +238,26 @@ test "wherever stray quotes fall, either the run stops or no row is lost" {
   }
 }
 
+// The file ends with the row that is joined on, since any after it would have too few cells.
+test "a row that is joined to the line before it stops the run, in any file and order of columns" {
+  set_time_limit(120s)
+  for seed in 0..4000 {
+    var rng = random.new(u64(seed))
+    job = museums.with_short_spans(u64(seed))
+    var sheets = exports.sheets(job, edit rng).map(given => exports.with_notes(given, edit rng))
+    edit spoiled = sheets[seed % 4]
+    if spoiled.rows.size == 1 { continue }
+    line = [1, 1 + rng.below(spoiled.rows.size - 1)][rng.below(2)]
+    row = copy spoiled.rows[line]
+    spoiled.rows.truncate(line)
+    edit joined = spoiled.rows[line - 1]
+    joined[joined.size - 1] += row[0]
+    joined.extend(row[1..])
+    found = problem(exports.typed_files(sheets), job.settings.horizon)
+    expect found.starts_with("{sheets[seed % 4].file}, line {line}: ")
+  }
+}
+
 test "a note of several lines is refused in any column of any file, and accepted on one line" {
   set_time_limit(120s)
   note = each(
