@@ -11,7 +11,7 @@
 3. An object is only planned for a case that it suits.
 4. Every day of every case is accounted for exactly once, by one object or by a gap.
 5. A case is empty in one of its open steps only when no object that suits it could be added, within every rule, for that step or for any run of the gap's steps that includes it. The schedule gives a true reason for each of them.
-6. Each row of a file is counted, or the run stops. So a row that can't be understood stops it, and so does a missing file. A row is one line: a cell or a heading that holds a line break (LF or CR) is bad input, even in a column that is ignored.
+6. Each row of a file is counted, or the run stops. So a row that can't be understood stops it, and so does a missing file. A row is one line: a cell or a heading that holds a line break (LF or CR) is bad input, even in a column that is ignored. So is a heading that is just a number or a date.
 7. No object is planned into a case only for days that are closed for that case. A day is closed for a case if the museum is closed, or if that case is dark on it but lit on other weekdays. The museum is closed on a day that is dark in every case, though some case is lit on other weekdays.
 8. The light that a gap says an object needs is exactly what that case gives on the dates named beside it. Those are the days of the step that lie in the span on the next line.
 9. The light listed for a display or a loan is exactly what it gives on the last dates named on its line. If only part of it lies in the span, those are in brackets, as `(counting … to …)`, and are all of its days in the span, lit or not.
@@ -46,6 +46,7 @@
 - An object may go straight from one case, or from a loan, into another case, unless it has `rest_days`.
 - Names of objects, groups, cases and columns match regardless of capitals and surrounding spaces. A name in `suits` that is both an object and a group is refused. In `highlight`, it means the object.
 - Rows that put an object in two places on a day are refused, and so are two displays in one case during the plan. A display during the plan can't name an unknown case, but one outside it can.
+- A heading counts as a number or a date if it's written as a cell's would be, as in `50`, `7.5` or `2027-06-01`, or is seven weekday hours. So `2026-27` and `1/6/2027` are accepted.
 - In the report, a control character in a title or a name prints as U+FFFD.
 - A file in the folder that is a link to somewhere outside it is refused.
 - A display on file is kept even if its object doesn't suit the case. A display or a loan on file that breaks a limit is kept too, with no warning.

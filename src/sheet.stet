@@ -33,7 +33,17 @@ pub fn rows(file: Str, text: Str, columns: [Str]) -> List<Row> {
 }
 
 fn column_names(file: Str, line: Int, text: Str, required: [Str]) -> List<Text> {
-  names = split_cells(file, line, text).map(heading => unicode.name_key(heading))
+  headings = split_cells(file, line, text).map(heading => Text(unicode.trim(heading)))
+  if headings.first_where(heading => is_figure(heading)) is some(figure) {
+    advice = "put each row on its own line, or rename the column"
+    fail Problem {
+      file,
+      line,
+      message: "the heading \"{figure}\" looks like part of a row ({advice})",
+    }
+  }
+
+  names = headings.map(heading => unicode.name_key(heading))
   named = names.filter(name => not name.is_empty())
   if Set.of(named).size < named.size { fail csv_problem(file, line, :duplicate_column) }
   if required.first_where(column => not names.has(column)) is some(missing) {
@@ -41,6 +51,12 @@ fn column_names(file: Str, line: Int, text: Str, required: [Str]) -> List<Text> 
   }
 
   names
+}
+
+// A row of any file has at least two figures. If it's on the header's line, one may have run into
+// the last heading, but the other stands alone. For a case, that may be its seven hours.
+fn is_figure(text: Str) -> Bool {
+  text.to_float() is not none or time.Date.parse(text) is not none or parse_week(text) is not none
 }
 
 // Returns none for an empty row, which a spreadsheet saves as a line of commas.

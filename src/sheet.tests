@@ -84,6 +84,17 @@ test "a lone CR outside quotes is refused" {
   }
 }
 
+test "a heading that is just a figure is refused, on the header's own line" {
+  figure =
+    each("50", " 7.5 ", "-1", "1.005", "1.5E+05", "9".repeat(30), "2027-06-01", "0 8 8 8 8 8 6")
+  expect rows("a.csv", "\nid,{figure}\nA,1", ["id"]) fails Problem { line: 2, .. }
+}
+
+test "a heading may have figures in it" {
+  heading = each("#", "2026 survey", "2026-27", "1 2", "inf", "NaN", "E", ".", "")
+  expect rows("a.csv", "id,{heading}\nA,1", ["id"]).size == 1
+}
+
 test "a missing column is reported on the header's own line" {
   expect rows("a.csv", "\n\nname\n", ["id"]) fails Problem { line: 3, .. }
 }
