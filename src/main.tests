@@ -1025,6 +1025,44 @@ test "a header needs no final line break, and a heading may have a number in it"
   })
 }
 
+fn with_objects(objects: Str) -> Files { Files { ..files("", "Hall,50,8,A"), objects } }
+
+test "a limit holds whatever the capitals, spaces, hyphens and underscores of its heading"
+    with scenarios {
+  objects = "Object,Budget,Span Years,MinDays,Max Days,rest-days\nA,100000,1,,28,21\n"
+  with_files(with_objects(objects), () => {
+    expect run_command("in --from 2027-01-04 --to 2027-03-21") == CommandResult {
+      stdout: """
+        Rotation schedule for 2027-01-04 to 2027-03-21
+        56 of 77 case-days are filled, with 1 gap.
+
+        CASE  DATES                     DAYS  LUX-HOURS  OBJECT
+        Hall  2027-01-04 to 2027-01-31    28     11,200  A
+        Hall  2027-02-01 to 2027-02-21    21             ** GAP **
+        Hall  2027-02-22 to 2027-03-21    28     11,200  A
+
+        OBJECT   BUDGET  YEARS  PLANNED    PEAK  IN THE SPAN
+        A       100,000      1   22,400  22,400  2027-01-04 to 2028-01-03
+
+        Gap in Hall, 2027-02-01 to 2027-02-21
+          A
+            2027-02-01 to 2027-02-07: needs 21 days of rest before 2027-02-22
+            2027-02-08 to 2027-02-21: needs 21 days of rest after 2027-01-31
+
+        """,
+    }
+  })
+}
+
+test "two headings that match are bad input" with scenarios {
+  with_files(with_objects("object,budget,span_years,max_days,Max Days\nA,100000,1,28,14\n"), () => {
+    expect run_command(january) == CommandResult {
+      exit_code: 2,
+      stderr: "lightplan: objects.csv, line 1: two columns have the same name\n",
+    }
+  })
+}
+
 test "a missing file isn't taken for an empty one" with scenarios {
   missing = each("objects", "cases", "displays", "loans")
   with_files(small, () => {
