@@ -105,6 +105,18 @@ fn retyped(name: Str, edit rng: random.Rng) -> Text {
   }
 }
 
+// A heading may have any capitals, and spaces, hyphens or underscores anywhere.
+fn respelled(heading: Str, edit rng: random.Rng) -> Text {
+  joints: List<Text> = ["", "", "_", " ", "-", " - ", "__", "\u{a0}", "\u{2011}"]
+  var typed = joints[rng.below(joints.size)]
+  for letter in heading.chars {
+    if letter != '_' { typed.add(["{letter}", "{letter}".upper_ascii()][rng.below(2)]) }
+    if letter == '_' or rng.below(8) == 0 { typed.add(joints[rng.below(joints.size)]) }
+  }
+
+  typed
+}
+
 pub fn files(given: [Sheet], edit rng: random.Rng) -> Files {
   texts = given.map(each_sheet => csv_text(each_sheet, edit rng))
   Files { objects: texts[0], cases: texts[1], displays: texts[2], loans: texts[3] }
@@ -118,7 +130,7 @@ fn csv_text(given: Sheet, edit rng: random.Rng) -> Text {
   var lines = List<Text>()
   for number, row in given.rows {
     written = if number == 0 {
-      (row + ["notes"]).map(name => retyped(name, edit rng))
+      (row + ["notes"]).map(name => respelled(name, edit rng))
     } else {
       row + [Text(["", "# see file", "12, or 14"][rng.below(3)])]
     }
