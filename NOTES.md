@@ -44,7 +44,8 @@
 - A turn is `--rotate` rounded up to whole steps.
 - When cases compete for an object, earlier rows of cases.csv choose first, unless another choice fills more cases.
 - An object may go straight from one case, or from a loan, into another case, unless it has `rest_days`.
-- Names of objects, groups, cases and columns match regardless of capitals and surrounding spaces. A name in `suits` that is both an object and a group is refused. In `highlight`, it means the object.
+- Two headings that match are refused, even if their columns are ignored, unless they're blank or have only spaces, hyphens and underscores.
+- Names of objects, groups and cases match regardless of capitals and surrounding spaces. A name in `suits` that is both an object and a group is refused. In `highlight`, it means the object.
 - Rows that put an object in two places on a day are refused, and so are two displays in one case during the plan. A display during the plan can't name an unknown case, but one outside it can.
 - A heading counts as a number or a date if it's written as a cell's would be, as in `50`, `7.5` or `2027-06-01`, or is seven weekday hours. So `2026-27` and `1/6/2027` are accepted.
 - In the report, a control character in a title or a name prints as U+FFFD.

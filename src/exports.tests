@@ -110,7 +110,10 @@ fn respelled(heading: Str, edit rng: random.Rng) -> Text {
   joints: List<Text> = ["", "", "_", " ", "-", " - ", "__", "\u{a0}", "\u{2011}"]
   var typed = joints[rng.below(joints.size)]
   for letter in heading.chars {
-    if letter != '_' { typed.add(["{letter}", "{letter}".upper_ascii()][rng.below(2)]) }
+    if letter != '_' {
+      typed.add(["{letter}", "{letter}".upper_ascii()][rng.below(2)])
+    }
+
     if letter == '_' or rng.below(8) == 0 { typed.add(joints[rng.below(joints.size)]) }
   }
 

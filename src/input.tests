@@ -52,6 +52,13 @@ test "names are unique and not blank" {
     == "objects.csv, line 5: object is blank"
 }
 
+test "names, unlike headings, differ by their spaces, hyphens and underscores" {
+  objects = good.objects + "\nT-1,,,1,1\nT 1,,,1,1\nT_1,,,1,1"
+  expect problem(Files { ..good, objects, cases: good.cases + "\nSo-uth,1,1," }) == "none"
+  expect problem(Files { ..good, cases: good.cases + "\nEast,1,1,tex tile" })
+    == `cases.csv, line 4: objects.csv has no object or group "tex tile"`
+}
+
 test "a case can't suit something unknown or ambiguous" {
   expect problem(Files { ..good, cases: good.cases + "\nEast,1,1,textiles" })
     == `cases.csv, line 4: objects.csv has no object or group "textiles"`

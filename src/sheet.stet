@@ -14,25 +14,26 @@ Problem is Shown {
   fn text(self) -> Text { "{@file}, line {@line}: {@message}" }
 }
 
+// `cells` has each cell by the `column_key` of its heading.
 pub type Row { pub readonly file: Text, pub readonly line: Int, cells: Map<Text, Text> }
 
-// The header has to name each of `columns`, in any order or case, and may name others too.
+// The header has to name each of `columns`, in any order, and may name others too.
 pub fn rows(file: Str, text: Str, columns: [Str]) -> List<Row> {
   // CSV would let two stray quotes make one cell of the rows between them. So the lines are split
   // first, and each is read alone.
   lines = text.lines()
   header_at = lines.find_where(line => not line.is_empty()) else 0
-  names = column_names(file, header_at + 1, lines.get(header_at) else "", columns)
+  keys = column_keys(file, header_at + 1, lines.get(header_at) else "", columns)
 
   var found = List<Row>()
   for at in header_at + 1..lines.size {
-    if read_row(file, at + 1, lines[at], names) is some(row) { found.push(row) }
+    if read_row(file, at + 1, lines[at], keys) is some(row) { found.push(row) }
   }
 
   found
 }
 
-fn column_names(file: Str, line: Int, text: Str, required: [Str]) -> List<Text> {
+fn column_keys(file: Str, line: Int, text: Str, required: [Str]) -> List<Text> {
   headings = split_cells(file, line, text).map(heading => Text(unicode.trim(heading)))
   if headings.first_where(heading => is_figure(heading)) is some(figure) {
     advice = "put each row on its own line, or rename the column"
@@ -43,14 +44,21 @@ fn column_names(file: Str, line: Int, text: Str, required: [Str]) -> List<Text> 
     }
   }
 
-  names = headings.map(heading => unicode.name_key(heading))
-  named = names.filter(name => not name.is_empty())
+  keys = headings.map(heading => column_key(heading))
+  named = keys.filter(key => not key.is_empty())
   if Set.of(named).size < named.size { fail csv_problem(file, line, :duplicate_column) }
-  if required.first_where(column => not names.has(column)) is some(missing) {
+  if required.first_where(column => not keys.has(column_key(column))) is some(missing) {
     fail Problem { file, line, message: "the header has no column called {missing}" }
   }
 
-  names
+  keys
+}
+
+// Headings match regardless of capitals, spaces, hyphens and underscores.
+fn column_key(heading: Str) -> Text {
+  parts =
+    unicode.split_where(heading, c => c.is_space() or c is '-' | '\u{2010}' | '\u{2011}' | '_')
+  unicode.name_key(parts.join(""))
 }
 
 // A row of any file has at least two figures. If it's on the header's line, one may have run into
@@ -60,14 +68,14 @@ fn is_figure(text: Str) -> Bool {
 }
 
 // Returns none for an empty row, which a spreadsheet saves as a line of commas.
-fn read_row(file: Str, line: Int, text: Str, names: [Text]) -> Row? {
+fn read_row(file: Str, line: Int, text: Str, keys: [Text]) -> Row? {
   if text.is_empty() { return none }
   given = split_cells(file, line, text)
-  if given.size != names.size { fail csv_problem(file, line, :wrong_cell_count) }
+  if given.size != keys.size { fail csv_problem(file, line, :wrong_cell_count) }
   if given.all(cell => cell.is_blank()) { return none }
 
   var cells = Map<Text, Text>()
-  for at, name in names { cells[name] = unicode.trim(given[at]) }
+  for at, key in keys { cells[key] = unicode.trim(given[at]) }
   Row { file, line, cells }
 }
 
@@ -95,7 +103,7 @@ fn Row.wrong(self, column: Str, expected: Str) -> Problem {
 }
 
 // An optional column that the file leaves out reads as blank.
-pub fn Row.cell(self, column: Str) -> Str { @cells.get(column) else "" }
+pub fn Row.cell(self, column: Str) -> Str { @cells.get(column_key(column)) else "" }
 
 pub fn Row.name(self, column: Str) -> Str {
   if @cell(column).is_empty() { fail @problem("{column} is blank") }

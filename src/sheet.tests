@@ -95,6 +95,11 @@ test "a heading may have figures in it" {
   expect rows("a.csv", "id,{heading}\nA,1", ["id"]).size == 1
 }
 
+test "two headings can't match, unless they're blank" {
+  expect rows("a.csv", "id,old notes,Old-Notes\nA,a,b", ["id"]) fails Problem { line: 1, .. }
+  expect rows("a.csv", "id,,, ,-\nA,a,b,c,d", ["id"]).size == 1
+}
+
 test "a missing column is reported on the header's own line" {
   expect rows("a.csv", "\n\nname\n", ["id"]) fails Problem { line: 3, .. }
 }
