@@ -38,6 +38,18 @@ test "objects take turns, and the one with most of its budget left goes next" {
   expect weeks(files("A,9000,1 / B,9000,1 / C,20000,1", "North,10,10,A;B;C")) == ["AABBCCAA"]
 }
 
+test "twelve objects that are alike take turns for ten years, in a lit case or a drawer" {
+  names = "ABCDEFGHIJKL".char_list().map(letter => Text("{letter}"))
+  objects = names.map(name => Text("{name},50000,1")).join(" / ")
+  horizon = period("2027-01-04", "2036-12-28")
+  museum = input.read(files(objects, "Hall,{each(50, 0)},8,{names.join(";")}"), horizon)
+  entries = plan(museum, Settings { horizon, step: 7, rotation: 90 }).entries
+  expect entries.size == 41
+  for turn, entry in entries {
+    expect entry.content == :planned(ObjectId.at(museum.objects, turn % 12))
+  }
+}
+
 test "an object stays past its turn if nothing else is available, until its light runs out" {
   expect weeks(files("A,3500,1", "North,10,10,A")) == ["AAAAA..."]
 }
