@@ -128,6 +128,38 @@ pub fn with_highlights(seed: u64) -> Job {
   job
 }
 
+// There are more objects than the cases need, with light to spare, and each suits every case. The
+// plan outlasts their spans, and their records are only lit before it.
+pub fn with_spare_objects(seed: u64) -> Job {
+  var rng = random.new(seed), museum = Museum { objects: [], cases: [] }
+  first = origin + 1000 + rng.below(400)
+  for at in 0..8 + rng.below(12) {
+    budget = LuxHours(1_000_000 * (1 + rng.below(2)))
+    var object = Object { name: "Item {at}", budget, years: 1 }
+    var start = origin + rng.below(3000)
+    while start < first + 1000 {
+      days = Period { first: start, last: start + rng.below(60) }
+      lighting = if days.last < first { random_lighting(edit rng) } else { light.dark }
+      place = [Place.other_display, :loan("Lyon")][rng.below(2)]
+      object.records.push(Record { place, stay: Stay { days, lighting } })
+      start = days.last + 1 + rng.below(1500)
+    }
+
+    museum.objects.push(object)
+  }
+
+  for at in 0..1 + rng.below(3) {
+    var suits = List.filled_by(museum.objects.size, n => ObjectId.at(museum.objects, n))
+    rng.shuffle(edit suits)
+    lighting = Lighting { lux: 25 * rng.below(3), hours: [8; 7] }
+    museum.cases.push(Case { name: "Case {at}", lighting, suits })
+  }
+
+  horizon = Period { first, last: first + rng.below(1500) }
+  step = [1, 7, 30][rng.below(3)]
+  Job { museum, settings: Settings { horizon, step, rotation: 20 + rng.below(100) } }
+}
+
 // Gives most cases a highlight, if a suitable object is left.
 pub fn add_highlights(edit museum: Museum, edit rng: random.Rng) {
   var taken = List<ObjectId>()
