@@ -21,6 +21,7 @@
     - Where a display begins or ends with a planned day, at least `rest_days` lie between that day and the object's nearest display or loan on that side, wherever that is, lit or not.
 11. A highlight never leaves its case just to give another object a turn, or to fill another case. It's only out of a step there if a display on file has the case, or if rule 1, 2, 7 or 10 keeps it out. Its days in other cases never cost it one in its own.
 12. A museum without highlights is planned just as if there were no such column.
+13. Of objects that are otherwise equal, the one that has waited longest gets the next turn. It waits from the last day of its latest display or loan before that step, planned or on file, anywhere, lit or not. One that has had none goes before all.
 
 ## Other rules
 - If the displays and loans on file already exceed a budget, the planner adds no light to such a span, plans everything else, and warns.
@@ -42,6 +43,7 @@
 - A limit is only given as a reason if the object is free, and has the light, for that step. It's the first that adding the step alone would break: rest on the earlier side, rest on the later side, the longest display, the shortest. Neighboring steps with the same words share a line.
 - The shortest display lacks light if some run of the gap's steps that includes this one would break only the budget. Otherwise it lacks room.
 - A turn is `--rotate` rounded up to whole steps.
+- The longest wait also chooses which object closes a gap, or stands in for another, after any that the case has just before or after that step. Objects that have waited equally long go in the order of the case's `suits`, and a group's in the order of objects.csv.
 - When cases compete for an object, earlier rows of cases.csv choose first, unless another choice fills more cases.
 - An object may go straight from one case, or from a loan, into another case, unless it has `rest_days`.
 - Two headings that match are refused, even if their columns are ignored, unless they're blank or have only spaces, hyphens and underscores.

@@ -34,11 +34,11 @@ fn end_sooner(edit draft: Draft, gap_start: Size, open: Size, case: CaseId) -> B
   museum = draft.museum
 
   // An object without limits could have had the open step alone, if it could have had any run.
-  var candidates = museum.cases[case].suits.filter(object => {
+  limited = museum.cases[case].suits.filter(object => {
     museum.objects[object].has_limits() and draft.is_free(open, object)
   })
 
-  var next_try = gap_start
+  var candidates = draft.longest_waiting_first(open, limited), next_try = gap_start
   for start in reverse 0..gap_start {
     if candidates.is_empty() or draft.slot(start, case) is not :planned(_) { break }
     if start > next_try { continue }
@@ -110,7 +110,7 @@ fn begin_later(edit draft: Draft, gap_start: Size, case: CaseId) {
   })
 
   stand_ins =
-    draft.neighbors_first(first, case, suited).filter(other => draft.is_free(first, other))
+    draft.neighbors_first(first, case, suited.filter(other => draft.is_free(first, other)))
   if stand_ins.is_empty() { return }
 
   var undos = List<Undo>()

@@ -90,6 +90,17 @@ pub fn Draft.neighbors(self, step: Size, case: CaseId) -> List<ObjectId> {
   })
 }
 
+// An object waits from the last day of its latest display or loan before the step, and one that has
+// had none goes before all. Every choice among objects settles its ties by this order.
+pub fn Draft.longest_waiting_first(self, step: Size, objects: [ObjectId]) -> List<ObjectId> {
+  var waiting = objects.map(object => {
+    (@itineraries[object].last_out_before(@steps[step].first) else Int.min_value(), object)
+  })
+
+  waiting.sort_by_int(((since, _)) => since)
+  waiting.map(((_, object)) => object)
+}
+
 // Puts first the objects that the case has just before or after the step, which save a changeover.
 pub fn Draft.neighbors_first(
   self,
@@ -98,7 +109,7 @@ pub fn Draft.neighbors_first(
   objects: [ObjectId],
 ) -> List<ObjectId> {
   neighbors = @neighbors(step, case)
-  objects.sorted_by(object => not neighbors.has(object))
+  @longest_waiting_first(step, objects).sorted_by(object => not neighbors.has(object))
 }
 
 // Returns the first step of the run that has this one.

@@ -213,7 +213,8 @@ fn Itinerary.joined_last(self, case: CaseId, day: Day) -> Day {
 
 fn Outing.is_in(self, case: CaseId, day: Int) -> Bool { @days.has(day) and @case == case }
 
-fn Itinerary.last_out_before(self, end: Day) -> Day? {
+// Returns the last day of the latest outing, counting only the days before `end`.
+pub fn Itinerary.last_out_before(self, end: Day) -> Day? {
   claim match result {
     some(day) => is_last_out_before(@outings, end, day)
     none => every day: Int { day >= end or not is_out(@outings, day) }

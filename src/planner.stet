@@ -112,10 +112,12 @@ fn reuse_unseen_objects(edit draft: Draft, rotation: Days) {
         }
 
         // A run may need this closed step to be long enough, and always has an open one too.
-        emptied.museum.cases[case].suits.filter(object => {
+        with_runs = emptied.museum.cases[case].suits.filter(object => {
           emptied.museum.objects[object].has_limits()
             and emptied.shortest_run(step, case, object) is not none
         })
+
+        emptied.longest_waiting_first(step, with_runs)
       })
     }
 

@@ -98,6 +98,14 @@ test "an object is relieved by one from another case, which has a stand-in" {
     == ["BBBBBBAA", "CCCCCCCC"]
 }
 
+test "the stand-in that has waited longest relieves an object" {
+  loans = "B,Lyon,2027-02-15,2027-02-28,0,0 / C,Lyon,2027-02-15,2027-02-28,0,0"
+  displays = "B,,2020-01-01,2020-01-02,0,0 / C,,2020-01-01,2020-01-01,0,0 / Z,North,2027-01-18,2027-02-14,0,0"
+  expect weeks(
+    files("A,1400,1 / B,9000,1 / C,9000,1 / Z,0,1", "North,10,10,A;B;C", displays, loans)
+  ) == ["CCzzzzAA"]
+}
+
 test "a trade that frees too little light is undone" {
   cases = "North,10,10,A;B / South,40,10,A"
   loan = "A,Lyon,2027-01-18,2027-01-24,0,0"
@@ -143,6 +151,12 @@ test "a changeover moves back far enough to leave out a display that can't be cu
   loan = "C,Lyon,2027-01-04,2027-01-31,0,0"
   expect weeks(limited_files(objects, "North,10,10,A;B", loans: loan)) == ["AABBBB.."]
   expect weeks(limited_files(objects, "North,10,10,A;B;C", loans: loan)) == ["BBBBCCCC"]
+}
+
+test "a changeover moves back for the object that has waited longest" {
+  objects = "A,1400,1,14,, / B,2800,1,28,, / C,2800,1,28,, / D,2800,1,28,,"
+  loans = "C,Lyon,2027-01-04,2027-01-31,0,0 / D,Lyon,2027-01-04,2027-01-30,0,0"
+  expect weeks(limited_files(objects, "North,10,10,A;B;C;D", loans: loans)) == ["BBBBDDDD"]
 }
 
 test "a changeover stays if the earlier display can't be any shorter" {

@@ -20,7 +20,8 @@ pub fn stays_on(draft: Draft, step: Size, case: CaseId, rotation: Days) -> Objec
 
 // Returns the suitable objects that the case could show from this step, best first. That's one in
 // the middle of its turn, and then those that are resting. Among equals, it's the one that can stay
-// the longest, and then the one with the largest share of its budget left.
+// the longest, then the one with the largest share of its budget left, and then the one that has
+// waited longest.
 pub fn choices(draft: Draft, step: Size, case: CaseId, rotation: Days) -> List<ObjectId> {
   first = draft.steps[step].first
   turn = Period { first, last: first + min(rotation - 1, draft.horizon.last - first) }
@@ -34,7 +35,7 @@ pub fn choices(draft: Draft, step: Size, case: CaseId, rotation: Days) -> List<O
     draft.can_show(step, case, object) and (is_open or might_be_seen(draft, step, case, object))
   })
 
-  ranks = available.map(object => {
+  ranks = draft.longest_waiting_first(step, available).map(object => {
     left = F64(draft.ledgers[object].least_left(turn))
     budget = F64(draft.museum.objects[object].budget)
     share_left = if budget > 0 { left / budget } else { 0.0 }

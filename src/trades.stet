@@ -28,7 +28,8 @@ pub fn close_gaps(edit draft: Draft) {
     for case: CaseId, details in museum.cases {
       if draft.slot(step, case) is not :empty { continue }
       if draft.is_closed(step, case) { continue }  // It isn't empty for lack of light.
-      for object in draft.neighbors_first(step, case, details.suits) {
+      hopefuls = details.suits.filter(object => search.is_worth_trying(draft, step, case, object))
+      for object in draft.neighbors_first(step, case, hopefuls) {
         if not search.free_light(edit draft, step, case, object) { continue }
         draft.put(step, case, object)
         search.offer(object, step)
@@ -44,6 +45,14 @@ fn Search.offer(edit self, object: ObjectId, step: Size) {
   if steps.get(at) != step { steps.insert(at, step) }
 }
 
+fn Search.is_worth_trying(self, draft: Draft, step: Size, case: CaseId, object: ObjectId) -> Bool {
+  if @offers[object].is_empty() or not draft.is_free(step, object) { return false }
+  if not draft.limits_allow(step, case, object) { return false }
+  end = @dead_ends.get(object) else return true
+  stay = draft.stay(step, case)
+  not end.span.has(stay.days.first) or stay.light() < end.light
+}
+
 // Hands over the object's other steps until it can be shown in this one, or else changes nothing.
 fn Search.free_light(
   edit self,
@@ -52,15 +61,7 @@ fn Search.free_light(
   case: CaseId,
   object: ObjectId,
 ) -> Bool {
-  if @offers[object].is_empty() or not draft.is_free(step, object) { return false }
-  if not draft.limits_allow(step, case, object) { return false }
   stay = draft.stay(step, case)
-  if @dead_ends.get(object) is some(end)
-      and end.span.has(stay.days.first)
-      and stay.light() >= end.light {
-    return false
-  }
-
   var undos = List<Change>()
   while draft.ledgers[object].shortfall(stay) is some(shortfall) {
     change = @find_relief(draft, object, shortfall.span, (step, case)) else {
@@ -110,9 +111,8 @@ fn Search.find_relief(
 
 fn Search.stand_in(edit self, draft: Draft, step: Size, case: CaseId) -> ObjectId? {
   if @without_stand_in.has((step, case)) { return none }
-  for other in draft.neighbors_first(step, case, draft.museum.cases[case].suits) {
-    if draft.can_show(step, case, other) { return other }
-  }
+  available = draft.museum.cases[case].suits.filter(other => draft.can_show(step, case, other))
+  if draft.neighbors_first(step, case, available).first() is some(other) { return other }
 
   @without_stand_in.add((step, case))
   none
@@ -130,8 +130,9 @@ fn Search.find_exchange(
   can_leave: Bool,
 ) -> Change? {
   museum = draft.museum
-  for other in draft.neighbors_first(step, case, museum.cases[case].suits) {
-    other_case = draft.showings[other].get(step) else continue
+  on_show = museum.cases[case].suits.filter(other => draft.showings[other].has(step))
+  for other in draft.neighbors_first(step, case, on_show) {
+    other_case = draft.showings[other].get(step) else panic("it's on show")
     if draft.slot(step, other_case) is :pinned(_) { continue }
     if other == object or not draft.limits_allow_moves(other, [(step, case)]) { continue }
     can_swap = is_dimmer(draft, step, other_case, case)
