@@ -1,9 +1,7 @@
 # Notes
 
 ## Open questions about the spec
-1. What should happen when a highlight can't have its case for the whole plan, because of its budget, a loan or a display elsewhere, or its limits? The ticket names only displays on file in its case. For now rules 1, 2, 7 and 10 come first, with no warning. The highlight goes in as early as it can and stays as long as it can, and other objects have the case meanwhile.
-2. May a highlight fill another case while its light or its limits keep it out of its own, say a dimmer one? For now it may, if that costs it no day in its own, since rule 5 allows no gap that it could fill.
-3. May a rare missed changeover be mended, though that changes some plans without highlights (rule 12)? Displays are run through leftover closed days last of all. If one then touches a short display before a gap, it might take that display's steps and reach the gap, but isn't tried. For now that gap stays, with true reasons.
+None.
 
 ## Rules that must always hold
 1. The schedule never takes an object over its budget in any span, counting past displays, planned ones and loans. So it never spends light that is promised to a later loan.
@@ -39,6 +37,7 @@
 - Otherwise those days are empty, count as unfilled, and form one gap with any gap beside them. Each object's reason for the gap's next open step covers them, or else its reason for the step before. A gap whose days are all closed for its case says just that the museum is closed, if it is on all of them, or else that the case is dark.
 - An object needn't leave its case on a dark day to fill another case.
 - Where an object could last long enough to fill some of a gap if it began earlier, the planned display before the gap ends sooner to let it. Failing that, that display begins later, if another object can have its first steps and it can then reach the gap.
+- A rare changeover is missed. Displays are run through leftover closed days last of all. If one then touches a short display before a gap, it might take that display's steps and reach the gap, but isn't tried. That gap stays, with true reasons.
 - A highlight's days in its own case are never cut short or put off, even to close a gap in that case.
 - A limit is only given as a reason if the object is free, and has the light, for that step. It's the first that adding the step alone would break: rest on the earlier side, rest on the later side, the longest display, the shortest. Neighboring steps with the same words share a line.
 - The shortest display lacks light if some run of the gap's steps that includes this one would break only the budget. Otherwise it lacks room.
