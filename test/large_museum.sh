@@ -17,3 +17,19 @@ write_museum() {
     }
   }'
 }
+
+# Writes the same museum, but with spans of $2 years and no limits, where every case suits every
+# object.
+write_open_museum() {
+  write_museum "$1" ,,
+  sed -i "s/,g[0-9],\([0-9]*\),10,/,all,\1,$2,/" objects.csv
+  sed -i 's/,g.*/,all/' cases.csv
+}
+
+remove_records() { sed -i '2,$d' displays.csv loans.csv; }
+
+# Plans ten years, into the file out. It counts processor time, so that a busy machine doesn't fail.
+plan_within_a_minute() {
+  (ulimit -t 60; "$PROGRAM" . --from 2027-01-04 --to 2036-12-28 > out) ||
+    { echo "$1: it failed, or took over a minute"; exit 1; }
+}
