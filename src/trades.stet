@@ -15,8 +15,9 @@ type Search {
   without_stand_in: Set<(Size, CaseId)>,
 }
 
-// An object couldn't free enough in this span for a step with this much light.
-type DeadEnd { span: Period, light: LuxHours }
+// An object handed over all that it could in this span, and still had only this much light left. A
+// span may begin or end inside a step, so a step is judged by just the light that it adds there.
+type DeadEnd { span: Period, left: LuxHours }
 
 // Every slot that was filled stays filled, and a trade is only kept if it fills one more.
 pub fn close_gaps(edit draft: Draft) {
@@ -47,10 +48,11 @@ fn Search.offer(edit self, object: ObjectId, step: Size) {
 
 fn Search.is_worth_trying(self, draft: Draft, step: Size, case: CaseId, object: ObjectId) -> Bool {
   if @offers[object].is_empty() or not draft.is_free(step, object) { return false }
-  if not draft.limits_allow(step, case, object) { return false }
-  end = @dead_ends.get(object) else return true
-  stay = draft.stay(step, case)
-  not end.span.has(stay.days.first) or stay.light() < end.light
+  if @dead_ends.get(object) is some(end) and draft.stay(step, case).light_in(end.span) > end.left {
+    return false
+  }
+
+  draft.limits_allow(step, case, object)
 }
 
 // Hands over the object's other steps until it can be shown in this one, or else changes nothing.
@@ -70,7 +72,7 @@ fn Search.free_light(
         @offer(object, undo.step)
       }
 
-      @dead_ends[object] = DeadEnd { span: shortfall.span, light: stay.light() }
+      @dead_ends[object] = DeadEnd { span: shortfall.span, left: max(shortfall.left, 0) }
       return false
     }
 
