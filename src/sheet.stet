@@ -19,6 +19,15 @@ pub type Row { pub readonly file: Text, pub readonly line: Int, cells: Map<Text,
 
 // The header has to name each of `columns`, in any order, and may name others too.
 pub fn rows(file: Str, text: Str, columns: [Str]) -> List<Row> {
+  // Each line after the header has a row of its own, unless there's nothing in it.
+  claim if succeeds {
+    every at, line in text.lines() {
+      if text.lines()[..at].any(earlier => not earlier.is_empty()) {
+        is_empty_row(line) or any row in result { row.line == at + 1 }
+      }
+    }
+  }
+
   // CSV would let two stray quotes make one cell of the rows between them. So the lines are split
   // first, and each is read alone.
   lines = text.lines()
@@ -31,6 +40,12 @@ pub fn rows(file: Str, text: Str, columns: [Str]) -> List<Row> {
   }
 
   found
+}
+
+spec fn is_empty_row(line: Str) -> Bool {
+  line.is_empty() or any split_cells(_, _, text) returned cells {
+    text == line and every cell in cells { cell.is_blank() }
+  }
 }
 
 fn column_keys(file: Str, line: Int, text: Str, required: [Str]) -> List<Text> {
