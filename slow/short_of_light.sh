@@ -15,6 +15,7 @@ for years in 1 2 3 5 10; do
   for hours in '0 8 8 8 8 10 6' '8 8 8 8 10 6 0' 7; do
     write_open_museum $((6500 * years)) "$years"
     sed -i "s/0 8 8 8 8 10 6/$hours/" cases.csv
+    sed -i "s/,50,8\$/,$((8 * years)),8/" displays.csv loans.csv  # so that they're within budget
     plan_within_a_minute "spans of $years years, hours $hours, with records"
     grep -q '^Gap in ' out
 
