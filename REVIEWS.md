@@ -1,4 +1,5 @@
 # Reviews
+Each review describes the commit that it names. Two of their bugs are still open: the first review's bug 3, which is among README.md's timings, and the second review's bug 3.
 
 ## 2027-01-07, at 979ad63
 Three bugs, none of them in highlights. No schedule broke a rule for the rows that were read.
