@@ -998,6 +998,183 @@ test "an object waits from its latest display or loan, lit or not" with scenario
   })
 }
 
+test "an object saves its light for the weeks when the other is on loan" with scenarios {
+  given = files("A,5600,1 / B,100000,1", "Hall,50,8,A;B", loans: "B,Lyon,2027-02-15,2027-02-28,0,0")
+  with_files(given, () => {
+    expect run_command("in --from 2027-01-04 --to 2027-02-28 --rotate 14") == CommandResult {
+      stdout: """
+        Rotation schedule for 2027-01-04 to 2027-02-28
+        56 of 56 case-days are filled, with 0 gaps.
+
+        CASE  DATES                     DAYS  LUX-HOURS  OBJECT
+        Hall  2027-01-04 to 2027-02-14    42     16,800  B
+        Hall  2027-02-15 to 2027-02-28    14      5,600  A
+
+        OBJECT   BUDGET  YEARS  PLANNED    PEAK  IN THE SPAN
+        A         5,600      1    5,600   5,600  2027-02-15 to 2028-02-14
+        B       100,000      1   16,800  16,800  2027-01-04 to 2028-01-03
+
+        """,
+    }
+  })
+}
+
+test "a fragile object has the dimmer case throughout" with scenarios {
+  given = files("A,22400,1 / B,200000,1", "Bright,200,8,A;B / Dim,50,8,A;B")
+  with_files(given, () => {
+    expect run_command("in --from 2027-01-04 --to 2027-02-28 --rotate 14") == CommandResult {
+      stdout: """
+        Rotation schedule for 2027-01-04 to 2027-02-28
+        112 of 112 case-days are filled, with 0 gaps.
+
+        CASE    DATES                     DAYS  LUX-HOURS  OBJECT
+        Bright  2027-01-04 to 2027-02-28    56     89,600  B
+
+        Dim     2027-01-04 to 2027-02-28    56     22,400  A
+
+        OBJECT   BUDGET  YEARS  PLANNED    PEAK  IN THE SPAN
+        A        22,400      1   22,400  22,400  2027-01-04 to 2028-01-03
+        B       200,000      1   89,600  89,600  2027-01-04 to 2028-01-03
+
+        """,
+    }
+  })
+}
+
+test "a highlight is out for the step of its loan, and again when its light is spent"
+    with scenarios {
+  given = samples.with_highlights(
+    files("A,14000,1 / B,100000,1", "", loans: "A,Lyon,2027-01-20,2027-01-21,0,0"),
+    "Hall,50,8,A;B,A",
+  )
+  with_files(given, () => {
+    expect run_command("in --from 2027-01-04 --to 2027-02-28") == CommandResult {
+      stdout: """
+        Rotation schedule for 2027-01-04 to 2027-02-28
+        56 of 56 case-days are filled, with 0 gaps.
+
+        CASE  DATES                     DAYS  LUX-HOURS  OBJECT
+        Hall  2027-01-04 to 2027-01-17    14      5,600  A
+        Hall  2027-01-18 to 2027-01-24     7      2,800  B
+        Hall  2027-01-25 to 2027-02-14    21      8,400  A
+        Hall  2027-02-15 to 2027-02-28    14      5,600  B
+
+        OBJECT   BUDGET  YEARS  PLANNED    PEAK  IN THE SPAN
+        A        14,000      1   14,000  14,000  2027-01-04 to 2028-01-03
+        B       100,000      1    8,400   8,400  2027-01-18 to 2028-01-17
+
+        """,
+    }
+  })
+}
+
+test "a display of a fixed length begins later, to cover a loan" with scenarios {
+  given = limited_files(
+    "B,100000,1,,, / A,8400,1,21,21,",
+    "Hall,50,8,B;A",
+    loans: "B,Lyon,2027-02-08,2027-02-28,0,0",
+  )
+  with_files(given, () => {
+    expect run_command("in --from 2027-01-04 --to 2027-02-28 --rotate 14") == CommandResult {
+      stdout: """
+        Rotation schedule for 2027-01-04 to 2027-02-28
+        56 of 56 case-days are filled, with 0 gaps.
+
+        CASE  DATES                     DAYS  LUX-HOURS  OBJECT
+        Hall  2027-01-04 to 2027-02-07    35     14,000  B
+        Hall  2027-02-08 to 2027-02-28    21      8,400  A
+
+        OBJECT   BUDGET  YEARS  PLANNED    PEAK  IN THE SPAN
+        B       100,000      1   14,000  14,000  2027-01-04 to 2028-01-03
+        A         8,400      1    8,400   8,400  2027-02-08 to 2028-02-07
+
+        """,
+    }
+  })
+}
+
+test "an object leaves a case's dark day empty to fill a lit case" with scenarios {
+  given = files(
+    "A,50000,1 / B,50000,1 / Z,0,1",
+    "Nook,50,0 8 8 8 8 8 6,A;B / Lobby,50,8,A / East,50,8,A",
+    "Z,East,2027-01-04,2027-01-04,0,0 / Z,Lobby,2027-01-05,2027-01-17,0,0",
+    "B,Lyon,2027-01-04,2027-01-04,0,0",
+  )
+  with_files(given, () => {
+    expect run_command("in --from 2027-01-04 --to 2027-01-17") == CommandResult {
+      stdout: """
+        Rotation schedule for 2027-01-04 to 2027-01-17
+        41 of 42 case-days are filled, with 1 gap.
+
+        CASE   DATES                     DAYS  LUX-HOURS  OBJECT
+        Nook   2027-01-04 to 2027-01-04     1             ** GAP **
+        Nook   2027-01-05 to 2027-01-17    13      4,600  B
+
+        Lobby  2027-01-04 to 2027-01-04     1        400  A
+        Lobby  2027-01-05 to 2027-01-17    13    on file  Z
+
+        East   2027-01-04 to 2027-01-04     1    on file  Z
+        East   2027-01-05 to 2027-01-17    13      5,200  A
+
+        OBJECT  BUDGET  YEARS  PLANNED   PEAK  IN THE SPAN
+        A       50,000      1    5,600  5,600  2027-01-04 to 2028-01-03
+        B       50,000      1    4,600  4,600  2027-01-04 to 2028-01-03
+        Z            0      1        0      0
+
+        Gap in Nook, 2027-01-04 to 2027-01-04
+          This case is dark on these days.
+
+        """,
+    }
+  })
+}
+
+test "a span that begins on February 29 is over budget, and the day before it is still planned"
+    with scenarios {
+  given = files(
+    "A,3700,1",
+    "Hall,30,7.5,A",
+    "A,,2029-02-28,2029-02-28,45,7.5",
+    "A,Lyon,2028-02-29,2028-03-09,45,7.5",
+  )
+  with_files(given, () => {
+    expect run_command("in --from 2028-02-28 --to 2028-02-28") == CommandResult {
+      exit_code: 1,
+      stderr: overrun_message,
+      stdout: """
+        Rotation schedule for 2028-02-28 to 2028-02-28
+        1 of 1 case-days are filled, with 0 gaps.
+
+        WARNING: A is 12.5 lux-hours over budget before anything is planned.
+          The span 2028-02-29 to 2029-02-28 has 3,712.5 of a budget of 3,700.
+          - 3,375 on loan to Lyon, 2028-02-29 to 2028-03-09
+          - 337.5 on display, 2029-02-28 to 2029-02-28
+
+        CASE  DATES                     DAYS  LUX-HOURS  OBJECT
+        Hall  2028-02-28 to 2028-02-28     1        225  A
+
+        OBJECT  BUDGET  YEARS  PLANNED     PEAK  IN THE SPAN
+        A        3,700      1      225  3,712.5  2028-02-29 to 2029-02-28
+
+        """,
+    }
+  })
+}
+
+test "an object that is on display and on loan on one day is bad input" with scenarios {
+  given = files(
+    "A,50000,1",
+    "Hall,50,8,A",
+    "A,Hall,2027-01-04,2027-01-17,50,8",
+    "a,Lyon,2027-01-17,2027-01-31,50,8",
+  )
+  problem = `loans.csv, line 2: "a" is in two places from 2027-01-17 to 2027-01-17 (see displays.csv, line 2)`
+  with_files(given, () => {
+    expect run_command("in --from 2027-01-04 --to 2027-01-31")
+      == CommandResult { exit_code: 2, stderr: "lightplan: {problem}\n" }
+  })
+}
+
 test "--step and --rotate set how often the cases change" with scenarios {
   with_files(files("A,9000,1 / B,9000,1", "North,10,10,A;B"), () => {
     expect run_command(february).stdout.contains("2027-02-01 to 2027-02-28    28")
