@@ -1,6 +1,7 @@
 // Chooses what goes in each case.
 import ./audit
 import ./calendar { Days, Period }
+import ./candidates { Pass }
 import ./changeovers
 import ./draft { Draft }
 import ./gap_audit
@@ -39,36 +40,60 @@ fn propose(museum: Museum, settings: Settings, steps: [Period]) -> List<Entry> {
   var draft = Draft.new(museum, settings.horizon, steps)
   highlights.pin(edit draft)
 
-  // Any change can free light for a step that was already passed. So this goes on until a whole
-  // round fills nothing, which leaves no gap that an object could fill.
-  loop {
-    empty_before = draft.empty_count()
-    for step in 0..draft.steps.size { fill_step(edit draft, step, settings.rotation) }
-    trades.close_gaps(edit draft)
-    changeovers.close_gaps(edit draft)
-    if draft.empty_count() == empty_before { break }
-  }
+  // Any change can free light for a step that was already passed. So each pass is repeated until it
+  // fills nothing, which leaves no gap that an object could fill.
+  while run_pass(edit draft, :rotating, settings.rotation) {}
 
-  reuse_unseen_objects(edit draft, settings.rotation)
-  extend_through_closed_steps(edit draft)
+  // An object that is dropped from a closed case may be just what an open one lacks. Filling that
+  // can move others, which may leave another display unseen.
+  drop_unseen_displays(edit draft)
+  while run_pass(edit draft, :reusing, settings.rotation) { drop_unseen_displays(edit draft) }
+
+  // Displays run on through the empty closed steps beside them, of which there may be several.
+  while run_pass(edit draft, :extending, settings.rotation) {}
+
   entries(draft)
 }
 
-// Fills as many of this step's cases as the other steps leave light for.
-fn fill_step(edit draft: Draft, step: Size, rotation: Days) {
+// Goes over the steps once, and says whether that filled any.
+fn run_pass(edit draft: Draft, pass: Pass, rotation: Days) -> Bool {
+  empty_before = draft.empty_count()
+  match pass {
+    :rotating => {
+      for step in 0..draft.steps.size {
+        continue_turns(edit draft, step, rotation)
+        match_step(edit draft, pass, step, rotation)
+      }
+
+      trades.close_gaps(edit draft)
+      changeovers.close_gaps(edit draft)
+    }
+    :reusing => {
+      for step in 0..draft.steps.size { match_step(edit draft, pass, step, rotation) }
+      changeovers.close_gaps(edit draft)
+    }
+    :extending => for step in 0..draft.steps.size {
+      if not draft.has_empty_closed_case(step) { continue }
+      match_step(edit draft, pass, step, rotation)
+      run_through_closed_step(edit draft, step)
+    }
+  }
+
+  draft.empty_count() != empty_before
+}
+
+// Leaves each object that is in the middle of its turn in its case, if it can stay.
+fn continue_turns(edit draft: Draft, step: Size, rotation: Days) {
   museum = draft.museum
   for case: CaseId, _ in museum.cases {
     if draft.slot(step, case) is not :empty { continue }
     object = preference.stays_on(draft, step, case, rotation) else continue
-    if draft.can_show(step, case, object) { draft.put(step, case, object) }
+    if candidates.can_run_on(draft, step, case, object) { draft.put(step, case, object) }
   }
-
-  match_step(edit draft, step, (emptied, case) => preference.choices(emptied, step, case, rotation))
 }
 
-// Fills as many of the step's empty cases as `choices` allows, and leaves the others filled. An
-// object with limits is added for its shortest run, so the draft keeps the limits throughout.
-fn match_step(edit draft: Draft, step: Size, choices: fn(Draft, CaseId) -> List<ObjectId>) {
+// Fills as many of the step's empty cases as their candidates allow, and leaves the others filled.
+fn match_step(edit draft: Draft, pass: Pass, step: Size, rotation: Days) {
   museum = draft.museum
   if not draft.has_empty_case(step) { return }
 
@@ -84,45 +109,37 @@ fn match_step(edit draft: Draft, step: Size, choices: fn(Draft, CaseId) -> List<
   earlier_holders = copy holders
   matching.fill(edit holders, at => {
     case = CaseId.at(museum.cases, at)
-    if draft.slot(step, case) is :empty { choices(draft, case) } else { [] }
+    if draft.slot(step, case) is :empty { choices(draft, pass, step, case, rotation) } else { [] }
   })
 
   for case: CaseId, _ in museum.cases {
     object = holders[Int(case)] else continue
-    end = if earlier_holders[Int(case)] != object and museum.objects[object].has_limits() {
-      draft.shortest_run(step, case, object) else panic("it's only a choice if it has a run")
-    } else {
-      step + 1
-    }
-
+    is_put_back = earlier_holders[Int(case)] == object
+    end = if is_put_back { step + 1 } else { candidates.run_end(draft, pass, step, case, object) }
     for added in step..end { draft.put(added, case, object) }
   }
 }
 
-// An object that is dropped from a closed case may be just what an open one lacks. Filling that can
-// move others, which may free light or leave another display unseen, so this repeats too.
-fn reuse_unseen_objects(edit draft: Draft, rotation: Days) {
-  loop {
-    drop_unseen_displays(edit draft)
-    empty_before = draft.empty_count()
-    for step in 0..draft.steps.size {
-      match_step(edit draft, step, (emptied, case) => {
-        if not emptied.is_closed(step, case) {
-          return preference.choices(emptied, step, case, rotation)
-        }
+// Returns the case's candidates for the step, best first.
+fn choices(draft: Draft, pass: Pass, step: Size, case: CaseId, rotation: Days) -> List<ObjectId> {
+  objects = candidates.for_step(draft, pass, step, case)
+  match pass {
+    :reusing if draft.is_closed(step, case) => draft.longest_waiting_first(step, objects)
+    :rotating | :reusing => preference.best_first(draft, step, case, rotation, objects)
+    :extending => objects  // The display before the step comes before the one after it.
+  }
+}
 
-        // A run may need this closed step to be long enough, and always has an open one too.
-        with_runs = emptied.museum.cases[case].suits.filter(object => {
-          emptied.museum.objects[object].has_limits()
-            and emptied.shortest_run(step, case, object) is not none
-        })
-
-        emptied.longest_waiting_first(step, with_runs)
-      })
-    }
-
-    changeovers.close_gaps(edit draft)
-    if draft.empty_count() == empty_before { break }
+// Gives each case that is closed and still empty to a display beside it, which the matching leaves
+// out if its object has limits.
+fn run_through_closed_step(edit draft: Draft, step: Size) {
+  museum = draft.museum
+  for case: CaseId, _ in museum.cases {
+    if draft.slot(step, case) is not :empty or not draft.is_closed(step, case) { continue }
+    object = draft.neighbors(step, case)
+        .first_where(neighbor => candidates.can_run_on(draft, step, case, neighbor))
+      else continue
+    draft.put(step, case, object)
   }
 }
 
@@ -135,35 +152,6 @@ fn drop_unseen_displays(edit draft: Draft) {
         for step in run.start..run.end { _ = draft.take_out(step, case) }
       }
     }
-  }
-}
-
-// Runs displays on through the empty closed steps beside them, which cost no light. There may be
-// several in a row, so this repeats until none is gained.
-fn extend_through_closed_steps(edit draft: Draft) {
-  museum = draft.museum
-  loop {
-    empty_before = draft.empty_count()
-    for step in 0..draft.steps.size {
-      if not draft.has_empty_closed_case(step) { continue }
-      match_step(edit draft, step, (emptied, case) => {
-        if not emptied.is_closed(step, case) { return [] }
-        emptied.neighbors(step, case).filter(object => {
-          emptied.is_free(step, object) and not museum.objects[object].has_limits()
-        })
-      })
-
-      // Objects with limits stay out of that matching. Moving one would shorten its display, which
-      // could then have grown at its other end to fill an open step.
-      for case: CaseId, _ in museum.cases {
-        if draft.slot(step, case) is not :empty or not draft.is_closed(step, case) { continue }
-        neighbors = draft.neighbors(step, case)
-        object = neighbors.first_where(object => draft.can_show(step, case, object)) else continue
-        draft.put(step, case, object)
-      }
-    }
-
-    if draft.empty_count() == empty_before { break }
   }
 }
 

@@ -1,4 +1,4 @@
-// Which of the available objects a case would rather have. Nothing here affects what is allowed.
+// Which of its candidates a case would rather have. What is allowed is up to candidates.stet.
 import ./calendar { Days, Period }
 import ./draft { Draft }
 import ./holdings { CaseId, ObjectId }
@@ -18,24 +18,21 @@ pub fn stays_on(draft: Draft, step: Size, case: CaseId, rotation: Days) -> Objec
   object
 }
 
-// Returns the suitable objects that the case could show from this step, best first. That's one in
-// the middle of its turn, and then those that are resting. Among equals, it's the one that can stay
-// the longest, then the one with the largest share of its budget left, and then the one that has
-// waited longest.
-pub fn choices(draft: Draft, step: Size, case: CaseId, rotation: Days) -> List<ObjectId> {
+// Sorts the objects that the case could show from this step, best first. That's one in the middle
+// of its turn, and then those that are resting. Among equals, it's the one that can stay the
+// longest, then the one with the largest share of its budget left, and then the one that has waited
+// longest.
+pub fn best_first(
+  draft: Draft,
+  step: Size,
+  case: CaseId,
+  rotation: Days,
+  objects: [ObjectId],
+) -> List<ObjectId> {
   first = draft.steps[step].first
   turn = Period { first, last: first + min(rotation - 1, draft.horizon.last - first) }
   staying = stays_on(draft, step, case, rotation)
-  is_open = not draft.is_closed(step, case)
-  available = draft.museum.cases[case].suits.filter(object => {
-    if draft.museum.objects[object].has_limits() {
-      return draft.shortest_run(step, case, object) is not none
-    }
-
-    draft.can_show(step, case, object) and (is_open or might_be_seen(draft, step, case, object))
-  })
-
-  ranks = draft.longest_waiting_first(step, available).map(object => {
+  ranks = draft.longest_waiting_first(step, objects).map(object => {
     left = F64(draft.ledgers[object].least_left(turn))
     budget = F64(draft.museum.objects[object].budget)
     share_left = if budget > 0 { left / budget } else { 0.0 }
@@ -44,18 +41,6 @@ pub fn choices(draft: Draft, step: Size, case: CaseId, rotation: Days) -> List<O
   })
 
   ranks.sorted_by(rank => (rank.0, rank.1, rank.2, rank.3)).map(rank => rank.4)
-}
-
-// Says whether an object that gets this closed step could also have the case on an open day next to
-// it. Any other would only seem to fill the case, and could push out one that really does.
-fn might_be_seen(draft: Draft, step: Size, case: CaseId, object: ObjectId) -> Bool {
-  if draft.neighbors(step, case).has(object) { return true }
-  for later in step + 1..draft.steps.size {
-    if draft.slot(later, case) is not :empty or not draft.can_show(later, case, object) { break }
-    if not draft.is_closed(later, case) { return true }
-  }
-
-  false
 }
 
 fn whereabouts(draft: Draft, step: Size, case: CaseId, object: ObjectId) -> Whereabouts {
