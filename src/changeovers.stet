@@ -3,9 +3,7 @@
 // display that can't last any longer may reach the gap if it begins later.
 import ./draft { Draft }
 import ./holdings { CaseId, ObjectId }
-
-// A slot of the case, and the object that it had before it was changed.
-type Undo { step: Size, object: ObjectId? }
+import ./trial { Trial }
 
 // If the earlier displays can't make way, this has the fewest steps that one of them was cut to.
 type Attempt = done | stuck(Size)
@@ -63,10 +61,10 @@ fn end_sooner(edit draft: Draft, gap_start: Size, open: Size, case: CaseId) -> B
 
 // Gives the steps `start..end` to the object, or else changes nothing.
 fn take_over(edit draft: Draft, start: Size, end: Size, case: CaseId, object: ObjectId) -> Attempt {
-  var undos = List<Undo>()
-  for step in start..end { undos.push(give(edit draft, step, case, object)) }
-  attempt = lengthen_earlier(edit draft, start, case, edit undos)
-  if attempt is not :done { undo_all(edit draft, case, undos) }
+  var trial = Trial.new()
+  for step in start..end { trial.give(edit draft, step, case, object) }
+  attempt = lengthen_earlier(edit draft, start, case, edit trial)
+  if attempt is not :done { trial.undo(edit draft) }
   attempt
 }
 
@@ -76,7 +74,7 @@ fn lengthen_earlier(
   edit draft: Draft,
   changeover: Size,
   case: CaseId,
-  edit undos: List<Undo>,
+  edit trial: Trial,
 ) -> Attempt {
   var start = changeover, fewest_left = changeover
   while start > 0
@@ -92,7 +90,7 @@ fn lengthen_earlier(
         and draft.is_free(start, object)
         and draft.can_afford(start, start + 1, case, object)
       if not can_take { return :stuck(fewest_left) }
-      undos.push(give(edit draft, start, case, object))
+      trial.give(edit draft, start, case, object)
     }
   }
 
@@ -113,9 +111,9 @@ fn begin_later(edit draft: Draft, gap_start: Size, case: CaseId) {
     draft.neighbors_first(first, case, suited.filter(other => draft.is_free(first, other)))
   if stand_ins.is_empty() { return }
 
-  var undos = List<Undo>()
+  var trial = Trial.new()
   for start in first + 1..=gap_start {
-    undos.push(give(edit draft, start - 1, case, none))
+    trial.give(edit draft, start - 1, case, none)
     if draft.itineraries[object].breach(case, draft.steps[start]) is some(:rest_after(_)) {
       continue
     }
@@ -131,15 +129,5 @@ fn begin_later(edit draft: Draft, gap_start: Size, case: CaseId) {
     return
   }
 
-  undo_all(edit draft, case, undos)
-}
-
-fn give(edit draft: Draft, step: Size, case: CaseId, object: ObjectId?) -> Undo {
-  undo = Undo { step, object: draft.take_out(step, case) }
-  if object is some(id) { draft.put(step, case, id) }
-  undo
-}
-
-fn undo_all(edit draft: Draft, case: CaseId, undos: [Undo]) {
-  for undo in reverse undos { _ = give(edit draft, undo.step, case, undo.object) }
+  trial.undo(edit draft)
 }

@@ -239,18 +239,3 @@ pub fn Draft.take_out(edit self, step: Size, case: CaseId) -> ObjectId? {
   @slots[case][step] = :empty
   object
 }
-
-// New objects for some of the cases that have one planned in a step.
-pub data Change { step: Size, placings: List<(CaseId, ObjectId)> }
-
-// Returns the change that undoes this one.
-pub fn Draft.apply(edit self, change: Change) -> Change {
-  var replaced = List<(CaseId, ObjectId)>()
-  for (case, _) in change.placings {
-    replaced.push((case, @take_out(change.step, case) else panic("a change replaces an object")))
-  }
-
-  for (case, object) in change.placings { @put(change.step, case, object) }
-
-  Change { step: change.step, placings: replaced }
-}

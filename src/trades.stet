@@ -1,9 +1,10 @@
 // Closes gaps that earlier choices caused. An object may have spent its light in steps where
 // another would have done, so it hands those steps over until it can afford the gap.
 import ./calendar { Period }
-import ./draft { Change, Draft, Move }
+import ./draft { Draft, Move }
 import ./holdings { CaseId, ObjectId }
 import ./light { LuxHours }
+import ./trial { Trial }
 
 // What one pass has learned, so that a long gap doesn't repeat a failed search in each of its
 // steps. It can go out of date during the pass, which may miss a trade but never allows a wrong
@@ -18,6 +19,9 @@ type Search {
 // An object handed over all that it could in this span, and still had only this much light left. A
 // span may begin or end inside a step, so a step is judged by just the light that it adds there.
 type DeadEnd { span: Period, left: LuxHours }
+
+// New objects for some of the cases in one step, which leave the object in need with less light.
+type Relief { step: Size, placings: List<(CaseId, ObjectId)> }
 
 // Every slot that was filled stays filled, and a trade is only kept if it fills one more.
 pub fn close_gaps(edit draft: Draft) {
@@ -64,20 +68,19 @@ fn Search.free_light(
   object: ObjectId,
 ) -> Bool {
   stay = draft.stay(step, case)
-  var undos = List<Change>()
+  var trial = Trial.new()
   while draft.ledgers[object].shortfall(stay) is some(shortfall) {
-    change = @find_relief(draft, object, shortfall.span, (step, case)) else {
-      for undo in reverse undos {
-        _ = draft.apply(undo)
-        @offer(object, undo.step)
-      }
-
+    relief = @find_relief(draft, object, shortfall.span, (step, case)) else {
+      for handed_over in trial.changed_steps() { @offer(object, handed_over) }
+      trial.undo(edit draft)
       @dead_ends[object] = DeadEnd { span: shortfall.span, left: max(shortfall.left, 0) }
       return false
     }
 
-    undos.push(draft.apply(change))
-    if draft.showings[object].has(change.step) { @offer(object, change.step) }
+    // An object has to leave its case before it can go into another.
+    for (changed, _) in relief.placings { trial.give(edit draft, relief.step, changed, none) }
+    for (changed, other) in relief.placings { trial.give(edit draft, relief.step, changed, other) }
+    if draft.showings[object].has(relief.step) { @offer(object, relief.step) }
   }
 
   true
@@ -92,7 +95,7 @@ fn Search.find_relief(
   object: ObjectId,
   span: Period,
   wanted: Move,
-) -> Change? {
+) -> Relief? {
   while @offers[object].find_last_where(step => draft.steps[step].overlaps(span)) is some(at) {
     step = @offers[object].remove(at)
     case = draft.showings[object].get(step) else panic("only a step that it has is offered")
@@ -100,11 +103,11 @@ fn Search.find_relief(
     if draft.stay(step, case).light_in(span) == 0 { continue }
     can_leave = draft.limits_allow_moves(object, [wanted, (step, none)])
     if can_leave and @stand_in(draft, step, case) is some(other) {
-      return Change { step, placings: [(case, other)] }
+      return Relief { step, placings: [(case, other)] }
     }
 
-    if @find_exchange(draft, step, case, object, wanted, can_leave) is some(change) {
-      return change
+    if @find_exchange(draft, step, case, object, wanted, can_leave) is some(relief) {
+      return relief
     }
   }
 
@@ -130,7 +133,7 @@ fn Search.find_exchange(
   object: ObjectId,
   wanted: Move,
   can_leave: Bool,
-) -> Change? {
+) -> Relief? {
   museum = draft.museum
   on_show = museum.cases[case].suits.filter(other => draft.showings[other].has(step))
   for other in draft.neighbors_first(step, case, on_show) {
@@ -146,7 +149,7 @@ fn Search.find_exchange(
       draft.stay(step, case),
       instead_of: museum.cases[other_case].lighting,
     ) {
-      return Change { step, placings: [(case, other), (other_case, refill)] }
+      return Relief { step, placings: [(case, other), (other_case, refill)] }
     }
   }
 
