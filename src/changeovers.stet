@@ -5,8 +5,9 @@ import ./draft { Draft }
 import ./holdings { CaseId, ObjectId }
 import ./trial { Trial }
 
-// If the earlier displays can't make way, this has the fewest steps that one of them was cut to.
-type Attempt = done | stuck(Size)
+// The displays before a changeover couldn't make way. `remnant` is the fewest steps that any of
+// them had been cut to.
+type Blocked { remnant: Size }
 
 // Every slot that was filled stays filled, and a change is only kept if it fills an open step.
 pub fn close_gaps(edit draft: Draft) {
@@ -36,65 +37,96 @@ fn end_sooner(edit draft: Draft, gap_start: Size, open: Size, case: CaseId) -> B
     museum.objects[object].has_limits() and draft.is_free(open, object)
   })
 
-  var candidates = draft.longest_waiting_first(open, limited), next_try = gap_start
-  for start in reverse 0..gap_start {
-    if candidates.is_empty() or draft.slot(start, case) is not :planned(_) { break }
-    if start > next_try { continue }
-    candidates.retain(object => {
+  var newcomers = draft.longest_waiting_first(open, limited), start = gap_start - 1
+  while not newcomers.is_empty() and start >= 0 and draft.slot(start, case) is :planned(_) {
+    // An object that isn't free here, or lacks the light from here, can't begin sooner either.
+    newcomers.retain(object => {
       draft.is_free(start, object) and draft.can_afford(start, open + 1, case, object)
     })
 
-    for object in candidates {
-      end = draft.itineraries[object].shortest_run(case, draft.steps, start, open) else continue
-      if not draft.is_empty(gap_start, end, case) { continue }
-      if not draft.can_afford(start, end, case, object) { continue }
-      :stuck(steps_left) = take_over(edit draft, start, end, case, object) else return true
-
-      // Whatever comes next, ending sooner asks more of the same displays, until one is left out.
-      next_try = start - steps_left
-      break
+    (object, end) = first_to_fit(draft, newcomers, start, gap_start, open, case) else {
+      start -= 1
+      continue
     }
+
+    blocked = take_over(edit draft, start, end, case, object) else return true
+
+    // Beginning a little sooner would only cut the same displays shorter, whichever object came
+    // next. So this skips to where the shortest of them is left out altogether.
+    start -= blocked.remnant
   }
 
   false
 }
 
-// Gives the steps `start..end` to the object, or else changes nothing.
-fn take_over(edit draft: Draft, start: Size, end: Size, case: CaseId, object: ObjectId) -> Attempt {
-  var trial = Trial.new()
-  for step in start..end { trial.give(edit draft, step, case, object) }
-  attempt = lengthen_earlier(edit draft, start, case, edit trial)
-  if attempt is not :done { trial.undo(edit draft) }
-  attempt
-}
-
-// A display that is now too short, since it ends at `changeover`, has to begin sooner too. That may
-// do the same to the one before it.
-fn lengthen_earlier(
-  edit draft: Draft,
-  changeover: Size,
+// Returns the first object that has a run from `start` through the `open` step, within the gap and
+// its budget, and the end of that run.
+fn first_to_fit(
+  draft: Draft,
+  objects: [ObjectId],
+  start: Size,
+  gap_start: Size,
+  open: Size,
   case: CaseId,
-  edit trial: Trial,
-) -> Attempt {
-  var start = changeover, fewest_left = changeover
-  while start > 0
-      and draft.slot(start - 1, case) is :planned(object)
-      and not draft.limits_allow(start - 1, case, object) {
-    first = draft.run_start(start - 1, case)
-    fewest_left = min(fewest_left, start - first)
-    start = first
-    while draft.itineraries[object].breach(case, draft.steps[start]) is some(breach) {
-      if breach is not :too_short or start == 0 { return :stuck(fewest_left) }
-      start -= 1
-      can_take = draft.slot(start, case) is :empty | :planned(_)
-        and draft.is_free(start, object)
-        and draft.can_afford(start, start + 1, case, object)
-      if not can_take { return :stuck(fewest_left) }
-      trial.give(edit draft, start, case, object)
+) -> (ObjectId, Size)? {
+  for object in objects {
+    end = draft.itineraries[object].shortest_run(case, draft.steps, start, open) else continue
+    if draft.is_empty(gap_start, end, case) and draft.can_afford(start, end, case, object) {
+      return (object, end)
     }
   }
 
-  :done
+  none
+}
+
+// Gives the steps `start..end` to the object. If that's blocked, it changes nothing.
+fn take_over(
+  edit draft: Draft,
+  start: Size,
+  end: Size,
+  case: CaseId,
+  object: ObjectId,
+) -> Blocked? {
+  var trial = Trial.new()
+  for step in start..end { trial.give(edit draft, step, case, object) }
+
+  // A display that is now too short has to begin sooner too, which may cut the one before it.
+  var changeover = start, remnant = start
+  while changeover > 0
+      and draft.slot(changeover - 1, case) is :planned(earlier)
+      and not draft.limits_allow(changeover - 1, case, earlier) {
+    first = draft.run_start(changeover - 1, case)
+    remnant = min(remnant, changeover - first)
+    changeover = begin_sooner(edit draft, edit trial, first, case, earlier) else {
+      trial.undo(edit draft)
+      return Blocked { remnant }
+    }
+  }
+
+  none
+}
+
+// Adds steps before the `first` of the object's display until it keeps its limits. Returns its new
+// first step, or none if it can't.
+fn begin_sooner(
+  edit draft: Draft,
+  edit trial: Trial,
+  first: Size,
+  case: CaseId,
+  object: ObjectId,
+) -> Size? {
+  var start = first
+  while draft.itineraries[object].breach(case, draft.steps[start]) is some(breach) {
+    if breach is not :too_short or start == 0 { return none }
+    start -= 1
+    can_take = draft.slot(start, case) is :empty | :planned(_)
+      and draft.is_free(start, object)
+      and draft.can_afford(start, start + 1, case, object)
+    if not can_take { return none }
+    trial.give(edit draft, start, case, object)
+  }
+
+  start
 }
 
 // Gives the first steps of the display before the gap to a stand-in, as few as will let that
