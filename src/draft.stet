@@ -91,7 +91,8 @@ pub fn Draft.neighbors(self, step: Size, case: CaseId) -> List<ObjectId> {
 }
 
 // An object waits from the last day of its latest display or loan before the step, and one that has
-// had none goes before all. Every choice among objects settles its ties by this order.
+// had none goes before all. Every choice among objects settles its ties by this order. The sort is
+// stable, so those that have waited equally long keep the order that they were given in.
 pub fn Draft.longest_waiting_first(self, step: Size, objects: [ObjectId]) -> List<ObjectId> {
   var waiting = objects.map(object => {
     (@itineraries[object].last_out_before(@steps[step].first) else Int.min_value(), object)
@@ -102,6 +103,7 @@ pub fn Draft.longest_waiting_first(self, step: Size, objects: [ObjectId]) -> Lis
 }
 
 // Puts first the objects that the case has just before or after the step, which save a changeover.
+// Among those, and among the rest, the longest wait goes first.
 pub fn Draft.neighbors_first(
   self,
   step: Size,
@@ -109,7 +111,8 @@ pub fn Draft.neighbors_first(
   objects: [ObjectId],
 ) -> List<ObjectId> {
   neighbors = @neighbors(step, case)
-  @longest_waiting_first(step, objects).sorted_by(object => not neighbors.has(object))
+  queue = @longest_waiting_first(step, objects)
+  queue.filter(object => neighbors.has(object)) + queue.filter(object => not neighbors.has(object))
 }
 
 // Returns the first step of the run that has this one.

@@ -6,6 +6,17 @@ import ./holdings { CaseId, ObjectId }
 // Where an object was just before a step, best first for rotating the displays.
 type Whereabouts = resting | in_this_case | out_elsewhere
 
+// Ranks are compared field by field, and the least is the best.
+type Rank {
+  needs_changeover: Bool,  // It isn't the object that is in the middle of its turn.
+  whereabouts: Int,        // the position of its Whereabouts
+  minus_days: F64,         // how long it's likely to stay, negated
+  minus_share_left: F64,   // the share of its budget that is left, negated
+  place_in_queue: Size,    // 0 for the longest wait. No two have the same, so it settles every tie.
+}
+
+Rank is Ordered
+
 // Returns the object that the case had in the step before, unless it has had its turn.
 pub fn stays_on(draft: Draft, step: Size, case: CaseId, rotation: Days) -> ObjectId? {
   if step == 0 { return none }
@@ -18,10 +29,7 @@ pub fn stays_on(draft: Draft, step: Size, case: CaseId, rotation: Days) -> Objec
   object
 }
 
-// Sorts the objects that the case could show from this step, best first. That's one in the middle
-// of its turn, and then those that are resting. Among equals, it's the one that can stay the
-// longest, then the one with the largest share of its budget left, and then the one that has waited
-// longest.
+// Sorts the objects that the case could show from this step by their Rank.
 pub fn best_first(
   draft: Draft,
   step: Size,
@@ -32,15 +40,23 @@ pub fn best_first(
   first = draft.steps[step].first
   turn = Period { first, last: first + min(rotation - 1, draft.horizon.last - first) }
   staying = stays_on(draft, step, case, rotation)
-  ranks = draft.longest_waiting_first(step, objects).map(object => {
+  queue = draft.longest_waiting_first(step, objects)
+  var ranks = List.filled_by(queue.size, place_in_queue => {
+    object = queue[place_in_queue]
     left = F64(draft.ledgers[object].least_left(turn))
     budget = F64(draft.museum.objects[object].budget)
     share_left = if budget > 0 { left / budget } else { 0.0 }
-    days = likely_days(draft, step, case, object, turn, left)
-    (staying != object, Int(whereabouts(draft, step, case, object)), -days, -share_left, object)
+    Rank {
+      needs_changeover: staying != object,
+      whereabouts: Int(whereabouts(draft, step, case, object)),
+      minus_days: -likely_days(draft, step, case, object, turn, left),
+      minus_share_left: -share_left,
+      place_in_queue,
+    }
   })
 
-  ranks.sorted_by(rank => (rank.0, rank.1, rank.2, rank.3)).map(rank => rank.4)
+  ranks.sort()
+  ranks.map(rank => queue[rank.place_in_queue])
 }
 
 fn whereabouts(draft: Draft, step: Size, case: CaseId, object: ObjectId) -> Whereabouts {
