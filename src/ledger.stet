@@ -51,6 +51,7 @@ fn Ledger.first_span_with(self, day: Day) -> Size {
 
 fn Ledger.span(self, at: Size) -> Period { calendar.span_from(@first_start + at, @years) }
 
+// `instead_of` is the lighting that was already spent for those days, if the stay replaces another.
 pub fn Ledger.can_afford(self, stay: Stay, instead_of: Lighting = dark) -> Bool {
   // A long stay lies partly in many spans, which are slow to add up. So this stops at the first
   // span that is short, and begins with those that include all of the stay.
@@ -80,16 +81,14 @@ fn Ledger.shortfall_at(self, at: Size, stay: Stay, instead_of: Lighting) -> Shor
 }
 
 // Returns the span that the stay would put furthest over budget, or the latest of those that tie.
-// Days in the dark are always affordable, even in a span that is over budget. `instead_of` is the
-// lighting that was already spent for those days, if the stay replaces another.
-pub fn Ledger.shortfall(self, stay: Stay, instead_of: Lighting = dark) -> Shortfall? {
+// Days in the dark are always affordable, even in a span that is over budget.
+pub fn Ledger.shortfall(self, stay: Stay) -> Shortfall? {
   reach = @reach(stay.days)
   whole = stay.light()
   var worst: Shortfall? = none, worst_excess: LuxHours = 0
   reach.each_candidate(@left, at => {
     if whole - @left.values[at] <= worst_excess { return }
-    if @shortfall_at(at, stay, instead_of) is some(found)
-        and found.needed - found.left > worst_excess {
+    if @shortfall_at(at, stay, dark) is some(found) and found.needed - found.left > worst_excess {
       worst = found
       worst_excess = found.needed - found.left
     }
