@@ -10,11 +10,7 @@ import ./schedule { Entry, Schedule }
 pub spec fn is_safe(museum: Museum, schedule: Schedule) -> Bool {
   (every entry in schedule.entries { is_well_placed(museum, entry) })
     and (every entry in schedule.entries { matches_records(museum, entry) })
-    and (every entry in schedule.entries {
-      if entry.content is :planned(_) {
-        has_open_day_for(museum, museum.cases[entry.case], entry.days)
-      }
-    })
+    and (every entry in schedule.entries { is_open_if_planned(museum, entry) })
     and (every case: CaseId {
       if Int(case) < museum.cases.size {
         covers_once(schedule.entries.filter(entry => entry.case == case), schedule.horizon)
@@ -34,11 +30,7 @@ pub fn check(museum: Museum, schedule: Schedule) -> Bool {
 
   if not schedule.entries.all(entry => check_placing(museum, entry)) { return false }
   if not schedule.entries.all(entry => check_records(museum, entry)) { return false }
-  for entry in schedule.entries {
-    if entry.content is :planned(_) and museum.is_closed_for(museum.cases[entry.case], entry.days) {
-      return false
-    }
-  }
+  if not schedule.entries.all(entry => check_open(museum, entry)) { return false }
 
   for case: CaseId, _ in museum.cases {
     if not check_cover(schedule.entries_of(case), schedule.horizon) { return false }
@@ -124,6 +116,22 @@ fn check_records(museum: Museum, entry: Entry) -> Bool {
 // Says whether a display on file puts the object in this case on any of these days.
 fn has_case(object: Object, case: CaseId, days: Period) -> Bool {
   object.records.any(record => record.stay.days.overlaps(days) and record.place == :case(case))
+}
+
+// No object is planned for a case only for days that are closed for it.
+spec fn is_open_if_planned(museum: Museum, entry: Entry) -> Bool {
+  require Int(entry.case) < museum.cases.size
+
+  if entry.content is :planned(_) {
+    has_open_day_for(museum, museum.cases[entry.case], entry.days)
+  }
+}
+
+fn check_open(museum: Museum, entry: Entry) -> Bool {
+  proved require Int(entry.case) < museum.cases.size
+  claim result == is_open_if_planned(museum, entry)
+
+  entry.content is not :planned(_) or not museum.is_closed_for(museum.cases[entry.case], entry.days)
 }
 
 // Each day of the horizon has exactly one entry, and no other day has any.

@@ -134,7 +134,9 @@ spec fn explains_absences(museum: Museum, schedule: Schedule, id: ObjectId) -> B
       of = commitments(museum, schedule, id)
       gap_steps = schedule.steps.filter(step => step.overlaps(entry.days))
       follow_on(found, entry.days)
-        and (every obstacle in found { is_true(of, obstacle, open, entry.case, case.lighting) })
+        and (every obstacle in found {
+          is_true_obstacle(of, obstacle, open, entry.case, case.lighting)
+        })
         and if found.any(obstacle => obstacle.reason.is_limit()) {
           no_run_can_be_added(museum, of, entry.case, gap_steps)
             and says_why_too_short(museum, of, entry.case, gap_steps, found)
@@ -175,7 +177,7 @@ fn check_absences(
     // Any other reason rules out every run that has its step. A limit needn't.
     if not found.any(obstacle => obstacle.reason.is_limit()) { continue }
     gap_steps = steps.overlapping(schedule.steps, entry.days)
-    if not subject.check_runs(museum, entry.case, gap_steps) { return false }
+    if not subject.check_no_run_can_be_added(museum, entry.case, gap_steps) { return false }
     if not subject.check_too_short(museum, entry.case, gap_steps, found) { return false }
   }
 
@@ -204,7 +206,7 @@ fn check_follow_on(obstacles: [Obstacle], gap: Period) -> Bool {
 }
 
 // An obstacle covers one or more whole open steps, and its reason holds in each of them.
-spec fn is_true(
+spec fn is_true_obstacle(
   of: Commitments,
   obstacle: Obstacle,
   open: [Period],
@@ -241,7 +243,9 @@ fn Subject.check_obstacle(
   lighting: Lighting,
 ) -> Bool {
   proved require are_in_order(open)
-  claim if result { is_true(@commitments(), obstacle, open, case, lighting) }
+  claim if result {
+    is_true_obstacle(@commitments(), obstacle, open, case, lighting)
+  }
 
   covered = steps.overlapping(open, obstacle.days)
   if covered.is_empty() or not covered.all(step => obstacle.days.covers(step)) { return false }
@@ -373,7 +377,12 @@ spec fn rules_out_runs_from(
 
 // From each step, this only tries the shortest run that reaches an open one, since a longer run
 // needs at least as much light.
-pub fn Subject.check_runs(self, museum: Museum, case: CaseId, gap: [Period]) -> Bool {
+pub fn Subject.check_no_run_can_be_added(
+  self,
+  museum: Museum,
+  case: CaseId,
+  gap: [Period],
+) -> Bool {
   proved require Int(case) < museum.cases.size and are_in_order(gap)
   claim if result { no_run_can_be_added(museum, @commitments(), case, gap) }
 

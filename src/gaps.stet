@@ -7,7 +7,7 @@ import ./schedule { Obstacle, Obstacles, Reason }
 // Returns what keeps each suitable object out of the case, in each of the gap's open steps. The
 // draft has to be finished, since it's a bug in the planner if nothing does.
 pub fn explain(draft: Draft, case: CaseId, gap: Run) -> Obstacles {
-  steps = open_steps(draft, case, gap)
+  steps = days_by_open_step(draft, case, gap)
   if steps.is_empty() { return Map() }
   Map.of(
     draft.museum.cases[case].suits,
@@ -46,7 +46,7 @@ fn obstacles_for(
 
 // Returns each open step, and the days that its reasons cover. Closed steps go with the next open
 // one, or else with the last.
-fn open_steps(draft: Draft, case: CaseId, gap: Run) -> List<(Size, Period)> {
+fn days_by_open_step(draft: Draft, case: CaseId, gap: Run) -> List<(Size, Period)> {
   var open = List<Size>()
   for step in gap.start..gap.end {
     if not draft.is_closed(step, case) { open.push(step) }

@@ -27,7 +27,7 @@ pub fn check(museum: Museum, schedule: Schedule) -> Bool {
   for case: CaseId, details in museum.cases {
     id = details.highlight else continue
     own = Schedule { ..schedule, steps: copy schedule.steps, entries: schedule.entries_of(case) }
-    if Int(id) >= museum.objects.size or not check_runs(museum, own, case, id) { return false }
+    if Int(id) >= museum.objects.size or not check_every_run(museum, own, case, id) { return false }
     if not check_closed_steps(museum, own, case, id) { return false }
   }
 
@@ -42,12 +42,12 @@ spec fn is_only_for(museum: Museum, own: Schedule, case: CaseId, id: ObjectId) -
 }
 
 // A display on file has the case in this step.
-spec fn is_booked(own: Schedule, step: Period) -> Bool {
+spec fn has_display_on_file(own: Schedule, step: Period) -> Bool {
   any entry in own.entries { entry.content is :on_file(_) and entry.days.overlaps(step) }
 }
 
-fn check_booked(own: Schedule, step: Period) -> Bool {
-  claim result == is_booked(own, step)
+fn check_display_on_file(own: Schedule, step: Period) -> Bool {
+  claim result == has_display_on_file(own, step)
 
   own.entries.any(entry => entry.content is :on_file(_) and entry.days.overlaps(step))
 }
@@ -55,9 +55,9 @@ fn check_booked(own: Schedule, step: Period) -> Bool {
 // The steps `start..end` are all those between two displays on file, or the ends of the plan.
 spec fn is_stretch(own: Schedule, start: Int, end: Int) -> Bool {
   0 <= start <= end <= own.steps.size
-    and (start == 0 or is_booked(own, own.steps[start - 1]))
-    and (end == own.steps.size or is_booked(own, own.steps[end]))
-    and every at in start..end { not is_booked(own, own.steps[at]) }
+    and (start == 0 or has_display_on_file(own, own.steps[start - 1]))
+    and (end == own.steps.size or has_display_on_file(own, own.steps[end]))
+    and every at in start..end { not has_display_on_file(own, own.steps[at]) }
 }
 
 // The highlight couldn't be added for any run of steps that no display on file has.
@@ -73,15 +73,18 @@ spec fn has_every_run(museum: Museum, own: Schedule, case: CaseId, id: ObjectId)
   }
 }
 
-fn check_runs(museum: Museum, own: Schedule, case: CaseId, id: ObjectId) -> Bool {
+fn check_every_run(museum: Museum, own: Schedule, case: CaseId, id: ObjectId) -> Bool {
   proved require is_only_for(museum, own, case, id) and are_in_order(own.steps)
   claim if result { has_every_run(museum, own, case, id) }
 
   subject = Subject.new(museum, own, id)
   var start = 0
   for end in 0..own.steps.size + 1 {
-    invariant start == 0 or start > own.steps.size or is_booked(own, own.steps[start - 1])
-    invariant every at in start..end { at < own.steps.size and not is_booked(own, own.steps[at]) }
+    invariant start == 0 or start > own.steps.size or has_display_on_file(own, own.steps[start - 1])
+    invariant every at in start..end {
+      at < own.steps.size and not has_display_on_file(own, own.steps[at])
+    }
+
     invariant every done in 0..end {
       every first in 0..done + 1 {
         if is_stretch(own, first, done) {
@@ -90,8 +93,8 @@ fn check_runs(museum: Museum, own: Schedule, case: CaseId, id: ObjectId) -> Bool
       }
     }
 
-    if end < own.steps.size and not check_booked(own, own.steps[end]) { continue }
-    if not subject.check_runs(museum, case, own.steps[start..end]) { return false }
+    if end < own.steps.size and not check_display_on_file(own, own.steps[end]) { continue }
+    if not subject.check_no_run_can_be_added(museum, case, own.steps[start..end]) { return false }
     start = end + 1
   }
 
@@ -110,7 +113,7 @@ spec fn runs_through_closed_steps(
   object = museum.objects[id]
   every at, step in own.steps {
     if not has_open_day_for(museum, museum.cases[case], step)
-        and not is_booked(own, step)
+        and not has_display_on_file(own, step)
         and (any entry in own.entries {
           entry.content == :planned(id) and entry.days.meets(step)
         }) {
@@ -126,7 +129,7 @@ fn check_closed_steps(museum: Museum, own: Schedule, case: CaseId, id: ObjectId)
   itinerary = own.itinerary(museum.objects[id], id)
   for at, step in own.steps {
     if museum.is_closed_for(museum.cases[case], step)
-        and not check_booked(own, step)
+        and not check_display_on_file(own, step)
         and own.entries.any(entry => entry.content == :planned(id) and entry.days.meets(step))
         and itinerary.shortest_run(case, own.steps, at, at) == at + 1 {
       return false

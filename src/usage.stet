@@ -14,7 +14,7 @@ pub spec fn span_light(stays: [Stay], years: Years, first: Day, from: Day) -> In
 }
 
 // It's a whole span that ends on the day `from` or later, and its total is the light of the stays.
-spec fn is_true(found: SpanLight, stays: [Stay], years: Years, from: Day) -> Bool {
+spec fn is_true_span(found: SpanLight, stays: [Stay], years: Years, from: Day) -> Bool {
   found.span == calendar.span_from(found.span.first, years)
     and found.span.last >= from
     and found.total.units == light_over(stays, found.span.first, found.span.last)
@@ -31,7 +31,7 @@ pub spec fn is_over_budget(object: Object, horizon: Period) -> Bool {
 // Returns the span with the most light, counting the planned displays, or none if all are dark.
 pub fn fullest(object: Object, planned: [Stay], horizon: Period) -> SpanLight? {
   spec stays = object.records.map(record => record.stay) + planned
-  claim if result is some(peak) { is_true(peak, stays, object.years, horizon.first) }
+  claim if result is some(peak) { is_true_span(peak, stays, object.years, horizon.first) }
   claim every first: Day {
     span_light(stays, object.years, first, horizon.first) <= (result?.total else 0).units
   }
@@ -47,7 +47,7 @@ pub fn fullest(object: Object, planned: [Stay], horizon: Period) -> SpanLight? {
 pub fn overruns(object: Object, horizon: Period) -> List<SpanLight> {
   spec stays = object.records.map(record => record.stay)
   claim every overrun in result {
-    is_true(overrun, stays, object.years, horizon.first) and overrun.total > object.budget
+    is_true_span(overrun, stays, object.years, horizon.first) and overrun.total > object.budget
   }
 
   claim result.is_empty() != is_over_budget(object, horizon)
@@ -86,7 +86,7 @@ fn alone_shows_a_loan(object: Object, overrun: SpanLight, others: [SpanLight]) -
 // Returns the spans that end on `day` or later, and begin between the first and the last day of the
 // stays. Any other that ends so late has no more light than one of these.
 fn spans_from(object: Object, stays: [Stay], day: Day) -> List<SpanLight> {
-  claim every found in result { is_true(found, stays, object.years, day) }
+  claim every found in result { is_true_span(found, stays, object.years, day) }
   claim every first: Day {
     total = span_light(stays, object.years, first, day)
     total == 0 or any found in result { total <= found.total.units }
@@ -98,7 +98,7 @@ fn spans_from(object: Object, stays: [Stay], day: Day) -> List<SpanLight> {
   for first in earliest..light.days.last + 1 {
     invariant spans.size == first - earliest
     invariant every at, found in spans {
-      found.span.first == earliest + at and is_true(found, stays, object.years, day)
+      found.span.first == earliest + at and is_true_span(found, stays, object.years, day)
     }
 
     span = calendar.span_from(first, object.years)
