@@ -1,15 +1,15 @@
 // The check that every gap passes before it is printed: each object that suits the case has a true
 // reason to stay out, in each step that is open for the case, and no run of steps could be added
 // either. The check is proved to imply that rule.
-import ./audit { planned_stays }
+import ./absences { Commitments, Subject, commitments, no_run_can_be_added, overspends }
+import ./audit
 import ./calendar { Day, Period }
-import ./exposure { Exposure }
-import ./handling { Itinerary, Outing, fits, has_room, is_first_breach }
-import ./holdings { Case, CaseId, Museum, Object, ObjectId, has_open_day_for }
-import ./ledger { Ledger, Shortfall }
+import ./handling { has_room, is_first_breach }
+import ./holdings { Case, CaseId, Museum, ObjectId, has_open_day_for }
+import ./ledger { Shortfall }
 import ./light { Lighting, Stay, light_over }
 import ./schedule { Entry, Obstacle, Schedule }
-import ./steps { are_in_order, days_of }
+import ./steps { are_in_order }
 
 pub spec fn explains_gaps(museum: Museum, schedule: Schedule) -> Bool {
   require audit.is_safe(museum, schedule)
@@ -64,66 +64,6 @@ fn check_names(museum: Museum, entry: Entry) -> Bool {
   }
 }
 
-// All that could keep an object out of a case: its records, the displays that are planned for it,
-// and the stays and outings of both kinds, which use its light and count for its limits.
-pub spec data Commitments {
-  object: Object,
-  displays: List<Entry>,
-  stays: List<Stay>,
-  outings: List<Outing>,
-}
-
-pub spec fn commitments(museum: Museum, schedule: Schedule, id: ObjectId) -> Commitments {
-  require every entry in schedule.entries { Int(entry.case) < museum.cases.size }
-  require Int(id) < museum.objects.size
-
-  object = museum.objects[id]
-  Commitments {
-    object,
-    displays: schedule.entries.filter(entry => entry.content == :planned(id)),
-    stays: object.records.map(record => record.stay) + planned_stays(museum, schedule, id),
-    outings: audit.outings(object, schedule, id),
-  }
-}
-
-// The check's own copy of those. Its ledger only suggests spans to look at.
-pub type Subject {
-  object: read Object,
-  displays: List<Entry>,
-  light: Exposure,
-  itinerary: Itinerary,
-  ledger: Ledger,
-}
-  claim @itinerary.limits == @object.limits
-
-pub spec fn Subject.commitments(self) -> Commitments {
-  Commitments {
-    object: @object,
-    displays: @displays,
-    stays: @light.stays,
-    outings: @itinerary.outings,
-  }
-}
-
-pub fn Subject.new(museum: Museum, schedule: Schedule, id: ObjectId) -> Subject {
-  proved require every entry in schedule.entries { Int(entry.case) < museum.cases.size }
-  proved require Int(id) < museum.objects.size
-  claim identical(result.commitments(), commitments(museum, schedule, id))
-
-  object = museum.objects[id]
-  planned = schedule.planned_stays(museum, id)
-  var ledger = Ledger.new(object, schedule.horizon)
-  for stay in planned { ledger.spend(stay) }
-
-  Subject {
-    object,
-    displays: schedule.entries.filter(entry => entry.content == :planned(id)),
-    light: Exposure.of(object.stays() + planned),
-    itinerary: schedule.itinerary(object, id),
-    ledger,
-  }
-}
-
 spec fn explains_absences(museum: Museum, schedule: Schedule, id: ObjectId) -> Bool {
   require audit.is_safe(museum, schedule) and Int(id) < museum.objects.size
 
@@ -170,7 +110,7 @@ fn check_absences(
     lighting = museum.cases[entry.case].lighting
     open = open_by_case[Int(entry.case)]
     if not check_follow_on(found, entry.days) { return false }
-    if not found.all(obstacle => subject.check_obstacle(obstacle, open, entry.case, lighting)) {
+    if not found.all(obstacle => check_obstacle(subject, obstacle, open, entry.case, lighting)) {
       return false
     }
 
@@ -178,7 +118,7 @@ fn check_absences(
     if not found.any(obstacle => obstacle.reason.is_limit()) { continue }
     gap_steps = steps.overlapping(schedule.steps, entry.days)
     if not subject.check_no_run_can_be_added(museum, entry.case, gap_steps) { return false }
-    if not subject.check_too_short(museum, entry.case, gap_steps, found) { return false }
+    if not check_too_short(subject, museum, entry.case, gap_steps, found) { return false }
   }
 
   true
@@ -235,8 +175,8 @@ spec fn lies_in(step: Period, days: Period) -> Bool {
   every day in step.first..step.last + 1 { days.first <= day <= days.last }
 }
 
-fn Subject.check_obstacle(
-  self,
+fn check_obstacle(
+  subject: Subject,
   obstacle: Obstacle,
   open: [Period],
   case: CaseId,
@@ -244,21 +184,22 @@ fn Subject.check_obstacle(
 ) -> Bool {
   proved require are_in_order(open)
   claim if result {
-    is_true_obstacle(@commitments(), obstacle, open, case, lighting)
+    is_true_obstacle(subject.commitments(), obstacle, open, case, lighting)
   }
 
   covered = steps.overlapping(open, obstacle.days)
   if covered.is_empty() or not covered.all(step => obstacle.days.covers(step)) { return false }
   match obstacle.reason {
     :away(record) =>
-      @object.records.has(record) and covered.all(step => record.stay.days.overlaps(step))
+      subject.object.records.has(record) and covered.all(step => record.stay.days.overlaps(step))
     :in_case(other) => covered.all(step => {
-      @displays.any(display => display.case == other and display.days.covers(step))
+      subject.displays.any(display => display.case == other and display.days.covers(step))
     })
-    :no_light(days, shortfall) => @check_figures(covered[0], lighting, days, shortfall)
-      and @check_no_light(covered, lighting, shortfall.span.first)
-    :breaks(breach) => covered.all(step => @itinerary.breach(case, step) == breach)
-    :no_light_for_shortest => covered.all(step => @itinerary.breach(case, step) == :too_short)
+    :no_light(days, shortfall) => check_figures(subject, covered[0], lighting, days, shortfall)
+      and check_no_light(subject, covered, lighting, shortfall.span.first)
+    :breaks(breach) => covered.all(step => subject.itinerary.breach(case, step) == breach)
+    :no_light_for_shortest =>
+      covered.all(step => subject.itinerary.breach(case, step) == :too_short)
   }
 }
 
@@ -280,142 +221,37 @@ spec fn has_true_figures(
     and shortfall.needed.units > max(shortfall.left.units, 0)
 }
 
-fn Subject.check_figures(
-  self,
+fn check_figures(
+  subject: Subject,
   step: Period,
   lighting: Lighting,
   days: Period,
   shortfall: Shortfall,
 ) -> Bool {
-  claim result == has_true_figures(@commitments(), step, lighting, days, shortfall)
+  claim result == has_true_figures(subject.commitments(), step, lighting, days, shortfall)
 
   Shortfall { span, left, needed } = shortfall
-  span == calendar.span_from(span.first, @object.years)
+  span == calendar.span_from(span.first, subject.object.years)
     and step.overlap(span) == days
     and needed == Stay { days, lighting }.light()
-    and left == @object.budget - @light.light_in(span)
+    and left == subject.object.budget - subject.light.light_in(span)
     and needed > max(left, 0)
-}
-
-// The stay would add light to the span that begins on `first`, and leave it over budget.
-spec fn overspends(of: Commitments, stay: Stay, first: Day) -> Bool {
-  last = calendar.span_from(first, of.object.years).last
-  needed = light_over([stay], first, last)
-  needed > 0 and light_over(of.stays, first, last) + needed > of.object.budget.units
 }
 
 // One span usually rules out many steps, so each is tried until it fails, starting with the one
 // that begins on `suggested`.
-fn Subject.check_no_light(self, covered: [Period], lighting: Lighting, suggested: Day) -> Bool {
+fn check_no_light(subject: Subject, covered: [Period], lighting: Lighting, suggested: Day) -> Bool {
   claim if result {
     every step in covered {
       any first: Day {
-        overspends(@commitments(), Stay { days: step, lighting }, first)
+        overspends(subject.commitments(), Stay { days: step, lighting }, first)
       }
     }
   }
 
   var start = suggested
   for step in covered {
-    start = @find_overspent(Stay { days: step, lighting }, start) else return false
-  }
-
-  true
-}
-
-// Returns the first day of a span that the stay would overspend, which is `suggested` if it can be.
-fn Subject.find_overspent(self, stay: Stay, suggested: Day) -> Day? {
-  claim if result is some(first) { overspends(@commitments(), stay, first) }
-
-  if @check_overspends(stay, suggested) { return suggested }
-  first = (try @ledger.shortfall(stay)).span.first
-  if @check_overspends(stay, first) { first } else { none }
-}
-
-fn Subject.check_overspends(self, stay: Stay, first: Day) -> Bool {
-  claim result == overspends(@commitments(), stay, first)
-
-  span = calendar.span_from(first, @object.years)
-  needed = stay.light_in(span)
-  needed > 0 and needed > @object.budget - @light.light_in(span)
-}
-
-// Each run of the gap's steps that has an open one, and that the object is free for and its limits
-// allow, would take it over budget.
-pub spec fn no_run_can_be_added(
-  museum: Museum,
-  of: Commitments,
-  case: CaseId,
-  gap: [Period],
-) -> Bool {
-  opaque
-
-  require Int(case) < museum.cases.size
-
-  every start in 0..gap.size { rules_out_runs_from(museum, of, case, gap, start) }
-}
-
-spec fn rules_out_runs_from(
-  museum: Museum,
-  of: Commitments,
-  case: CaseId,
-  gap: [Period],
-  start: Int,
-) -> Bool {
-  require Int(case) < museum.cases.size and 0 <= start
-
-  every end in start + 1..gap.size + 1 {
-    if fits(of.object.limits, of.outings, case, gap, start, end)
-        and (any step in start..end { has_open_day_for(museum, museum.cases[case], gap[step]) }) {
-      days = Period { first: gap[start].first, last: gap[end - 1].last }
-      any first: Day {
-        overspends(of, Stay { days, lighting: museum.cases[case].lighting }, first)
-      }
-    }
-  }
-}
-
-// From each step, this only tries the shortest run that reaches an open one, since a longer run
-// needs at least as much light.
-pub fn Subject.check_no_run_can_be_added(
-  self,
-  museum: Museum,
-  case: CaseId,
-  gap: [Period],
-) -> Bool {
-  proved require Int(case) < museum.cases.size and are_in_order(gap)
-  claim if result { no_run_can_be_added(museum, @commitments(), case, gap) }
-
-  lighting = museum.cases[case].lighting
-  var next_open: Size? = none, span_start: Day = 0
-  for start in reverse 0..gap.size {
-    invariant every later in start..gap.size {
-      rules_out_runs_from(museum, @commitments(), case, gap, later)
-    }
-
-    invariant every step in start..(next_open else gap.size) {
-      not has_open_day_for(museum, museum.cases[case], gap[step])
-    }
-
-    if not museum.is_closed_for(museum.cases[case], gap[start]) { next_open = start }
-    open = next_open else continue
-    end = @itinerary.shortest_run(case, gap, start, open) else continue
-    stay = Stay { days: days_of(gap, start, end), lighting }
-    span_start = @find_overspent(stay, span_start) else return false
-    prove every longer in end..gap.size + 1 {
-      overspends(
-        @commitments(),
-        Stay { days: Period { first: gap[start].first, last: gap[longer - 1].last }, lighting },
-        span_start,
-      )
-    } by {
-      light.longer_stay_has_more(
-        stay,
-        Stay { days: Period { first: gap[start].first, last: gap[longer - 1].last }, lighting },
-        span_start,
-        calendar.span_from(span_start, @object.years).last,
-      )
-    }
+    start = subject.find_overspent(Stay { days: step, lighting }, start) else return false
   }
 
   true
@@ -445,8 +281,8 @@ spec fn says_why_too_short(
   }
 }
 
-fn Subject.check_too_short(
-  self,
+fn check_too_short(
+  subject: Subject,
   museum: Museum,
   case: CaseId,
   gap: [Period],
@@ -454,10 +290,10 @@ fn Subject.check_too_short(
 ) -> Bool {
   proved require Int(case) < museum.cases.size and are_in_order(gap)
   claim if result {
-    says_why_too_short(museum, @commitments(), case, gap, obstacles)
+    says_why_too_short(museum, subject.commitments(), case, gap, obstacles)
   }
 
-  room = @itinerary.room(case, gap)
+  room = subject.itinerary.room(case, gap)
   for obstacle in obstacles {
     if obstacle.reason is not :no_light_for_shortest | :breaks(:too_short) { continue }
     for at, step in gap {

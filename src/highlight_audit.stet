@@ -1,9 +1,9 @@
 // The check that every highlight passes before a schedule is printed: it couldn't have more of its
 // case, even if every other object gave way and it had none of its planned displays elsewhere. The
 // check is proved to imply that rule.
+import ./absences { Subject, commitments, no_run_can_be_added }
 import ./audit
 import ./calendar { Period }
-import ./gap_audit { Subject, commitments, no_run_can_be_added }
 import ./handling { fits }
 import ./holdings { CaseId, Museum, ObjectId, has_open_day_for }
 import ./schedule { Entry, Schedule }
