@@ -18,24 +18,16 @@ type Listing { row: Row, object: ObjectId, record: Record }
 
 // `horizon` is the period to be planned.
 pub fn read(files: Files, horizon: Period) -> Museum {
-  // Each object has the budget and the limits that its row gives, and each case has its row's
-  // light.
+  // Each object has its row's budget and limits, and each case its row's light and highlight.
   claim if succeeds {
     any sheet.rows(_, text, _) returned rows {
-      text == files.objects and are_listed(rows, result.objects)
+      text == files.objects and are_objects_listed(rows, result.objects)
     }
   }
 
   claim if succeeds {
     any sheet.rows(_, text, _) returned rows {
-      text == files.cases and are_lit_as_listed(rows, result.cases)
-    }
-  }
-
-  // Each case has the highlight that its row names.
-  claim if succeeds {
-    any sheet.rows(_, text, _) returned rows {
-      text == files.cases and are_highlighted_as_listed(rows, result.cases, result.objects)
+      text == files.cases and are_cases_listed(rows, result.cases, result.objects)
     }
   }
 
@@ -58,15 +50,7 @@ pub fn read(files: Files, horizon: Period) -> Museum {
   case_positions = positions_by_name(case_rows, "case")
 
   var museum = Museum { objects: read_objects(object_rows), cases: [] }
-  groups = members_by_group(museum)
-  for at, row in case_rows {
-    invariant are_lit_as_listed(case_rows[..at], museum.cases)
-    invariant are_highlighted_as_listed(case_rows[..at], museum.cases, museum.objects)
-
-    suits = read_suits(row, museum, object_positions, groups)
-    highlight = read_highlight(row, suits, museum, object_positions)
-    museum.cases.push(Case { name: row.name("case"), lighting: row.lighting(), suits, highlight })
-  }
+  museum.cases = read_cases(case_rows, museum, object_positions)
 
   displays = record_rows(displays_file, files.displays, "case")
   loans = record_rows(loans_file, files.loans, "borrower")
@@ -77,7 +61,7 @@ pub fn read(files: Files, horizon: Period) -> Museum {
 }
 
 // There is one object for each row, with that row's name, budget, span and limits.
-spec fn are_listed(rows: [Row], objects: [Object]) -> Bool {
+spec fn are_objects_listed(rows: [Row], objects: [Object]) -> Bool {
   objects.size == rows.size and every at, object in objects {
     object.name == rows[at].cell("object")
       and LuxHours.read(rows[at].cell("budget")) == object.budget
@@ -86,16 +70,13 @@ spec fn are_listed(rows: [Row], objects: [Object]) -> Bool {
   }
 }
 
-// There is one case for each row, with that row's name, lux and hours.
-spec fn are_lit_as_listed(rows: [Row], cases: [Case]) -> Bool {
+// There is one case for each row, with that row's name, lux, hours and highlight.
+spec fn are_cases_listed(rows: [Row], cases: [Case], objects: [Object]) -> Bool {
   cases.size == rows.size and every at, case in cases {
-    case.name == rows[at].cell("case") and rows[at].has_lighting(case.lighting)
+    case.name == rows[at].cell("case")
+      and rows[at].has_lighting(case.lighting)
+      and names_highlight(rows[at], case.highlight, objects)
   }
-}
-
-spec fn are_highlighted_as_listed(rows: [Row], cases: [Case], objects: [Object]) -> Bool {
-  cases.size == rows.size
-    and every at, case in cases { names_highlight(rows[at], case.highlight, objects) }
 }
 
 spec fn names_highlight(row: Row, highlight: ObjectId?, objects: [Object]) -> Bool {
@@ -198,7 +179,7 @@ fn positions_by_name(rows: [Row], column: Str) -> Map<Text, Size> {
 }
 
 fn read_objects(rows: [Row]) -> List<Object> {
-  claim if succeeds { are_listed(rows, result) }
+  claim if succeeds { are_objects_listed(rows, result) }
 
   var objects = List<Object>()
   for row in rows {
@@ -213,6 +194,24 @@ fn read_objects(rows: [Row]) -> List<Object> {
   }
 
   objects
+}
+
+// Only the museum's objects are used, since it has no cases yet.
+fn read_cases(rows: [Row], museum: Museum, positions: Map<Text, Size>) -> List<Case> {
+  proved require finds_by_name(positions, museum.objects)
+  claim if succeeds { are_cases_listed(rows, result, museum.objects) }
+
+  groups = members_by_group(museum)
+  var cases = List<Case>()
+  for at, row in rows {
+    invariant are_cases_listed(rows[..at], cases, museum.objects)
+
+    suits = read_suits(row, museum, positions, groups)
+    highlight = read_highlight(row, suits, museum, positions, cases)
+    cases.push(Case { name: row.name("case"), lighting: row.lighting(), suits, highlight })
+  }
+
+  cases
 }
 
 fn members_by_group(museum: Museum) -> Map<Text, List<ObjectId>> {
@@ -249,12 +248,12 @@ fn read_suits(
   suits.keys()
 }
 
-// `museum` has the cases of the earlier rows.
 fn read_highlight(
   row: Row,
   suits: [ObjectId],
   museum: Museum,
   positions: Map<Text, Size>,
+  earlier_cases: [Case],
 ) -> ObjectId? {
   proved require finds_by_name(positions, museum.objects)
   claim if succeeds { names_highlight(row, result, museum.objects) }
@@ -268,7 +267,7 @@ fn read_highlight(
     fail row.problem("highlight \"{name}\" doesn't suit this case")
   }
 
-  if museum.cases.first_where(case => case.highlight == object) is some(earlier) {
+  if earlier_cases.first_where(case => case.highlight == object) is some(earlier) {
     fail row.problem("highlight \"{name}\" is already the highlight of \"{earlier.name}\"")
   }
 
