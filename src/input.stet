@@ -1,6 +1,7 @@
 // Turns the text of the user's files into a Museum, and refuses what is unclear or impossible.
 import unicode
 import ./calendar { Period }
+import ./columns
 import ./holdings { Case, CaseId, Museum, Object, ObjectId, Place, Record }
 import ./light { LuxHours }
 import ./sheet { Row }
@@ -66,7 +67,7 @@ spec fn are_objects_listed(rows: [Row], objects: [Object]) -> Bool {
     object.name == rows[at].cell("object")
       and LuxHours.read(rows[at].cell("budget")) == object.budget
       and rows[at].cell("span_years").to_int() == object.years
-      and rows[at].has_limits(object.limits)
+      and columns.gives_limits(rows[at], object.limits)
   }
 }
 
@@ -74,7 +75,7 @@ spec fn are_objects_listed(rows: [Row], objects: [Object]) -> Bool {
 spec fn are_cases_listed(rows: [Row], cases: [Case], objects: [Object]) -> Bool {
   cases.size == rows.size and every at, case in cases {
     case.name == rows[at].cell("case")
-      and rows[at].has_lighting(case.lighting)
+      and columns.gives_lighting(rows[at], case.lighting)
       and names_highlight(rows[at], case.highlight, objects)
   }
 }
@@ -91,7 +92,7 @@ spec fn names_highlight(row: Row, highlight: ObjectId?, objects: [Object]) -> Bo
 spec fn are_counted(rows: [Row], objects: [Object]) -> Bool {
   every row in rows {
     any object in objects {
-      names(row, object) and any record in object.records { row.gives(record.stay) }
+      names(row, object) and any record in object.records { columns.gives_stay(row, record.stay) }
     }
   }
 }
@@ -107,7 +108,9 @@ spec fn finds_by_name(positions: Map<Text, Size>, objects: [Object]) -> Bool {
 }
 
 spec fn Listing.is_for(self, row: Row, objects: [Object]) -> Bool {
-  Int(@object) < objects.size and names(row, objects[Int(@object)]) and row.gives(@record.stay)
+  Int(@object) < objects.size
+    and names(row, objects[Int(@object)])
+    and columns.gives_stay(row, @record.stay)
 }
 
 // Returns a listing for each row, in order of their first days.
@@ -187,9 +190,9 @@ fn read_objects(rows: [Row]) -> List<Object> {
       name: row.name("object"),
       title: row.cell("title"),
       group: row.cell("group"),
-      budget: row.lux_hours("budget"),
-      years: row.years("span_years"),
-      limits: row.limits(),
+      budget: columns.read_budget(row, "budget"),
+      years: columns.read_years(row, "span_years"),
+      limits: columns.read_limits(row),
     })
   }
 
@@ -208,7 +211,12 @@ fn read_cases(rows: [Row], museum: Museum, positions: Map<Text, Size>) -> List<C
 
     suits = read_suits(row, museum, positions, groups)
     highlight = read_highlight(row, suits, museum, positions, cases)
-    cases.push(Case { name: row.name("case"), lighting: row.lighting(), suits, highlight })
+    cases.push(Case {
+      name: row.name("case"),
+      lighting: columns.read_lighting(row),
+      suits,
+      highlight,
+    })
   }
 
   cases
@@ -285,7 +293,7 @@ fn read_listing(row: Row, place: Place, museum: Museum, positions: Map<Text, Siz
   name = row.name("object")
   at = positions.get(unicode.name_key(name))
     else fail row.problem("{objects_file} has no object \"{name}\"")
-  record = Record { place, stay: row.stay() }
+  record = Record { place, stay: columns.read_stay(row) }
   Listing { row, object: ObjectId.at(museum.objects, at), record }
 }
 
@@ -299,7 +307,7 @@ fn read_display_place(
 ) -> Place {
   name = row.cell("case")
   if positions.get(unicode.name_key(name)) is some(at) { return :case(CaseId.at(museum.cases, at)) }
-  if not name.is_empty() and row.period().overlaps(horizon) {
+  if not name.is_empty() and columns.read_period(row).overlaps(horizon) {
     fail row.problem(
       "{cases_file} has no case \"{name}\" (leave it blank for a display that is somewhere else)"
     )

@@ -1,10 +1,8 @@
-// Reads a CSV file as rows of named cells, and says where a cell is wrong.
+// Reads a CSV file as rows of named cells, and says where one is wrong. What a cell means is up to
+// columns.stet.
 import csv
-import time
 import unicode
-import ./calendar { Day, Period, Years }
-import ./holdings { Limits }
-import ./light { Budget, DailyHours, Hours, Lighting, Lux, LuxHours, Stay }
+import ./figures { is_figure }
 
 const open_quote = "a quote is still open where this line ends (close or remove the quote, or put the text on one line)"
 
@@ -50,6 +48,9 @@ spec fn is_empty_row(line: Str) -> Bool {
 
 fn column_keys(file: Str, line: Int, text: Str, required: [Str]) -> List<Text> {
   headings = split_cells(file, line, text).map(heading => Text(unicode.trim(heading)))
+
+  // A row of any file has at least two figures. If it's on the header's line, one may have run into
+  // the last heading, but the other stands alone.
   if headings.first_where(heading => is_figure(heading)) is some(figure) {
     advice = "put each row on its own line, or rename the column"
     fail Problem {
@@ -74,12 +75,6 @@ fn column_key(heading: Str) -> Text {
   parts =
     unicode.split_where(heading, c => c.is_space() or c is '-' | '\u{2010}' | '\u{2011}' | '_')
   unicode.name_key(parts.join(""))
-}
-
-// A row of any file has at least two figures. If it's on the header's line, one may have run into
-// the last heading, but the other stands alone. For a case, that may be its seven hours.
-fn is_figure(text: Str) -> Bool {
-  text.to_float() is not none or time.Date.parse(text) is not none or parse_week(text) is not none
 }
 
 // Returns none for an empty row, which a spreadsheet saves as a line of commas.
@@ -113,7 +108,7 @@ fn csv_problem(file: Str, line: Int, kind: csv.ErrorKind) -> Problem {
 
 pub fn Row.problem(self, message: Str) -> Problem { Problem { file: @file, line: @line, message } }
 
-fn Row.wrong(self, column: Str, expected: Str) -> Problem {
+pub fn Row.wrong(self, column: Str, expected: Str) -> Problem {
   @problem("{column} must be {expected}, but is \"{@cell(column)}\"")
 }
 
@@ -123,109 +118,4 @@ pub fn Row.cell(self, column: Str) -> Str { @cells.get(column_key(column)) else 
 pub fn Row.name(self, column: Str) -> Str {
   if @cell(column).is_empty() { fail @problem("{column} is blank") }
   @cell(column)
-}
-
-pub fn Row.lux_hours(self, column: Str) -> Budget {
-  if LuxHours.read(@cell(column)) is some(amount) and amount >= 0 { return amount }
-  fail @wrong(column, "a number such as 50000, with no commas and at most two decimal places")
-}
-
-pub fn Row.years(self, column: Str) -> Years {
-  if @cell(column).to_int() is some(number) and Years.of(number) is some(years) { return years }
-  fail @wrong(column, "a whole number from 1 to 10000")
-}
-
-// Reads the optional columns min_days, max_days and rest_days.
-pub fn Row.limits(self) -> Limits {
-  claim if succeeds { @has_limits(result) }
-
-  min_days = @day_count("min_days", 1) else 1
-  max_days = @day_count("max_days", 1)
-  rest_days = @day_count("rest_days", 0) else 0
-  if max_days is some(most) and min_days > most {
-    fail @problem("min_days ({min_days}) is above max_days ({most})")
-  }
-
-  Limits { min_days, max_days, rest_days }
-}
-
-// Returns none for a blank cell.
-fn Row.day_count(self, column: Str, least: Int) -> Int? {
-  if @cell(column).is_empty() { return none }
-  if @cell(column).to_int() is some(number) and number >= least { return number }
-  fail @wrong(column, "a whole number from {least}, or blank")
-}
-
-// Each limit is the number in its cell, and a blank cell rules nothing out.
-pub spec fn Row.has_limits(self, limits: Limits) -> Bool {
-  @has_number("min_days", limits.min_days, 1)
-    and @has_number("max_days", limits.max_days, none)
-    and @has_number("rest_days", limits.rest_days, 0)
-}
-
-spec fn Row.has_number(self, column: Str, number: Int?, if_blank: Int?) -> Bool {
-  if @cell(column).is_empty() {
-    number == if_blank
-  } else {
-    number is not none and number == @cell(column).to_int()
-  }
-}
-
-// The stay has this row's dates, lux and hours.
-pub spec fn Row.gives(self, stay: Stay) -> Bool {
-  @has_date("first_day", stay.days.first)
-    and @has_date("last_day", stay.days.last)
-    and @has_lighting(stay.lighting)
-}
-
-pub spec fn Row.has_lighting(self, lighting: Lighting) -> Bool {
-  @cell("lux").to_int() == lighting.lux and parse_week(@cell("hours")) == lighting.hours
-}
-
-spec fn Row.has_date(self, column: Str, day: Day) -> Bool {
-  time.Date.parse(@cell(column)) is some(date) and date.day_number() == day
-}
-
-pub fn Row.stay(self) -> Stay {
-  claim if succeeds { @gives(result) }
-
-  Stay { days: @period(), lighting: @lighting() }
-}
-
-// Reads the columns first_day and last_day.
-pub fn Row.period(self) -> Period {
-  first = @day("first_day")
-  last = @day("last_day")
-  if last < first { fail @problem("last_day is before first_day") }
-  Period { first, last }
-}
-
-fn Row.day(self, column: Str) -> Day {
-  date = time.Date.parse(@cell(column)) else fail @wrong(column, "a date such as 2027-03-31")
-  date.day_number()
-}
-
-// Reads the columns lux and hours.
-pub fn Row.lighting(self) -> Lighting {
-  lux = parse_lux(@cell("lux")) else fail @wrong("lux", "a whole number from 0 to 1000000000")
-  hours = parse_week(@cell("hours")) else fail @wrong(
-    "hours",
-    "one number, or seven from Monday to Sunday, each from 0 to 24 with at most two decimal places",
-  )
-
-  Lighting { lux, hours }
-}
-
-fn parse_lux(text: Str) -> Lux? { Lux.of(try text.to_int()) }
-
-fn parse_week(text: Str) -> [DailyHours; 7]? {
-  words = text.words().list()
-  if words.size != 1 and words.size != 7 { return none }
-  var week: [DailyHours; 7] = [0; 7]
-  for weekday in 0..7 {
-    word = if words.size == 1 { words[0] } else { words[weekday] }
-    week[weekday] = try DailyHours.of(try Hours.read(word))
-  }
-
-  week
 }

@@ -1,9 +1,4 @@
 import random
-import ./samples { every_day, period }
-
-fn only_row(text: Str) -> Row { rows("a.csv", text, [])[0] }
-
-fn lighting_of(cells: Str) -> Lighting { only_row("lux,hours\n{cells}").lighting() }
 
 test "a spreadsheet's byte-order mark, capitals, spaces and empty rows are accepted" {
   found = rows("a.csv", "\u{feff}Notes, ID \r\n,\r\n\"a, b\", T1 \r\n", ["id"])
@@ -19,38 +14,6 @@ test "a missing column or a short row is refused" {
   }
 
   expect rows("a.csv", "id,lux\na,1\nb\n", ["id"]) fails Problem { line: 3, .. }
-}
-
-test "hours are the same every day, or given for each weekday" {
-  expect lighting_of("50,7.5") == every_day(50, 7.5)
-  expect lighting_of("50,0 8 8 8 8 24 6.25")
-    == Lighting { lux: 50, hours: [0, 8, 8, 8, 8, 24, 6.25] }
-}
-
-test "lighting that isn't exact or possible is refused" {
-  cells =
-    each("50,", ",8", "-1,8", "50.5,8", "1000000001,8", "50,24.01", "50,-1", "50,7.333", "50,8 8")
-  expect lighting_of(cells) fails Problem { file: "a.csv", line: 2, .. }
-}
-
-test "a budget can't be negative, and a span is at least a year" {
-  row = only_row("good,negative,commas,zero\n5,-5,\"5,000\",0")
-  expect row.lux_hours("good") == 5 and row.lux_hours("zero") == 0 and row.years("good") == 5
-  expect row.lux_hours("negative") fails Problem { .. }
-  expect row.lux_hours("commas") fails Problem { .. }
-  expect row.years("zero") fails Problem { .. }
-}
-
-test "a period is two real dates, in order" {
-  expect only_row("first_day,last_day\n2027-03-01,2027-03-01").period()
-    == period("2027-03-01", "2027-03-01")
-  cells =
-    each("2027-03-02,2027-03-01", "2027-02-29,2027-03-01", "1/3/2027,2027-03-01", "2027-03-01,")
-  expect only_row("first_day,last_day\n{cells}").period() fails Problem { line: 2, .. }
-}
-
-test "a budget with an exponent, as a spreadsheet may save it, has its exact value" {
-  expect only_row("budget\n1.5E+05").lux_hours("budget") == 150_000
 }
 
 test "ditto marks are refused, and don't swallow the rows between them" {
