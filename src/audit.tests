@@ -1,6 +1,6 @@
 import ./holdings { Place, Record }
 import ./input
-import ./samples { every_day, files, limited_files, period }
+import ./samples { every_day, files, period }
 import ./schedule { Content }
 
 // Each day of it gives 100 lux-hours.
@@ -121,7 +121,7 @@ test "each day of each case has one entry" {
 // object, in lower case if that's on file, or a dot for a gap. The limits are A's.
 fn accepts_days(north: Str, displays: Str, south: Str = "......", limits: Str = ",,") -> Bool {
   horizon = period("2027-01-01", "2027-01-06")
-  given = limited_files("A,900,1,{limits} / B,900,1,,,", "North,1,1,A;B / South,1,1,A", displays)
+  given = files("A,900,1,{limits} / B,900,1,,,", "North,1,1,A;B / South,1,1,A", displays)
   museum = input.read(given, horizon)
   var schedule = Schedule { horizon, steps: [horizon], entries: [] }
   for case: CaseId, _ in museum.cases {

@@ -45,7 +45,7 @@ test "an object can be shown if it's free for the whole step, and has the light"
 }
 
 test "an object is only added, moved or taken out as its limits allow" {
-  given = samples.limited_files("A,1500,1,14,,7", "North,10,10,A / South,0,0,A")
+  given = files("A,1500,1,14,,7", "North,10,10,A / South,0,0,A")
   museum = input.read(given, horizon)
   object = ObjectId.at(museum.objects, 0)
   north = CaseId.at(museum.cases, 0)

@@ -2,7 +2,7 @@ import ./holdings { CaseId }
 import ./input
 import ./light { LuxHours }
 import ./planner { Settings }
-import ./samples { day, files, limited_files, period }
+import ./samples { day, files, period }
 import ./schedule { Obstacles, Reason }
 
 const february = period("2027-02-01", "2027-02-28")
@@ -112,8 +112,7 @@ test "the span is a whole one, and has just the light left that is said, which i
 // which North has a display on file. `cells` are A's budget, span and limits.
 fn accepts_limit(cells: Str, reason: Reason, loans: Str = "") -> Bool {
   display = "Z,North,2027-02-22,2027-02-28,0,0"
-  museum =
-    input.read(limited_files("A,{cells} / Z,0,1,,,", "North,10,10,A", display, loans), february)
+  museum = input.read(files("A,{cells} / Z,0,1,,,", "North,10,10,A", display, loans), february)
   var schedule = planner.plan(museum, Settings { horizon: february, step: 7, rotation: 90 })
   days = period("2027-02-01", "2027-02-21")
   obstacles = Map.of(museum.cases[0].suits, id => (id, List.filled(1, Obstacle { days, reason })))

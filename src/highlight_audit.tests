@@ -1,15 +1,13 @@
 import ./input { Files }
-import ./samples { limited_files, period, with_highlights }
+import ./samples { period }
 import ./schedule { Content }
 import ./steps { cut }
 
 // A is North's highlight, and has this budget and these limits. North gives 100 lux-hours a day,
 // but is dark on Mondays. South gives 100 every day.
 fn given(budget: Int, limits: Str = ",,", displays: Str = "", loans: Str = "") -> Files {
-  with_highlights(
-    limited_files("A,{budget},1,{limits} / B,9000,1,,,", "", displays, loans),
-    "North,10,0 10 10 10 10 10 10,A;B,A / South,10,10,A;B,",
-  )
+  cases = "North,10,0 10 10 10 10 10 10,A;B,A / South,10,10,A;B,"
+  samples.files("A,{budget},1,{limits} / B,9000,1,,,", cases, displays, loans)
 }
 
 // Checks a schedule by the day, from a Tuesday. Each case's row has a letter for each day: its

@@ -100,7 +100,7 @@ test "a case holds one object during the plan, but may have held more before" {
   expect problem_with_display("T2,North,2026-11-01,2026-12-31,50,8") == "none"
 }
 
-fn with_limits(cells: Str) -> Files { samples.limited_files("A,1,1,{cells}", "") }
+fn with_limits(cells: Str) -> Files { samples.files("A,1,1,{cells}", "") }
 
 fn limits_of(cells: Str) -> Limits { read(with_limits(cells), horizon).objects[0].limits }
 
@@ -121,7 +121,7 @@ test "a bad limit is refused, with its line and its columns" {
     == "objects.csv, line 2: min_days (29) is above max_days (28)"
 }
 
-fn with_cases(cases: Str) -> Files { samples.with_highlights(good, cases) }
+fn with_cases(cases: Str) -> Files { Files { ..good, cases: samples.cases_csv(cases) } }
 
 fn highlights(files: Files) -> List<Text> {
   museum = read(files, horizon)

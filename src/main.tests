@@ -4,7 +4,7 @@ import server/scenarios { CommandResult, run_command, start_command, write_file 
 import ./diaries { diary_on_file }
 import ./exports
 import ./museums
-import ./samples { files, limited_files, period }
+import ./samples { files, period }
 
 // Runs a test's commands on a machine that has these files in the folder `in`.
 fn with_files(given: Files, scene: fn()) {
@@ -552,7 +552,7 @@ test "a name can't send escape codes to the terminal" with scenarios {
 }
 
 test "an object leaves after its longest display, and rests before the next" with scenarios {
-  given = limited_files("A,100000,1,,28,21", "Hall,50,8,A")
+  given = files("A,100000,1,,28,21", "Hall,50,8,A")
   with_files(given, () => {
     expect run_command("in --from 2027-01-04 --to 2027-03-21") == CommandResult {
       stdout: """
@@ -578,7 +578,7 @@ test "an object leaves after its longest display, and rests before the next" wit
 }
 
 test "the longest display counts the days on file that it joins" with scenarios {
-  given = limited_files(
+  given = files(
     "A,100000,1,28,56,30",
     "Hall,50,8,A",
     "A,Hall,2026-12-07,2027-01-17,50,8",
@@ -609,7 +609,7 @@ test "the longest display counts the days on file that it joins" with scenarios 
 }
 
 test "an object rests after a display elsewhere, and before a loan in the dark" with scenarios {
-  given = limited_files(
+  given = files(
     "A,100000,1,,,10",
     "Hall,50,8,A",
     "A,,2026-12-01,2026-12-31,50,8",
@@ -643,7 +643,7 @@ test "an object rests after a display elsewhere, and before a loan in the dark" 
 }
 
 test "a shortest display may lack light, or lack room" with scenarios {
-  given = limited_files(
+  given = files(
     "A,11199,1,28,, / B,100000,1,28,,",
     "Hall,50,8,A;B",
     loans: "B,Lyon,2027-01-25,2027-01-31,50,8",
@@ -675,7 +675,7 @@ test "a shortest display may lack light, or lack room" with scenarios {
 }
 
 test "a display ends sooner, so that the next can last long enough" with scenarios {
-  given = limited_files(
+  given = files(
     "A,16800,1,28,, / B,100000,1,28,,0",
     "Hall,50,8,A;B",
     loans: "B,Lyon,2027-01-04,2027-01-31,50,8",
@@ -700,7 +700,7 @@ test "a display ends sooner, so that the next can last long enough" with scenari
 }
 
 test "a display doesn't run through a dark day that would make it too long" with scenarios {
-  given = limited_files("A,100000,1,,6, / B,100000,1,,,", "Nook,50,0 8 8 8 8 8 6,A / Lobby,50,8,B")
+  given = files("A,100000,1,,6, / B,100000,1,,,", "Nook,50,0 8 8 8 8 8 6,A / Lobby,50,8,B")
   with_files(given, () => {
     expect run_command("in --from 2027-01-05 --to 2027-01-11 --step 1") == CommandResult {
       stdout: """
@@ -726,11 +726,7 @@ test "a display doesn't run through a dark day that would make it too long" with
 }
 
 test "an object rests between two cases, and a display on file may be too long" with scenarios {
-  given = limited_files(
-    "A,100000,1,,14,1",
-    "Nook,50,8,A / Hall,50,8,",
-    "A,Hall,2026-12-14,2027-01-10,50,8",
-  )
+  given = files("A,100000,1,,14,1", "Nook,50,8,A / Hall,50,8,", "A,Hall,2026-12-14,2027-01-10,50,8")
   with_files(given, () => {
     expect run_command("in --from 2027-01-04 --to 2027-01-31") == CommandResult {
       stdout: """
@@ -761,11 +757,8 @@ test "an object rests between two cases, and a display on file may be too long" 
 }
 
 test "a limit's days have commas" with scenarios {
-  given = limited_files(
-    "A,9000,1,1000,, / B,9000,1,,,1000",
-    "North,1,1,A;B",
-    "B,,2026-01-01,2026-01-01,0,0",
-  )
+  given =
+    files("A,9000,1,1000,, / B,9000,1,,,1000", "North,1,1,A;B", "B,,2026-01-01,2026-01-01,0,0")
   with_files(given, () => {
     output = run_command(february).stdout
     expect output.contains("no room for its shortest display of 1,000 days")
@@ -774,7 +767,7 @@ test "a limit's days have commas" with scenarios {
 }
 
 test "a shortest display above the longest is bad input" with scenarios {
-  with_files(limited_files("A,100000,1,29,28,", "Hall,50,8,A"), () => {
+  with_files(files("A,100000,1,29,28,", "Hall,50,8,A"), () => {
     expect run_command("in --from 2027-01-04 --to 2027-01-31") == CommandResult {
       exit_code: 2,
       stderr: "lightplan: objects.csv, line 2: min_days (29) is above max_days (28)\n",
@@ -784,10 +777,7 @@ test "a shortest display above the longest is bad input" with scenarios {
 
 // Two textiles with light to spare, and these cases, whose rows end with their highlights.
 fn textiles(cases: Str, displays: Str = "") -> Files {
-  Files {
-    ..samples.with_highlights(files("", "", displays), cases),
-    objects: "object,group,budget,span_years\nA,textile,200000,1\nB,textile,200000,1\n",
-  }
+  files("A,textile,200000,1 / B,textile,200000,1", cases, displays)
 }
 
 test "a highlight stays for the whole plan" with scenarios {
@@ -930,11 +920,8 @@ test "a highlight that is a group, unsuited or already taken is bad input" with 
 
 // Objects that are alike, one for each letter, and a case that suits them all.
 fn alike(letters: Str, displays: Str = "", loans: Str = "") -> Files {
-  rows = letters.char_list().map(letter => Text("{letter},textile,50000,1\n"))
-  Files {
-    ..files("", "Hall,50,8,textile", displays, loans),
-    objects: "object,group,budget,span_years\n{rows.join("")}",
-  }
+  rows = letters.char_list().map(letter => Text("{letter},textile,50000,1"))
+  files(rows.join(" / "), "Hall,50,8,textile", displays, loans)
 }
 
 test "each object has a turn before any has a second" with scenarios {
@@ -1043,10 +1030,8 @@ test "a fragile object has the dimmer case throughout" with scenarios {
 
 test "a highlight is out for the step of its loan, and again when its light is spent"
     with scenarios {
-  given = samples.with_highlights(
-    files("A,14000,1 / B,100000,1", "", loans: "A,Lyon,2027-01-20,2027-01-21,0,0"),
-    "Hall,50,8,A;B,A",
-  )
+  given =
+    files("A,14000,1 / B,100000,1", "Hall,50,8,A;B,A", loans: "A,Lyon,2027-01-20,2027-01-21,0,0")
   with_files(given, () => {
     expect run_command("in --from 2027-01-04 --to 2027-02-28") == CommandResult {
       stdout: """
@@ -1069,7 +1054,7 @@ test "a highlight is out for the step of its loan, and again when its light is s
 }
 
 test "a display of a fixed length begins later, to cover a loan" with scenarios {
-  given = limited_files(
+  given = files(
     "B,100000,1,,, / A,8400,1,21,21,",
     "Hall,50,8,B;A",
     loans: "B,Lyon,2027-02-08,2027-02-28,0,0",
@@ -1211,9 +1196,7 @@ const open_quote = "a quote is still open where this line ends (close or remove 
 const january = "in --from 2027-01-04 --to 2027-01-31"
 
 // A has the light for January or for a loan in June, but not for both.
-fn with_loans(loans: Str) -> Files {
-  Files { ..files("A,12000,1 / B,12000,1", "Hall,50,8,A"), loans }
-}
+const tight = files("A,12000,1 / B,12000,1", "Hall,50,8,A")
 
 test "stray quotes don't hide a loan after a short row or a lone CR" with scenarios {
   (contact_heading, line_end, contact) = each((",contact", "\n", ",Ann"), ("", "\r", ""))
@@ -1222,7 +1205,7 @@ test "stray quotes don't hide a loan after a short row or a lone CR" with scenar
     B,Oslo,2027-06-01,2027-06-30,50,8,"Spring show{line_end}A,Lyon,2027-06-01,2027-06-30,50,8,crate 24"{contact}
 
     """
-  with_files(with_loans(loans), () => {
+  with_files(Files { ..tight, loans }, () => {
     expect run_command(january)
       == CommandResult { exit_code: 2, stderr: "lightplan: loans.csv, line 2: {open_quote}\n" }
   })
@@ -1243,7 +1226,7 @@ test "a loan on the header's line isn't taken for more headings" with scenarios 
   loans =
     "object,borrower,first_day,last_day,lux,hours,notesA,Lyon,2027-06-01,2027-06-30,50,8,crate\n"
   problem = `the heading "2027-06-01" looks like part of a row (put each row on its own line, or rename the column)`
-  with_files(with_loans(loans), () => {
+  with_files(Files { ..tight, loans }, () => {
     expect run_command(january)
       == CommandResult { exit_code: 2, stderr: "lightplan: loans.csv, line 1: {problem}\n" }
   })
@@ -1251,7 +1234,8 @@ test "a loan on the header's line isn't taken for more headings" with scenarios 
 
 test "a header needs no final line break, and a heading may have a number in it" with scenarios {
   given = Files {
-    ..with_loans("object,borrower,first_day,last_day,lux,hours,notes"),
+    ..tight,
+    loans: "object,borrower,first_day,last_day,lux,hours,notes",
     objects: "#,object,budget,span_years,title,2026 survey\r\n1,A,50000,1,\"Panel, 24\"\" wide\",good\r\n",
   }
 
@@ -1272,12 +1256,10 @@ test "a header needs no final line break, and a heading may have a number in it"
   })
 }
 
-fn with_objects(objects: Str) -> Files { Files { ..files("", "Hall,50,8,A"), objects } }
-
 test "a limit holds whatever the capitals, spaces, hyphens and underscores of its heading"
     with scenarios {
   objects = "Object,Budget,Span Years,MinDays,Max Days,rest-days\nA,100000,1,,28,21\n"
-  with_files(with_objects(objects), () => {
+  with_files(Files { ..tight, objects }, () => {
     expect run_command("in --from 2027-01-04 --to 2027-03-21") == CommandResult {
       stdout: """
         Rotation schedule for 2027-01-04 to 2027-03-21
@@ -1302,7 +1284,8 @@ test "a limit holds whatever the capitals, spaces, hyphens and underscores of it
 }
 
 test "two headings that match are bad input" with scenarios {
-  with_files(with_objects("object,budget,span_years,max_days,Max Days\nA,100000,1,28,14\n"), () => {
+  objects = "object,budget,span_years,max_days,Max Days\nA,100000,1,28,14\n"
+  with_files(Files { ..tight, objects }, () => {
     expect run_command(january) == CommandResult {
       exit_code: 2,
       stderr: "lightplan: objects.csv, line 1: two columns have the same name\n",
@@ -1346,7 +1329,7 @@ test "limits of any size hold at either end of the calendar" with scenarios {
   dates = each("--from 0000-01-01 --to 0000-01-09", "--from 9999-12-23 --to 9999-12-31")
   most = Int.max_value()
   objects = "A,700,10000,7,{most},{most} / B,700,1,{most},,"
-  with_files(limited_files(objects, "North,10,10,A;B"), () => {
+  with_files(files(objects, "North,10,10,A;B"), () => {
     result = run_command("in {dates}")
     expect result.exit_code == 0 and result.stdout.contains("7 of 9 case-days are filled")
     expect result.stdout.contains("no room for its shortest display of {most.with_commas()} days")

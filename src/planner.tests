@@ -1,6 +1,6 @@
 import ./calendar
 import ./input { Files }
-import ./samples { files, limited_files, period, with_highlights }
+import ./samples { files, period }
 
 // Plans by the week, with turns of two. Each case's row has a letter for each day that `is_shown`:
 // its object, in lower case if that's on file, or a dot for a gap.
@@ -118,23 +118,21 @@ test "a museum may have no objects, or no cases" {
 }
 
 test "limits outrank turns" {
-  expect weeks(limited_files("A,9000,1,21,, / B,9000,1,,7,", "North,10,10,A;B")) == ["AAABAAAB"]
-  expect weeks(limited_files("A,9000,1,,,28 / B,9000,1,,,28", "North,10,10,A;B")) == ["AABBBBAA"]
+  expect weeks(files("A,9000,1,21,, / B,9000,1,,7,", "North,10,10,A;B")) == ["AAABAAAB"]
+  expect weeks(files("A,9000,1,,,28 / B,9000,1,,,28", "North,10,10,A;B")) == ["AABBBBAA"]
 }
 
 test "an object isn't moved to another case in the middle of its shortest display" {
   cases = "North,10,10,A;B / South,10,10,A"
   display = "Z,South,2027-01-04,2027-01-10,0,0"
-  expect weeks(limited_files("A,9000,1,21,, / B,9000,1,,, / Z,0,1,,,", cases, display))
+  expect weeks(files("A,9000,1,21,, / B,9000,1,,, / Z,0,1,,,", cases, display))
     == ["AAABBBBB", "z..AAAAA"]
 }
 
 test "an object hands over its steps for light only as its limits allow" {
   loan = "B,Lyon,2027-02-22,2027-02-28,0,0"
-  expect weeks(limited_files("A,1400,1,,,7 / B,9000,1,,,", "North,10,10,A;B", loans: loan))
-    == ["ABBBBBBA"]
-  expect weeks(limited_files("A,1400,1,,,49 / B,9000,1,,,", "North,10,10,A;B", loans: loan))
-    == ["AABBBBB."]
+  expect weeks(files("A,1400,1,,,7 / B,9000,1,,,", "North,10,10,A;B", loans: loan)) == ["ABBBBBBA"]
+  expect weeks(files("A,1400,1,,,49 / B,9000,1,,,", "North,10,10,A;B", loans: loan)) == ["AABBBBB."]
 }
 
 test "a changeover moves back, and so do earlier ones if a display would be too short" {
@@ -142,100 +140,94 @@ test "a changeover moves back, and so do earlier ones if a display would be too 
   loans = "B,Lyon,2027-01-04,2027-01-17,0,0 / C,Lyon,2027-01-04,2027-02-07,0,0"
   objects = "A,2800,1,14,, / B,2100,1,21,, / C,9000,1,21,,"
   away = "B,Oslo,2027-02-22,2027-02-28,0,0"
-  expect weeks(limited_files(objects, "North,10,10,A;B;C", loans: "{loans} / {away}"))
-    == ["AABBBCCC"]
+  expect weeks(files(objects, "North,10,10,A;B;C", loans: "{loans} / {away}")) == ["AABBBCCC"]
 }
 
 test "a changeover moves back far enough to leave out a display that can't be cut short" {
   objects = "A,1400,1,14,, / B,2800,1,28,, / C,2800,1,28,,"
   loan = "C,Lyon,2027-01-04,2027-01-31,0,0"
-  expect weeks(limited_files(objects, "North,10,10,A;B", loans: loan)) == ["AABBBB.."]
-  expect weeks(limited_files(objects, "North,10,10,A;B;C", loans: loan)) == ["BBBBCCCC"]
+  expect weeks(files(objects, "North,10,10,A;B", loans: loan)) == ["AABBBB.."]
+  expect weeks(files(objects, "North,10,10,A;B;C", loans: loan)) == ["BBBBCCCC"]
 }
 
 test "a changeover moves back for the object that has waited longest" {
   objects = "A,1400,1,14,, / B,2800,1,28,, / C,2800,1,28,, / D,2800,1,28,,"
   loans = "C,Lyon,2027-01-04,2027-01-31,0,0 / D,Lyon,2027-01-04,2027-01-30,0,0"
-  expect weeks(limited_files(objects, "North,10,10,A;B;C;D", loans: loans)) == ["BBBBDDDD"]
+  expect weeks(files(objects, "North,10,10,A;B;C;D", loans: loans)) == ["BBBBDDDD"]
 }
 
 test "a changeover stays if the earlier display can't be any shorter" {
   loan = "B,Lyon,2027-01-04,2027-01-31,0,0"
-  expect weeks(limited_files("A,4200,1,35,, / B,9000,1,28,,", "North,10,10,A;B", loans: loan))
+  expect weeks(files("A,4200,1,35,, / B,9000,1,28,,", "North,10,10,A;B", loans: loan))
     == ["AAAAAA.."]
 }
 
 test "a display that can't last longer begins later, if another can have its first steps" {
   loan = "B,Lyon,2027-02-08,2027-02-28,0,0"
-  expect weeks(limited_files("B,9000,1,,, / A,9000,1,21,21,", "North,10,10,B;A", loans: loan))
+  expect weeks(files("B,9000,1,,, / A,9000,1,21,21,", "North,10,10,B;A", loans: loan))
     == ["BBBBBAAA"]
 
   // A runs out of light, and B only has room before its loan.
   early = "B,Lyon,2027-01-25,2027-02-28,0,0"
-  expect weeks(limited_files("A,4200,1,,, / B,9000,1,21,,", "North,10,10,A;B", loans: early))
+  expect weeks(files("A,4200,1,,, / B,9000,1,21,,", "North,10,10,A;B", loans: early))
     == ["BBBAAAAA"]
-}
-
-// The same as `weeks`, where objects have limits, and each case's row ends with its highlight.
-fn highlighted_weeks(objects: Str, cases: Str, displays: Str = "", loans: Str = "") -> List<Text> {
-  weeks(with_highlights(limited_files(objects, "", displays, loans), cases))
 }
 
 test "a highlight gives way to its budget, a loan and its limits, and is back as soon as it can be" {
   north = "North,10,10,A;B,A"
-  expect highlighted_weeks("A,2100,1,,, / B,9000,1,,,", north) == ["AAABBBBB"]
-  expect highlighted_weeks("A,9000,1,,21, / B,9000,1,,,", north) == ["AAABAAAB"]
-  expect highlighted_weeks("A,9000,1,,21,14 / B,9000,1,,,", north) == ["AAABBAAA"]
+  expect weeks(files("A,2100,1,,, / B,9000,1,,,", north)) == ["AAABBBBB"]
+  expect weeks(files("A,9000,1,,21, / B,9000,1,,,", north)) == ["AAABAAAB"]
+  expect weeks(files("A,9000,1,,21,14 / B,9000,1,,,", north)) == ["AAABBAAA"]
 
   loan = "A,Lyon,2027-01-20,2027-01-21,0,0"
-  expect highlighted_weeks("A,9000,1,,, / B,9000,1,,,", north, loans: loan) == ["AABAAAAA"]
-  expect highlighted_weeks("A,9000,1,21,, / B,9000,1,,,", north, loans: loan) == ["BBBAAAAA"]
+  expect weeks(files("A,9000,1,,, / B,9000,1,,,", north, loans: loan)) == ["AABAAAAA"]
+  expect weeks(files("A,9000,1,21,, / B,9000,1,,,", north, loans: loan)) == ["BBBAAAAA"]
 }
 
 test "a highlight's return doesn't wait for another object's shortest display" {
   loan = "A,Lyon,2027-01-18,2027-01-24,0,0"
-  expect highlighted_weeks("A,9000,1,,, / B,9000,1,14,,", "North,10,10,A;B,A", loans: loan)
+  expect weeks(files("A,9000,1,,, / B,9000,1,14,,", "North,10,10,A;B,A", loans: loan))
     == ["AA.AAAAA"]
 }
 
 test "a highlight isn't traded away for light" {
   loan = "B,Lyon,2027-02-15,2027-02-28,0,0"
-  expect highlighted_weeks("A,1400,1,,, / B,9000,1,,,", "North,10,10,A;B,A", loans: loan)
-    == ["AABBBB.."]
-  expect highlighted_weeks("A,5600,1,,, / B,90000,1,,,", "Bright,40,10,A;B,A / Dim,10,10,A;B,")
+  expect weeks(files("A,1400,1,,, / B,9000,1,,,", "North,10,10,A;B,A", loans: loan)) == ["AABBBB.."]
+  expect weeks(files("A,5600,1,,, / B,90000,1,,,", "Bright,40,10,A;B,A / Dim,10,10,A;B,"))
     == ["AABBBBBB", "BB......"]
-  expect highlighted_weeks(
-    "A,1400,1,,, / B,9000,1,,, / C,9000,1,,,",
-    "North,10,10,A;B, / South,10,10,B;C,B",
-    loans: loan,
+  expect weeks(
+    files(
+      "A,1400,1,,, / B,9000,1,,, / C,9000,1,,,",
+      "North,10,10,A;B, / South,10,10,B;C,B",
+      loans: loan,
+    )
   ) == ["AA......", "BBBBBBCC"]
 }
 
 test "a highlight's display isn't cut short to move a changeover" {
-  expect highlighted_weeks("A,4200,1,,, / B,9000,1,21,,", "North,10,10,A;B,A") == ["AAAAAA.."]
+  expect weeks(files("A,4200,1,,, / B,9000,1,21,,", "North,10,10,A;B,A")) == ["AAAAAA.."]
   objects = "A,2100,1,,, / B,2100,1,21,, / C,2100,1,21,,"
-  expect highlighted_weeks(objects, "North,10,10,A;B;C,A") == ["AAABBB.."]
+  expect weeks(files(objects, "North,10,10,A;B;C,A")) == ["AAABBB.."]
 }
 
 test "a highlight only fills another case with the light and the rest that its own can spare" {
   cases = "South,10,10,A, / North,10,10,A,A"
   display = "Z,North,2027-01-11,2027-01-31,0,0"
-  expect highlighted_weeks("A,9000,1,,, / Z,0,1,,,", cases, display) == [".AAA....", "AzzzAAAA"]
-  expect highlighted_weeks("A,4200,1,,, / Z,0,1,,,", cases, display) == [".A......", "AzzzAAAA"]
-  expect highlighted_weeks("A,3500,1,,, / Z,0,1,,,", cases, display) == ["........", "AzzzAAAA"]
-  expect highlighted_weeks("A,9000,1,,,7 / Z,0,1,,,", cases, display) == ["..A.....", "AzzzAAAA"]
+  expect weeks(files("A,9000,1,,, / Z,0,1,,,", cases, display)) == [".AAA....", "AzzzAAAA"]
+  expect weeks(files("A,4200,1,,, / Z,0,1,,,", cases, display)) == [".A......", "AzzzAAAA"]
+  expect weeks(files("A,3500,1,,, / Z,0,1,,,", cases, display)) == ["........", "AzzzAAAA"]
+  expect weeks(files("A,9000,1,,,7 / Z,0,1,,,", cases, display)) == ["..A.....", "AzzzAAAA"]
 }
 
 test "a highlight that lacks the light for its own case fills a dimmer one" {
-  expect highlighted_weeks("A,7000,1,,,", "Dim,10,10,A, / Bright,40,10,A,A")
-    == ["..AA....", "AA......"]
+  expect weeks(files("A,7000,1,,,", "Dim,10,10,A, / Bright,40,10,A,A")) == ["..AA....", "AA......"]
 }
 
 test "an object that can last a whole turn goes before a highlight that is due back" {
   cases = "South,10,10,A;B, / North,10,10,A,A"
   display = "Z,North,2027-01-04,2027-01-10,0,0"
   past = "B,,2026-12-01,2026-12-28,10,10"
-  expect highlighted_weeks("A,90000,1,,, / B,9000,1,,, / Z,0,1,,,", cases, "{display} / {past}")
+  expect weeks(files("A,90000,1,,, / B,9000,1,,, / Z,0,1,,,", cases, "{display} / {past}"))
     == ["BBBBBBBB", "zAAAAAAA"]
 }
 
@@ -284,16 +276,15 @@ test "a spent object runs through a day only if its own case is dark" {
 
 test "a highlight keeps its case on a dark day, but isn't mounted just for one" {
   cases = "Lobby,10,10,A, / Nook,10,0 10 10 10 10 10 10,A,A / Annex,0,0,,"
-  beside = files("A,9000,1 / Z,9000,1", "", "Z,Nook,2027-01-12,2027-01-17,0,0")
-  expect fortnight(with_highlights(beside, cases))[..2] == ["........AAAAAA", "AAAAAAAAzzzzzz"]
+  beside = files("A,9000,1 / Z,9000,1", cases, "Z,Nook,2027-01-12,2027-01-17,0,0")
+  expect fortnight(beside)[..2] == ["........AAAAAA", "AAAAAAAAzzzzzz"]
 
-  alone = files("A,9000,1 / Z,9000,1", "", "Z,Nook,2027-01-05,2027-01-10,0,0")
-  expect fortnight(with_highlights(alone, cases))[..2] == ["AAAAAAA.......", ".zzzzzzAAAAAAA"]
+  alone = files("A,9000,1 / Z,9000,1", cases, "Z,Nook,2027-01-05,2027-01-10,0,0")
+  expect fortnight(alone)[..2] == ["AAAAAAA.......", ".zzzzzzAAAAAAA"]
 }
 
 test "a highlight stays through closed steps to join its display on file, and so needs no rest" {
   displays = "Z,Annex,2027-01-12,2027-01-12,0,0 / A,North,2027-01-13,2027-01-17,0,0"
-  given = limited_files("A,9000,1,,,2 / Z,9000,1,,,", "", displays)
   cases = "North,10,0 0 10 10 10 10 10,A,A / Annex,0,0,,"
-  expect fortnight(with_highlights(given, cases))[0] == "AAAAAAAAAaaaaa"
+  expect fortnight(files("A,9000,1,,,2 / Z,9000,1,,,", cases, displays))[0] == "AAAAAAAAAaaaaa"
 }

@@ -12,27 +12,31 @@ pub fn period(first: Str, last: Str) -> Period { Period { first: day(first), las
 
 pub fn every_day(lux: Lux, hours: DailyHours) -> Lighting { Lighting { lux, hours: [hours; 7] } }
 
-// Puts the headers above these rows, which are separated by " / ".
+// Puts a header above each file's rows, which are separated by " / ". A file has the optional
+// columns that its first row has cells for.
 pub fn files(objects: Str, cases: Str, displays: Str = "", loans: Str = "") -> Files {
   Files {
-    objects: lines("object,budget,span_years / {objects}"),
-    cases: lines("case,lux,hours,suits / {cases}"),
-    displays: lines("object,case,first_day,last_day,lux,hours / {displays}"),
-    loans: lines("object,borrower,first_day,last_day,lux,hours / {loans}"),
+    objects: csv(header_for(objects, object_headers), objects),
+    cases: cases_csv(cases),
+    displays: csv("object,case,first_day,last_day,lux,hours", displays),
+    loans: csv("object,borrower,first_day,last_day,lux,hours", loans),
   }
 }
 
-// The same, where each object's row ends with its min_days, max_days and rest_days.
-pub fn limited_files(objects: Str, cases: Str, displays: Str = "", loans: Str = "") -> Files {
-  Files {
-    ..files("", cases, displays, loans),
-    objects: lines("object,budget,span_years,min_days,max_days,rest_days / {objects}"),
-  }
+pub fn cases_csv(rows: Str) -> Text { csv(header_for(rows, case_headers), rows) }
+
+const object_headers: List<Text> = [
+  "object,budget,span_years",
+  "object,group,budget,span_years",
+  "object,budget,span_years,min_days,max_days,rest_days",
+]
+
+const case_headers: List<Text> = ["case,lux,hours,suits", "case,lux,hours,suits,highlight"]
+
+fn header_for(rows: Str, headers: [Text]) -> Text {
+  (first_row, _) = rows.cut_text(" / ")
+  headers.first_where(header => rows.is_empty() or header.count(",") == first_row.count(","))
+    else panic("a test's rows fit a header")
 }
 
-// The same as `given`, with these cases. Each row ends with its highlight.
-pub fn with_highlights(given: Files, cases: Str) -> Files {
-  Files { ..given, cases: lines("case,lux,hours,suits,highlight / {cases}") }
-}
-
-fn lines(rows: Str) -> Text { rows.replace(" / ", "\n") }
+fn csv(header: Str, rows: Str) -> Text { "{header}\n{rows.replace(" / ", "\n")}" }
