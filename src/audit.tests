@@ -1,12 +1,7 @@
 import ./holdings { Place, Record }
 import ./input
-import ./samples { every_day, files, period }
+import ./samples { entries_from_letters, files, period, stay }
 import ./schedule { Content }
-
-// Each day of it gives 100 lux-hours.
-fn stay(first: Str, last: Str) -> Stay {
-  Stay { days: period(first, last), lighting: every_day(10, 10) }
-}
 
 // It may have ten such days in any year.
 fn fragile(place: Place, on_file: Stay) -> Object {
@@ -117,29 +112,13 @@ test "each day of each case has one entry" {
   expect not accepts([(0, 1, 10, 1), (0, 12, 31, none), (1, 1, 31, 0)])
 }
 
-// Checks a schedule for the first six days of January. Each case has a letter for each day: its
-// object, in lower case if that's on file, or a dot for a gap. The limits are A's.
+// Checks a schedule for the first six days of January, given in letters. The limits are A's.
 fn accepts_days(north: Str, displays: Str, south: Str = "......", limits: Str = ",,") -> Bool {
   horizon = period("2027-01-01", "2027-01-06")
   given = files("A,900,1,{limits} / B,900,1,,,", "North,1,1,A;B / South,1,1,A", displays)
   museum = input.read(given, horizon)
-  var schedule = Schedule { horizon, steps: [horizon], entries: [] }
-  for case: CaseId, _ in museum.cases {
-    var first: Int = horizon.first
-    for run in [north, south][Int(case)].bytes.chunks_by(letter => letter) {
-      content: Content = match run[0] {
-        'A' | 'B' => :planned(ObjectId.at(museum.objects, Int(run[0]) - Int('A')))
-        'a' | 'b' => :on_file(ObjectId.at(museum.objects, Int(run[0]) - Int('a')))
-        else => :gap(Map())
-      }
-
-      days = Period { first, last: first + run.size - 1 }
-      schedule.entries.push(Entry { case, days, content })
-      first += run.size
-    }
-  }
-
-  check(museum, schedule)
+  entries = entries_from_letters(museum, horizon, [north, south])
+  check(museum, Schedule { horizon, steps: [horizon], entries })
 }
 
 test "a display on file is shown with its own object, on just its own days" {

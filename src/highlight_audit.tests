@@ -1,6 +1,5 @@
 import ./input { Files }
-import ./samples { period }
-import ./schedule { Content }
+import ./samples { entries_from_letters, period }
 import ./steps { cut }
 
 // A is North's highlight, and has this budget and these limits. North gives 100 lux-hours a day,
@@ -10,28 +9,12 @@ fn given(budget: Int, limits: Str = ",,", displays: Str = "", loans: Str = "") -
   samples.files("A,{budget},1,{limits} / B,9000,1,,,", cases, displays, loans)
 }
 
-// Checks a schedule by the day, from a Tuesday. Each case's row has a letter for each day: its
-// object, in lower case if that's on file, or a dot for a gap.
+// Checks a schedule by the day, from a Tuesday, given in letters.
 fn accepts(files: Files, north: Str, south: Str = "........") -> Bool {
   horizon = period("2027-01-05", "2027-01-12")
   museum = input.read(files, horizon)
-  var schedule = Schedule { horizon, steps: cut(museum, horizon, 1), entries: [] }
-  for at, row in [north, south] {
-    var first = horizon.first
-    for run in row.bytes.chunks_by(letter => letter) {
-      content: Content = match run[0] {
-        'A' | 'B' => :planned(ObjectId.at(museum.objects, Int(run[0] - 'A')))
-        'b' => :on_file(ObjectId.at(museum.objects, 1))
-        else => :gap(Map())
-      }
-
-      days = Period { first, last: first + run.size - 1 }
-      schedule.entries.push(Entry { case: CaseId.at(museum.cases, at), days, content })
-      first += run.size
-    }
-  }
-
-  check(museum, schedule)
+  entries = entries_from_letters(museum, horizon, [north, south])
+  check(museum, Schedule { horizon, steps: cut(museum, horizon, 1), entries })
 }
 
 test "a highlight doesn't leave to give another object a turn, or to fill another case" {

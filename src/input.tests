@@ -3,7 +3,7 @@ import ./exports
 import ./holdings { Limits }
 import ./light { Hours, Lighting, LuxHours, Stay }
 import ./museums
-import ./samples { every_day, period }
+import ./samples { every_day, open_quote, period }
 
 const good = Files {
   objects: """
@@ -147,8 +147,6 @@ test "a bad highlight is refused, with its line and its column" {
   expect problem(with_cases("North,1,1,textile,T1 / South,1,1,D1, / East,1,1,T1,t1"))
     == `cases.csv, line 4: highlight "t1" is already the highlight of "North"`
 }
-
-const open_quote = "a quote is still open where this line ends (close or remove the quote, or put the text on one line)"
 
 test "a loan doesn't vanish between two stray quotes" {
   (first, second) = each(

@@ -1,13 +1,8 @@
 import ./holdings { Record }
 import ./light { Lighting }
-import ./samples { every_day, period }
+import ./samples { every_day, period, stay }
 
 const horizon = period("2027-01-01", "2029-12-31")
-
-// Each day of it gives 100 lux-hours.
-fn stay(first: Str, last: Str) -> Stay {
-  Stay { days: period(first, last), lighting: every_day(10, 10) }
-}
 
 // It may have ten such days in any year.
 fn ledger_with(on_file: [Stay]) -> Ledger {

@@ -4,7 +4,7 @@ import server/scenarios { CommandResult, run_command, start_command, write_file 
 import ./diaries { diary_on_file }
 import ./exports
 import ./museums
-import ./samples { files, period }
+import ./samples { files, open_quote, period }
 
 // Runs a test's commands on a machine that has these files in the folder `in`.
 fn with_files(given: Files, scene: fn()) {
@@ -1190,8 +1190,6 @@ test "a bad row is named" with scenarios {
     }
   })
 }
-
-const open_quote = "a quote is still open where this line ends (close or remove the quote, or put the text on one line)"
 
 const january = "in --from 2027-01-04 --to 2027-01-31"
 

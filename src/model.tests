@@ -7,7 +7,7 @@ import ./logbooks { Logbook }
 import ./museums { Job, origin }
 import ./planner { Settings }
 import ./report
-import ./samples { period }
+import ./samples { printed_period }
 import ./schedule { Entry, Obstacle, Obstacles, Reason, Schedule }
 import ./usage
 
@@ -238,12 +238,6 @@ fn check_highlight(job: Job, schedule: Schedule, case: CaseId, id: ObjectId) {
       expect not logbook.allows(run, case)
     }
   }
-}
-
-// Reads the first "DATE to DATE" in a line.
-fn printed_period(line: Str) -> Period {
-  (before, some(after)) = line.cut_text(" to ") else panic("the line has no dates")
-  period(before.last_bytes(10), after.first_bytes(10))
 }
 
 // Checks the printed report as a conservator would. Each need is what the gap's case gives on the

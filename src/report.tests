@@ -4,7 +4,7 @@ import ./diaries { diary_on_file, is_closed, is_closed_for, is_whole_span, light
 import ./holdings { Case }
 import ./museums { Job }
 import ./planner
-import ./samples { period }
+import ./samples { period, printed_period }
 
 // A report, and how many of its lines have been read.
 type Page { lines: List<Text>, done: Size = 0 }
@@ -40,8 +40,7 @@ fn dates(days: Period) -> Text {
 
 // Reads the first "DATE to DATE" in a line, which has to be a span of the object's.
 fn span_in(line: Str, object: Object) -> Period {
-  (before, some(after)) = line.cut_text(" to ") else panic("the line has no dates")
-  span = period(before.last_bytes(10), after.first_bytes(10))
+  span = printed_period(line)
   expect is_whole_span(span, object.years)
   span
 }
