@@ -125,20 +125,13 @@ pub fn files(given: [Sheet], edit rng: random.Rng) -> Files {
   Files { objects: texts[0], cases: texts[1], displays: texts[2], loans: texts[3] }
 }
 
-// Each row takes one line. The columns are in any order, and have one of notes among them.
+// Each row takes one line. The columns are in any order, and have some of notes among them.
 fn csv_text(given: Sheet, edit rng: random.Rng) -> Text {
-  var order = List.filled_by(given.rows[0].size + 1, at => at)
-  rng.shuffle(edit order)
-
+  noted = with_notes(given, edit rng, ["", "# see file", "12, or 14"])
   var lines = List<Text>()
-  for number, row in given.rows {
-    written = if number == 0 {
-      (row + ["notes"]).map(name => respelled(name, edit rng))
-    } else {
-      row + [Text(["", "# see file", "12, or 14"][rng.below(3)])]
-    }
-
-    lines.push(order.map(at => csv_cell(written[at], edit rng)).join(","))
+  for number, row in noted.rows {
+    written = row.map(cell => if number == 0 { respelled(cell, edit rng) } else { cell })
+    lines.push(written.map(cell => csv_cell(cell, edit rng)).join(","))
   }
 
   ending = ["\n", "\r\n"][rng.below(2)]
@@ -155,12 +148,18 @@ fn csv_cell(text: Str, edit rng: random.Rng) -> Text {
   }
 }
 
-// Adds one to three columns of notes, and puts all the columns in any order.
-pub fn with_notes(given: Sheet, edit rng: random.Rng) -> Sheet {
-  added = List.filled_by(1 + rng.below(3), at => Text("note {at}"))
-  var order = List.filled_by(given.rows[0].size + added.size, at => at)
+// Adds one to three columns, from "note 0" on, with any of these notes in each cell. Then it puts
+// all the columns in any order.
+pub fn with_notes(given: Sheet, edit rng: random.Rng, notes: [Str] = ["see file"]) -> Sheet {
+  headings = List.filled_by(1 + rng.below(3), at => Text("note {at}"))
+  var order = List.filled_by(given.rows[0].size + headings.size, at => at)
   rng.shuffle(edit order)
-  rows = given.rows.map(row => row + added)
+
+  var rows: List<List<Text>> = [given.rows[0] + headings]
+  for row in given.rows[1..] {
+    rows.push(row + headings.map(_ => Text(notes[rng.below(notes.size)])))
+  }
+
   Sheet { ..given, rows: rows.map(row => order.map(at => row[at])) }
 }
 
