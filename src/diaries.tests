@@ -3,7 +3,7 @@ import time { Date }
 import ./calendar { Period }
 import ./holdings { Case, Museum, Object }
 import ./light { Lighting }
-import ./museums { max_days, origin }
+import ./museums { calendar_days, origin }
 import ./planner { Settings }
 
 // An object's life, day by day: how many places it's in, and the light that it gets. It runs from
@@ -32,7 +32,7 @@ pub fn diary_on_file(object: Object, horizon: Period) -> Diary {
 // Each span is a range of positions, which may run past the end of a diary.
 fn all_spans(years: Int) -> List<(Int, Int)> {
   var spans = List<(Int, Int)>(), end = 0
-  for start in 0..max_days {
+  for start in 0..calendar_days {
     from = Date.from_day_number(origin + start)
     loop {
       date = Date.from_day_number(origin + end)

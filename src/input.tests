@@ -185,7 +185,7 @@ fn any_lighting(edit rng: random.Rng) -> Lighting {
 
 test "every row reaches its object, with its own place, dates, lux and hours" {
   for seed in 0..600 {
-    var rng = random.new(u64(seed)), job = museums.of_any_kind(u64(seed))
+    var rng = random.new(u64(seed)), job = museums.of_basic_kind(u64(seed))
     for edit case in job.museum.cases { case.lighting = any_lighting(edit rng) }
     for edit object in job.museum.objects {
       object.budget = LuxHours.units(rng.below(10.pow(1 + rng.below(18))))

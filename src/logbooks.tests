@@ -50,7 +50,8 @@ pub fn Logbook.is_free(self, days: Period) -> Bool {
 // A side without enough rest has the day of the nearest display or loan there.
 pub type Fault = rest_after(Int) | rest_before(Int) | too_long | too_short
 
-// Returns what's wrong with the display that has this planned day, in the order of the ticket.
+// Returns what's wrong with the display that has this planned day, in the order in which a gap
+// blames limits: rest on the earlier side, rest on the later side, and then length.
 pub fn Logbook.faults(self, day: Int) -> List<Fault> {
   case = @spots[day - origin].case()
   var start = day - origin, end = start + 1, found = List<Fault>()

@@ -526,7 +526,7 @@ test "any museum's plan is printed whole, with exit code 1 just for an overrun" 
   set_time_limit(120s)
   seed = u64(each(0..60))
   var rng = random.new(seed)
-  job = museums.of_any_kind(seed)
+  job = museums.of_basic_kind(seed)
   Settings { horizon, step, rotation } = job.settings
   given = exports.files(exports.sheets(job, edit rng), edit rng)
   museum = input.read(given, horizon)

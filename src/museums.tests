@@ -5,15 +5,15 @@ import ./holdings { Case, CaseId, Limits, Museum, Object, ObjectId, Place, Recor
 import ./light { Lighting, LuxHours, Stay }
 import ./planner { Settings }
 
-// Nothing happens before this day, or more than `max_days` after it.
+// Nothing happens before this day, or more than `calendar_days` after it.
 pub const origin = 20_500
-pub const max_days = 9000
+pub const calendar_days = 9000
 
 // How long a museum's spans are, and for how many days it has records. Those include a leap day.
 data Scale { fewest_years: Int, most_years: Int, day_count: Int }
 
 const short_spans = Scale { fewest_years: 1, most_years: 2, day_count: 1600 }
-const long_spans = Scale { fewest_years: 3, most_years: 10, day_count: max_days }
+const long_spans = Scale { fewest_years: 3, most_years: 10, day_count: calendar_days }
 
 const titles: List<Text> = ["", "Silk banner", `Étude, "Hands"`]
 
@@ -51,8 +51,8 @@ pub fn with_long_spans(seed: u64) -> Job {
   Job { museum, settings: Settings { horizon, step, rotation: 1 + rng.below(400) } }
 }
 
-// Takes each of those kinds in turn.
-pub fn of_any_kind(seed: u64) -> Job {
+// Takes the three kinds above in turn. None of them has limits or highlights.
+pub fn of_basic_kind(seed: u64) -> Job {
   match seed % 3 {
     0 => with_short_spans(seed)
     1 => with_closed_days(seed)
@@ -110,12 +110,12 @@ pub fn with_limits(seed: u64) -> Job {
   Job { museum, settings: Settings { horizon, step, rotation: 1 + rng.below(10 * step) } }
 }
 
-// Takes the other kinds in turn, with limits in half of them, and adds highlights. Many of those
+// Takes the kinds above in turn, with limits in half of them, and adds highlights. Many of those
 // have light to spare.
 pub fn with_highlights(seed: u64) -> Job {
   var rng = random.new(seed)
   var job = match seed % 4 {
-    0 => of_any_kind(seed)
+    0 => of_basic_kind(seed)
     1 => with_dark_cases(seed)
     else => with_limits(seed)
   }

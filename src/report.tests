@@ -267,7 +267,7 @@ fn check_report(job: Job) {
 
 test "every line of a report is true, and none is missing" {
   set_time_limit(120s)
-  for seed in 0..900 { check_report(museums.of_any_kind(u64(seed))) }
+  for seed in 0..900 { check_report(museums.of_basic_kind(u64(seed))) }
 }
 
 test "every line is true when cases are dark on different days" {
@@ -304,7 +304,7 @@ fn report_with_names_split_by(job: Job, separator: Str) -> Text {
 test "each control character in any name prints as U+FFFD" {
   set_time_limit(120s)
   for seed in 0..30 {
-    job = museums.of_any_kind(u64(seed))
+    job = museums.of_basic_kind(u64(seed))
     expect report_with_names_split_by(job, "\t\u{b}\u{1b}")
       == report_with_names_split_by(job, "\u{fffd}\u{fffd}\u{fffd}")
   }
