@@ -15,6 +15,6 @@ grep -q 'not enough light for its shortest display of 180 days' out
 
 # Displays of a year leave gaps that send each changeover back through the whole plan.
 write_museum 150000 365,,
-timeout 60 "$PROGRAM" . --from 2027-01-04 --to 2036-12-28 > out
+plan_within_a_minute "displays of a year"
 grep -q 'no room for its shortest display of 365 days' out
 awk '/^C[0-9]/ && !/GAP/ && $5 < 365 { print "breaks a limit: " $0; exit 1 }' out
