@@ -132,6 +132,8 @@ fn read_listings(
   var listings = List<Listing>()
   for at, row in displays {
     invariant listings.size == at
+
+    // Each display that is done has its listing, at its own position.
     invariant every done in 0..at { listings[done].is_for(displays[done], museum.objects) }
 
     place = read_display_place(row, museum, case_positions, horizon)
@@ -139,6 +141,7 @@ fn read_listings(
   }
 
   for at, row in loans {
+    // The loans' listings follow, one for each row.
     invariant listings.size == displays.size + at
 
     listings.push(read_listing(row, :loan(row.name("borrower")), museum, object_positions))
