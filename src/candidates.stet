@@ -1,5 +1,6 @@
 // Which objects may fill an empty step of a case. The planner puts in what is offered here without
 // judging it again, so these rules are what keep the draft within its budgets and limits.
+// trades.stet and changeovers.stet rearrange steps that are filled, and judge their own moves.
 import ./draft { Draft }
 import ./holdings { CaseId, ObjectId }
 
@@ -64,7 +65,7 @@ pub fn run_end(draft: Draft, pass: Pass, step: Size, case: CaseId, object: Objec
 }
 
 // Apart from the matching, a display that is planned beside the step may run on through it. That
-// moves nothing, so it holds for any object and any step.
+// moves no object, so the rule is the same with limits or without, and for open or closed steps.
 pub fn can_run_on(draft: Draft, step: Size, case: CaseId, neighbor: ObjectId) -> Bool {
   draft.can_show(step, case, neighbor)
 }
